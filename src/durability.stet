@@ -1,0 +1,128 @@
+// What a piece of work depends on, and whether that is safely on disk.
+//
+// Commits are numbered in the order in which they're queued. A log writes its commits in that
+// order, and can only lose its newest ones. So one number for each log, that of the newest commit
+// needed from it, stands for every dependency, whether it's direct or not.
+import bytes { Bytes }
+
+// Commits count from 1, and 0 stands for none.
+pub type CommitNumber = Size
+pub type LogNumber = Size
+
+// The commits that must survive for a value, a reply or a commit to stand.
+pub type Needs { newest_by_log: List<CommitNumber> = [] }
+
+pub Needs is Bytes
+
+pub fn Needs.nothing() -> Needs {
+  claim every log: LogNumber { result.newest_in(log) == 0 }
+
+  Needs {}
+}
+
+pub fn Needs.newest_in(self, log: LogNumber) -> CommitNumber {
+  if log < @newest_by_log.size { @newest_by_log[log] } else { 0 }
+}
+
+// Whether this depends on all that `other` does.
+pub spec fn Needs.includes(self, other: Needs) -> Bool {
+  every log: LogNumber { @newest_in(log) >= other.newest_in(log) }
+}
+
+pub fn Needs.add(edit self, log: LogNumber, commit: CommitNumber) {
+  claim @newest_in(log) == max((old self).newest_in(log), commit)
+  claim every other: LogNumber {
+    other == log or @newest_in(other) == (old self).newest_in(other)
+  }
+
+  @newest_by_log.grow_to(log + 1, 0)
+  @newest_by_log[log] = max(@newest_by_log[log], commit)
+}
+
+pub fn Needs.add_all(edit self, other: Needs) {
+  // No dependency is forgotten, and none is made up.
+  claim every log: LogNumber {
+    @newest_in(log) == max((old self).newest_in(log), other.newest_in(log))
+  }
+
+  for log, commit in other.newest_by_log {
+    invariant every each: LogNumber {
+      @newest_in(each)
+        == max((old self).newest_in(each), if each < log { other.newest_in(each) } else { 0 })
+    }
+
+    @add(log, commit)
+  }
+}
+
+pub data Dependency { log: LogNumber, commit: CommitNumber }
+
+pub type Fate = durable | waiting(Dependency) | lost(Dependency)
+
+// How far each log is durable, and which logs have ended and will never get any further.
+pub type Horizon { flushed: Needs = Needs {}, ended: Set<LogNumber> = Set() }
+
+pub fn Horizon.new() -> Horizon {
+  claim every log: LogNumber { result.flushed_to(log) == 0 and not result.has_ended(log) }
+
+  Horizon {}
+}
+
+pub fn Horizon.flushed_to(self, log: LogNumber) -> CommitNumber { @flushed.newest_in(log) }
+
+pub fn Horizon.has_ended(self, log: LogNumber) -> Bool { @ended.has(log) }
+
+pub spec fn Horizon.covers(self, needs: Needs) -> Bool {
+  every log: LogNumber { needs.newest_in(log) <= @flushed_to(log) }
+}
+
+pub spec fn Horizon.rules_out(self, needs: Needs) -> Bool {
+  any log: LogNumber { @has_ended(log) and needs.newest_in(log) > @flushed_to(log) }
+}
+
+pub fn Horizon.advance(edit self, log: LogNumber, commit: CommitNumber) {
+  require not @has_ended(log), commit >= @flushed_to(log)
+  claim @flushed_to(log) == commit
+  claim every other: LogNumber {
+    other == log or @flushed_to(other) == (old self).flushed_to(other)
+  }
+
+  claim every each: LogNumber { @has_ended(each) == (old self).has_ended(each) }
+
+  @flushed.add(log, commit)
+}
+
+pub fn Horizon.end(edit self, log: LogNumber) {
+  claim every each: LogNumber {
+    @has_ended(each) == (each == log or (old self).has_ended(each))
+  }
+
+  claim every each: LogNumber { @flushed_to(each) == (old self).flushed_to(each) }
+
+  @ended.add(log)
+}
+
+// Work that's not durable comes with one commit that's to blame.
+pub fn Horizon.fate(self, needs: Needs) -> Fate {
+  claim (result is :durable) == @covers(needs)
+  claim (result is :lost(_)) == @rules_out(needs)
+  claim if result is :waiting(cause) | :lost(cause) {
+    cause.commit == needs.newest_in(cause.log) and cause.commit > @flushed_to(cause.log)
+  }
+
+  var fate = Fate.durable
+  for log, commit in needs.newest_by_log {
+    if commit <= @flushed_to(log) { continue }
+    if @has_ended(log) { return :lost(Dependency { log, commit }) }
+    if fate is :durable { fate = :waiting(Dependency { log, commit }) }
+  }
+
+  fate
+}
+
+// Work is never durable before what it depends on, and never outlives it.
+pub proof fn shares_the_fate_of_its_source(horizon: Horizon, work: Needs, source: Needs) {
+  require work.includes(source)
+  claim if horizon.fate(work) is :durable { horizon.fate(source) is :durable }
+  claim if horizon.fate(source) is :lost(_) { horizon.fate(work) is :lost(_) }
+}

@@ -1,0 +1,34 @@
+fn needing(commits: [(LogNumber, CommitNumber)]) -> Needs {
+  var needs = Needs.nothing()
+  for (log, commit) in commits { needs.add(log, commit) }
+  needs
+}
+
+test "work is durable once every log that it needs has flushed far enough" {
+  needs = needing([(0, 3), (2, 2)])
+  var horizon = Horizon.new()
+  expect horizon.fate(Needs.nothing()) == :durable
+
+  horizon.advance(0, 1)
+  expect horizon.fate(needs) == :waiting(Dependency { log: 0, commit: 3 })
+  horizon.advance(0, 3)
+  expect horizon.fate(needs) == :waiting(Dependency { log: 2, commit: 2 })
+  horizon.advance(2, 2)
+  expect horizon.fate(needs) == :durable
+}
+
+test "a log that ends loses only what it hadn't flushed" {
+  var horizon = Horizon.new()
+  horizon.advance(1, 1)
+  horizon.end(1)
+
+  expect horizon.fate(needing([(1, 1)])) == :durable
+  expect horizon.fate(needing([(0, 2), (1, 1)])) == :waiting(Dependency { log: 0, commit: 2 })
+  expect horizon.fate(needing([(0, 2), (1, 3)])) == :lost(Dependency { log: 1, commit: 3 })
+}
+
+test "joined needs keep the newest commit of each log" {
+  var needs = needing([(0, 5), (1, 2)])
+  needs.add_all(needing([(0, 1), (1, 4), (3, 3)]))
+  expect needs == needing([(0, 5), (1, 4), (3, 3)])
+}
