@@ -1,0 +1,66 @@
+// The data in memory. A key keeps each version that a failed log could force it back to.
+//
+// Overwriting a version makes a commit depend on it. So in a key's history, oldest first, the
+// durable versions come first and the lost ones last.
+import ./durability { Horizon, Needs }
+
+pub type Rows = Map<Text, Text>
+
+// A deletion is a version with no value, since a key's absence can be lost too.
+pub data Version { value: Text?, needs: Needs }
+
+pub type Versions { histories: Map<Text, Deque<Version>> }
+
+pub fn Versions.new(take durable_rows: Rows) -> Versions {
+  var histories = Map<Text, Deque<Version>>()
+  for (key, value) in durable_rows.into_list() {
+    histories.put(key, Deque.of([Version { value, needs: Needs.nothing() }]))
+  }
+
+  Versions { histories }
+}
+
+// The newest version, which may not be durable yet.
+pub fn Versions.latest(self, key: Str) -> read Version? {
+  history = try @histories.get(key)
+  history.last()
+}
+
+pub fn Versions.install(edit self, key: Str, take version: Version, horizon: Horizon) {
+  claim @latest(key) == old version
+
+  edit history = @histories.get_or_insert(key, Deque())
+  while history.size > 1 and horizon.fate(history[1].needs) is :durable { history.pop_front() }
+  history.push_back(version)
+}
+
+// Undoes the writes of every commit that's lost.
+pub fn Versions.roll_back(edit self, horizon: Horizon) {
+  for _, edit history in @histories {
+    while history.last() is some(version) and horizon.fate(version.needs) is :lost(_) {
+      history.pop_back()
+    }
+  }
+}
+
+// What recovery would come back with, if nothing more reached the disk.
+pub fn Versions.durable_rows(self, horizon: Horizon) -> Rows {
+  var rows = Rows()
+  for key, history in @histories {
+    if durable_value(history, horizon) is some(value) { rows[key] = value }
+  }
+
+  rows
+}
+
+fn durable_value(history: Deque<Version>, horizon: Horizon) -> Text? {
+  claim if result is not none {
+    history.any(version => version.value == result and horizon.covers(version.needs))
+  }
+
+  for at in reverse 0..history.size {
+    if horizon.fate(history[at].needs) is :durable { return history[at].value }
+  }
+
+  none
+}
