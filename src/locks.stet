@@ -1,0 +1,100 @@
+// Shared and exclusive locks on keys, granted in the order in which they were asked for.
+
+pub type SessionId = Size
+pub type Mode = reading | writing
+pub type Outcome = granted | queued | deadlock
+
+data Waiter { session: SessionId, mode: Mode }
+
+type Lock { mode: Mode = :reading, holders: Set<SessionId> = Set(), queue: Deque<Waiter> = Deque() }
+  // A writer never shares its lock.
+  claim @mode is :reading or @holders.size <= 1
+
+// Makes the waiter a holder, unless another holder is in its way.
+fn Lock.try_grant(edit self, waiter: Waiter) -> Bool {
+  claim if result {
+    @holders.has(waiter.session) and (waiter.mode is :reading or @mode is :writing)
+  }
+
+  if @holders.is_empty() {
+    @mode = waiter.mode
+  } else if @holders.size == 1 and @holders.has(waiter.session) {
+    if waiter.mode is :writing { @mode = :writing }
+    return true
+  } else if @mode is :writing or waiter.mode is :writing {
+    return false
+  }
+
+  @holders.add(waiter.session)
+  true
+}
+
+pub type Locks {
+  by_key: Map<Text, Lock> = Map(),
+  held_keys: Map<SessionId, Set<Text>> = Map(),
+  awaited_key: Map<SessionId, Text> = Map(),
+}
+
+pub fn Locks.new() -> Locks { Locks {} }
+
+pub fn Locks.is_waiting(self, session: SessionId) -> Bool { @awaited_key.has(session) }
+
+// A session that's queued is granted the lock by a later `release_all`.
+pub fn Locks.acquire(edit self, session: SessionId, key: Str, mode: Mode) -> Outcome {
+  require not @is_waiting(session)
+
+  waiter = Waiter { session, mode }
+  edit lock = @by_key.get_or_insert(key, Lock {})
+  is_holder = lock.holders.has(session)
+  if (is_holder or lock.queue.is_empty()) and lock.try_grant(waiter) {
+    @held_keys.get_or_insert(session, Set()).add(key)
+    return :granted
+  }
+
+  if @would_deadlock(session, key) { return :deadlock }
+
+  // A reader that turns writer goes first, since the whole queue is already waiting for it.
+  edit queue = @by_key[key].queue
+  if is_holder { queue.push_front(waiter) } else { queue.push_back(waiter) }
+  @awaited_key[session] = key
+  :queued
+}
+
+// Whoever waits for a key is waiting for all of its other holders, directly or through the waiters
+// ahead. So the search only has to follow holders.
+fn Locks.would_deadlock(self, session: SessionId, wanted: Str) -> Bool {
+  var to_visit = @by_key[wanted].holders.keys(), visited_keys = Set<Text>()
+  to_visit.retain(holder => holder != session)
+  while to_visit.pop() is some(holder) {
+    if holder == session { return true }
+    key = @awaited_key.get(holder) else continue
+    if visited_keys.add(key) { to_visit.append(@by_key[key].holders.keys()) }
+  }
+
+  false
+}
+
+// Gives up the session's locks and its place in a queue. Returns the sessions that stop waiting.
+pub fn Locks.release_all(edit self, session: SessionId) -> List<SessionId> {
+  var keys = @held_keys.swap_remove(session) else Set()
+  if @awaited_key.swap_remove(session) is some(key) {
+    @by_key[key].queue.retain(waiter => waiter.session != session)
+    keys.add(key)
+  }
+
+  var granted = List<SessionId>()
+  for key in keys {
+    edit lock = @by_key[key]
+    lock.holders.swap_remove(session)
+    while lock.queue.first() is some(waiter) and lock.try_grant(waiter) {
+      lock.queue.pop_front()
+      @awaited_key.swap_remove(waiter.session)
+      @held_keys.get_or_insert(waiter.session, Set()).add(key)
+      granted.push(waiter.session)
+    }
+
+    if lock.holders.is_empty() { @by_key.swap_remove(key) }
+  }
+
+  granted
+}
