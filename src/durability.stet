@@ -24,6 +24,9 @@ pub fn Needs.newest_in(self, log: LogNumber) -> CommitNumber {
   if log < @newest_by_log.size { @newest_by_log[log] } else { 0 }
 }
 
+// For a version, this is the commit that wrote it.
+pub fn Needs.newest(self) -> CommitNumber? { @newest_by_log.max() }
+
 // Whether this depends on all that `other` does.
 pub spec fn Needs.includes(self, other: Needs) -> Bool {
   every log: LogNumber { @newest_in(log) >= other.newest_in(log) }
@@ -118,6 +121,16 @@ pub fn Horizon.fate(self, needs: Needs) -> Fate {
   }
 
   fate
+}
+
+// The newest commit that's still needed from each log, lowest number first.
+pub fn Horizon.missing(self, needs: Needs) -> List<CommitNumber> {
+  var commits = List<CommitNumber>()
+  for log, commit in needs.newest_by_log {
+    if commit > @flushed_to(log) { commits.push(commit) }
+  }
+
+  commits.sorted()
 }
 
 // Work is never durable before what it depends on, and never outlives it.

@@ -1,0 +1,180 @@
+// Runs sessions' requests under two-phase locking, and releases a transaction's locks as soon as
+// its commit is queued. It touches no file: its owner writes the queues out, and reports back.
+import ./durability { CommitNumber, Horizon, LogNumber, Needs }
+import ./locks { Locks, Mode, SessionId }
+import ./outbox { AbortReason, Answer, Outbox, Reply }
+import ./transaction { Commit, Operation, Transaction }
+import ./versions { Rows, Version, Versions }
+
+pub type LogCount = Size where it >= 1
+
+// A commit that names no log goes to the one with the shortest queue.
+pub type Request = access(key: Text, Operation) | commit(LogNumber?) | abort
+
+// Only a reply goes to a session. The rest is for whoever is watching, and holds no value.
+pub type Event =
+  | reply(session: Text, Reply)
+  | held(session: Text, key: Text?, awaited: List<CommitNumber>)
+  | blocked(session: Text, key: Text)
+  | depends(session: Text, key: Text, Mode, writer: CommitNumber)
+  | queued(session: Text, CommitNumber, LogNumber)
+  | skipped(session: Text)
+  | flushed(LogNumber, List<CommitNumber>)
+
+// After an abort that it didn't ask for, a session skips the rest of that transaction.
+type Activity = idle | open(Transaction) | skipping
+
+// `backlog` has the requests that haven't run yet, because the first is waiting for a lock.
+type Session { activity: Activity = :idle, backlog: Deque<Request> = Deque() }
+
+pub type Engine {
+  pub readonly horizon: Horizon,
+  pub readonly queues: List<Deque<Commit>>,
+  pub readonly last_commit: CommitNumber,
+  versions: Versions,
+  locks: Locks,
+  outbox: Outbox,
+  sessions: Map<Text, Session> = Map(),  // A SessionId is a position here, so none is removed.
+  runnable: Deque<SessionId> = Deque(),
+  events: List<Event> = [],
+}
+
+pub fn Engine.new(take rows: Rows, log_count: LogCount, last_commit: CommitNumber = 0) -> Engine {
+  Engine {
+    horizon: Horizon.new(),
+    queues: List.filled_by(log_count, _ => Deque<Commit>()),
+    last_commit,
+    versions: Versions.new(rows),
+    locks: Locks.new(),
+    outbox: Outbox.new(),
+  }
+}
+
+// Returns what has happened since the last call.
+pub fn Engine.take_events(edit self) -> List<Event> { replace(edit @events, []) }
+
+pub fn Engine.durable_rows(self) -> Rows { @versions.durable_rows(@horizon) }
+
+pub fn Engine.submit(edit self, session: Str, take request: Request) {
+  id = @sessions.position_or_insert(session, Session {})
+  @sessions.value_at(id).backlog.push_back(request)
+  @runnable.push_back(id)
+  @run_sessions()
+}
+
+// Call this only once the first `count` commits in the log's queue have been synced.
+pub fn Engine.mark_flushed(edit self, log: LogNumber, count: Size) {
+  var flushed = List<CommitNumber>()
+  for _ in 0..count {
+    commit = @queues[log].pop_front() else panic("only queued commits are flushed")
+    @horizon.advance(log, commit.number)
+    flushed.push(commit.number)
+  }
+
+  @events.push(:flushed(log, flushed))
+  @deliver(@outbox.after_flush(flushed, @horizon))
+}
+
+fn Engine.run_sessions(edit self) {
+  while @runnable.pop_front() is some(id) {
+    while not @locks.is_waiting(id)
+        and @sessions.value_at(id).backlog.pop_front() is some(request) {
+      @run(id, request)
+    }
+  }
+}
+
+fn Engine.run(edit self, id: SessionId, request: Request) {
+  edit session = @sessions.value_at(id)
+  if session.activity is :skipping {
+    if request is :commit(_) | :abort { session.activity = :idle }
+    @events.push(:skipped(@name(id)))
+    return
+  }
+
+  if session.activity is :idle { session.activity = :open(Transaction.new()) }
+  match request {
+    :access(key, operation) => @access(id, key, operation)
+    :commit(log) => @commit(id, log)
+    :abort => @abort(id, :requested, then: :idle)
+  }
+}
+
+fn Engine.access(edit self, id: SessionId, key: Str, operation: Operation) {
+  match @locks.acquire(id, key, operation.lock_mode()) {
+    :granted => @access_locked(id, key, operation)
+    :deadlock => @abort(id, :deadlock, then: :skipping)
+    :queued => {
+      @sessions.value_at(id).backlog.push_front(:access(key, operation))
+      @events.push(:blocked(@name(id), key))
+    }
+  }
+}
+
+fn Engine.access_locked(edit self, id: SessionId, key: Str, operation: Operation) {
+  latest = @versions.latest(key)
+  if latest is some(version) and @horizon.fate(version.needs) is not :durable {
+    writer = version.needs.newest() else panic("a version that isn't durable needs a commit")
+    @events.push(:depends(@name(id), key, operation.lock_mode(), writer))
+  }
+
+  :open(transaction) = edit @sessions.value_at(id).activity else panic("`run` has opened one")
+  value = transaction.run(key, operation, latest) catch reason {
+    @abort(id, reason, then: :skipping)
+    return
+  }
+
+  if operation.has_reply() { @post(id, :value(key, value), transaction.needs) }
+}
+
+fn Engine.commit(edit self, id: SessionId, wanted_log: LogNumber?) {
+  transaction = @end_transaction(id, then: :idle)
+  if transaction.is_read_only() {
+    @post(id, :committed(none), transaction.needs)
+    return
+  }
+
+  log = wanted_log else @shortest_queue()
+  @last_commit += 1
+  commit = transaction.to_commit(@name(id), log, @last_commit)
+  for write in commit.writes {
+    @versions.install(write.key, Version { value: write.value, needs: commit.needs }, @horizon)
+  }
+
+  @events.push(:queued(@name(id), commit.number, log))
+  @post(id, :committed(commit.number), commit.needs)
+  @queues[log].push_back(commit)
+}
+
+fn Engine.shortest_queue(self) -> LogNumber {
+  @queues.find_min_by(queue => queue.size) else panic("there's at least one log")
+}
+
+// Even an abort is held, since its reason can reveal what the transaction saw.
+fn Engine.abort(edit self, id: SessionId, take reason: AbortReason, take then: Activity) {
+  transaction = @end_transaction(id, then)
+  @post(id, :aborted(reason), transaction.needs)
+}
+
+// The sessions that get the locks only run once the current request is done, so they see its
+// writes.
+fn Engine.end_transaction(edit self, id: SessionId, take then: Activity) -> Transaction {
+  :open(transaction) = replace(edit @sessions.value_at(id).activity, then)
+    else panic("only an open transaction is ended")
+  for granted in @locks.release_all(id) { @runnable.push_back(granted) }
+  transaction
+}
+
+fn Engine.post(edit self, id: SessionId, take answer: Answer, needs: Needs) {
+  key: Text? = if answer is :value(named, _) { named } else { none }
+  @events.push(match @outbox.post(id, answer, needs, @horizon) {
+    some(reply) => :reply(@name(id), reply)
+    none => :held(@name(id), key, @horizon.missing(needs))
+  })
+}
+
+fn Engine.deliver(edit self, take replies: List<Reply>) {
+  for reply in take replies { @events.push(:reply(@name(reply.session), reply)) }
+}
+
+fn Engine.name(self, id: SessionId) -> Text { @sessions.key_at(id) }

@@ -1,0 +1,71 @@
+fn Engine.replies(edit self) -> List<(Text, Answer)> {
+  var replies = List<(Text, Answer)>()
+  for event in @take_events() {
+    if event is :reply(session, reply) { replies.push((session, reply.answer)) }
+  }
+
+  replies
+}
+
+fn Engine.write(edit self, session: Str, key: Str, operation: Operation, log: LogNumber?) {
+  @submit(session, :access(key, operation))
+  @submit(session, :commit(log))
+}
+
+test "a waiter gets the lock when the commit is queued, and its reply when that's durable" {
+  var engine = Engine.new(Rows(), 2)
+  engine.submit("ann", :access("x", :put("5")))
+  engine.write("bob", "x", :add(1), 1)
+  expect engine.last_commit == 0
+  engine.submit("ann", :commit(0))
+  expect engine.last_commit == 2
+
+  engine.mark_flushed(1, 1)
+  expect engine.replies() == []
+  engine.mark_flushed(0, 1)
+  expect engine.replies()
+    == [("ann", :committed(1)), ("bob", :value("x", "6")), ("bob", :committed(2))]
+}
+
+test "a read-only session waits too, even to hear that a key is gone" {
+  var engine = Engine.new(Map.of_pairs([("x", "1"), ("y", "2")]), 1)
+  engine.write("ann", "x", :delete, none)
+  engine.submit("bob", :access("y", :get))
+  engine.submit("bob", :access("x", :get))
+  engine.submit("bob", :commit(none))
+  expect engine.replies() == [("bob", :value("y", "2"))]
+
+  engine.mark_flushed(0, 1)
+  expect engine.replies()
+    == [("ann", :committed(1)), ("bob", :value("x", none)), ("bob", :committed(none))]
+}
+
+test "an abort that reveals a value is held, and the rest of its transaction is skipped" {
+  var engine = Engine.new(Rows(), 1)
+  engine.write("ann", "x", :put("five"), none)
+  engine.submit("bob", :access("x", :add(1)))
+  engine.write("bob", "y", :put("1"), none)
+  expect engine.replies() == []
+
+  engine.mark_flushed(0, 1)
+  expect engine.replies() == [("ann", :committed(1)), ("bob", :aborted(:not_a_number("x")))]
+  expect engine.last_commit == 1
+}
+
+test "the session that closes a deadlock is aborted, and the other goes on" {
+  var engine = Engine.new(Rows(), 1)
+  engine.submit("ann", :access("x", :put("ann")))
+  engine.submit("bob", :access("y", :put("bob")))
+  engine.write("ann", "y", :put("ann"), none)
+  engine.write("bob", "x", :put("bob"), none)
+  engine.mark_flushed(0, 1)
+
+  expect engine.replies() == [("bob", :aborted(:deadlock)), ("ann", :committed(1))]
+  expect engine.durable_rows() == Map.of_pairs([("x", "ann"), ("y", "ann")])
+}
+
+test "commits that name no log are spread over the logs" {
+  var engine = Engine.new(Rows(), 2)
+  for _ in 0..3 { engine.write("ann", "x", :add(1), none) }
+  expect engine.queues.map(queue => queue.map(commit => commit.number)) == [[1, 3], [2]]
+}
