@@ -8,7 +8,7 @@ import ./versions { Rows, Version, Versions }
 
 pub type LogCount = Size where it >= 1
 
-// A commit that names no log goes to the one with the shortest queue.
+// A commit that names no log goes to the working one with the shortest queue.
 pub type Request = access(key: Text, Operation) | commit(LogNumber?) | abort
 
 // Only a reply goes to a session. The rest is for whoever is watching, and holds no value.
@@ -20,6 +20,7 @@ pub type Event =
   | queued(session: Text, CommitNumber, LogNumber)
   | skipped(session: Text)
   | flushed(LogNumber, List<CommitNumber>)
+  | failed(LogNumber, lost: List<CommitNumber>)
 
 // After an abort that it didn't ask for, a session skips the rest of that transaction.
 type Activity = idle | open(Transaction) | skipping
@@ -73,6 +74,25 @@ pub fn Engine.mark_flushed(edit self, log: LogNumber, count: Size) {
 
   @events.push(:flushed(log, flushed))
   @deliver(@outbox.after_flush(flushed, @horizon))
+}
+
+// Call this only once recovery is sure to ignore all that the log hasn't flushed. A commit in
+// another log that depended on it stays queued there, and recovery will discard it.
+pub fn Engine.mark_failed(edit self, log: LogNumber) {
+  @events.push(:failed(log, @queues[log].map(commit => commit.number)))
+  @queues[log].clear()
+  @horizon.end(log)
+  @versions.roll_back(@horizon)
+  @deliver(@outbox.after_failure(@horizon))
+
+  for id in 0..@sessions.size {
+    :open(transaction) = @sessions.value_at(id).activity else continue
+    :lost(cause) = @horizon.fate(transaction.needs) else continue
+    @abort(id, :lost(cause), then: :skipping)
+    @runnable.push_back(id)
+  }
+
+  @run_sessions()
 }
 
 fn Engine.run_sessions(edit self) {
@@ -134,7 +154,11 @@ fn Engine.commit(edit self, id: SessionId, wanted_log: LogNumber?) {
     return
   }
 
-  log = wanted_log else @shortest_queue()
+  log = @choose_log(wanted_log) catch reason {
+    @post(id, :aborted(reason), transaction.needs)
+    return
+  }
+
   @last_commit += 1
   commit = transaction.to_commit(@name(id), log, @last_commit)
   for write in commit.writes {
@@ -146,8 +170,23 @@ fn Engine.commit(edit self, id: SessionId, wanted_log: LogNumber?) {
   @queues[log].push_back(commit)
 }
 
-fn Engine.shortest_queue(self) -> LogNumber {
-  @queues.find_min_by(queue => queue.size) else panic("there's at least one log")
+fn Engine.choose_log(self, wanted: LogNumber?) -> LogNumber {
+  claim if succeeds { not @horizon.has_ended(result) }
+
+  log = wanted else @shortest_working_log() else fail AbortReason.no_working_log
+  if @horizon.has_ended(log) { fail AbortReason.log_failed(log) }
+  log
+}
+
+fn Engine.shortest_working_log(self) -> LogNumber? {
+  var shortest: LogNumber? = none
+  for log, queue in @queues {
+    if @horizon.has_ended(log) { continue }
+    if shortest is some(best) and @queues[best].size <= queue.size { continue }
+    shortest = log
+  }
+
+  shortest
 }
 
 // Even an abort is held, since its reason can reveal what the transaction saw.

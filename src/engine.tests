@@ -1,3 +1,5 @@
+import ./durability { Dependency }
+
 fn Engine.replies(edit self) -> List<(Text, Answer)> {
   var replies = List<(Text, Answer)>()
   for event in @take_events() {
@@ -68,4 +70,53 @@ test "commits that name no log are spread over the logs" {
   var engine = Engine.new(Rows(), 2)
   for _ in 0..3 { engine.write("ann", "x", :add(1), none) }
   expect engine.queues.map(queue => queue.map(commit => commit.number)) == [[1, 3], [2]]
+}
+
+const first_is_lost: Answer = :aborted(:lost(Dependency { log: 0, commit: 1 }))
+
+test "a failed log aborts its commits and all that follow from them, and nothing else" {
+  var engine = Engine.new(Rows(), 2)
+  engine.write("ann", "x", :put("1"), 0)
+  engine.submit("bob", :access("x", :delete))
+  engine.write("bob", "y", :put("2"), 1)
+  engine.write("cat", "y", :put("3"), 1)
+  engine.write("dan", "z", :put("4"), 1)
+  engine.mark_flushed(1, 2)
+  engine.mark_failed(0)
+  expect engine.replies()
+    == [("ann", first_is_lost), ("bob", first_is_lost), ("cat", first_is_lost)]
+
+  engine.write("eve", "y", :add(5), none)
+  expect engine.replies() == [("eve", :value("y", "5"))]  // The lost writes of y are undone.
+  engine.mark_flushed(1, 2)
+  expect engine.replies() == [("dan", :committed(4)), ("eve", :committed(5))]
+  expect engine.durable_rows() == Map.of_pairs([("y", "5"), ("z", "4")])
+}
+
+test "a cascade reaches open transactions, whether they hold a lock or wait for one" {
+  var engine = Engine.new(Map.of_pairs([("x", "0")]), 2)
+  engine.write("ann", "x", :put("1"), 0)
+  engine.submit("dan", :access("y", :put("2")))
+  engine.submit("bob", :access("x", :get))
+  engine.write("bob", "y", :put("3"), 1)
+  engine.write("cat", "x", :add(10), 1)
+  engine.mark_failed(0)
+
+  expect engine.replies() == [
+    ("ann", first_is_lost),
+    ("bob", :withdrawn("x")),
+    ("bob", first_is_lost),
+    ("cat", :value("x", "10")),
+  ]
+}
+
+test "a commit needs a working log" {
+  var engine = Engine.new(Rows(), 1)
+  engine.mark_failed(0)
+  engine.write("ann", "x", :put("1"), 0)
+  engine.write("ann", "x", :put("1"), none)
+  engine.write("ann", "x", :get, none)
+
+  expect engine.replies().map(reply => reply.1)
+    == [:aborted(:log_failed(0)), :aborted(:no_working_log), :value("x", none), :committed(none)]
 }
