@@ -1,0 +1,69 @@
+// Decides which of the commits found in the logs to keep, and replays those.
+import ./durability { CommitNumber, Horizon, LogNumber, Needs }
+import ./transaction { Commit }
+import ./versions { Rows }
+
+// `missing` is the lost commit for which this one was discarded, or none if it was kept.
+pub data Verdict { number: CommitNumber, session: Text, missing: CommitNumber? }
+
+// Each of `logs` has the commits that were found whole in that log, oldest first.
+pub fn replay(edit rows: Rows, take logs: List<List<Commit>>) -> List<Verdict> {
+  found = horizon_of(logs)
+  var commits = List<Commit>()
+  for log in take logs { commits.append(log) }
+  commits.sort_by_int(commit => commit.number)
+
+  commits.map(commit => Verdict {
+    number: commit.number,
+    session: commit.session,
+    missing: apply_if_kept(edit rows, commit, found),
+  })
+}
+
+spec fn last_found(logs: [List<Commit>], log: LogNumber) -> Int {
+  if log < logs.size and logs[log].last() is some(commit) { commit.number } else { 0 }
+}
+
+fn horizon_of(logs: [List<Commit>]) -> Horizon {
+  claim every log: LogNumber { result.flushed_to(log) == last_found(logs, log) }
+
+  var horizon = Horizon.new()
+  for log, commits in logs {
+    invariant every each: LogNumber {
+      horizon.flushed_to(each) == if each < log { last_found(logs, each) } else { 0 }
+    }
+
+    invariant every each: LogNumber { not horizon.has_ended(each) }
+
+    if commits.last() is some(commit) { horizon.advance(log, commit.number) }
+  }
+
+  horizon
+}
+
+fn apply_if_kept(edit rows: Rows, commit: Commit, found: Horizon) -> CommitNumber? {
+  claim (result is none) == found.covers(commit.needs)
+  claim if result is not none { identical(rows, old rows) }
+
+  if found.fate(commit.needs) is :waiting(cause) | :lost(cause) { return cause.commit }
+  for write in commit.writes {
+    if write.value is some(value) { rows[write.key] = value } else { rows.swap_remove(write.key) }
+  }
+
+  none
+}
+
+// If the files hold all that the engine took for flushed, whatever it acknowledged is kept.
+pub proof fn acknowledged_work_is_kept(running: Horizon, logs: [List<Commit>], needs: Needs) {
+  require every log: LogNumber { last_found(logs, log) >= running.flushed_to(log) }
+  claim if running.fate(needs) is :durable { horizon_of(logs).covers(needs) }
+}
+
+// If a failed log is read no further than its last good flush, whatever was aborted is discarded.
+pub proof fn aborted_work_is_discarded(running: Horizon, logs: [List<Commit>], needs: Needs) {
+  require every log: LogNumber {
+    if running.has_ended(log) { last_found(logs, log) <= running.flushed_to(log) }
+  }
+
+  claim if running.fate(needs) is :lost(_) { not horizon_of(logs).covers(needs) }
+}

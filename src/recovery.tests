@@ -1,0 +1,29 @@
+import ./transaction { Write }
+
+// A commit that sets `key` to its own number.
+fn commit(number: CommitNumber, log: LogNumber, key: Str, sources: [Commit]) -> Commit {
+  var needs = Needs.nothing()
+  for source in sources { needs.add_all(source.needs) }
+  needs.add(log, number)
+  Commit { number, session: "ann", needs, writes: [Write { key, value: "{number}" }] }
+}
+
+test "commits are replayed in their order, across logs" {
+  first = commit(1, 1, "x", [])
+  second = commit(2, 0, "x", [first])
+  var rows = Rows()
+  expect replay(edit rows, [[second], [first]]).map(verdict => verdict.missing) == [none, none]
+  expect rows == Map.of_pairs([("x", "2")])
+}
+
+test "a lost commit takes its whole chain with it, but not their neighbors in a log" {
+  lost = commit(1, 0, "x", [])
+  child = commit(2, 1, "y", [lost])
+  grandchild = commit(3, 2, "y", [child])
+  neighbor = commit(4, 1, "z", [])
+  var rows = Rows()
+  verdicts = replay(edit rows, [[], [child, neighbor], [grandchild]])
+
+  expect verdicts.map(verdict => (verdict.number, verdict.missing)) == [(2, 1), (3, 1), (4, none)]
+  expect rows == Map.of_pairs([("z", "4")])
+}
