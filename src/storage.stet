@@ -1,0 +1,156 @@
+// The files in a database's folder:
+//
+//   checkpoint     the rows as they stood when generation G began
+//   log-G-N        log N of generation G, with a frame for each commit
+//   log-G-N.end    a failed log's seal, which says how much of it counts
+//
+// Each start begins a new generation with empty logs. So a discarded commit is never judged twice,
+// and nothing is built on bytes that recovery could read but that were never synced.
+import bytes { Anywhere, Bytes }
+import io
+import ./durability { CommitNumber, LogNumber }
+import ./frames
+import ./recovery { Verdict }
+import ./transaction { Commit }
+import ./versions { Rows }
+
+const checkpoint_name = "checkpoint"
+const seal_suffix = ".end"
+
+pub data Checkpoint { generation: Size, log_count: Size, last_commit: CommitNumber, rows: Rows }
+data Seal { size: Size }
+
+Checkpoint is Bytes
+Seal is Bytes
+
+// A file isn't as any crash could have left it.
+pub data Damaged { file_name: Text }
+
+pub data Report { verdicts: List<Verdict>, torn_logs: List<LogNumber> }
+
+fn log_name(generation: Size, log: LogNumber) -> Text { "log-{generation}-{log}" }
+
+// Returns none unless this is the name of a log or a seal.
+fn generation_of(file_name: Str) -> Int? {
+  numbers = try file_name.trim_suffix(seal_suffix).strip_prefix("log-")
+  (generation, some(log)) = numbers.cut('-') else return none
+  _ = try log.parse_digits(10)
+  generation.parse_digits(10)
+}
+
+// Changes no file. What it returns isn't durable until it has been passed to `begin_generation`.
+pub fn recover(folder: Path) -> (Checkpoint, Report) {
+  var state = read_checkpoint(folder)
+  var logs = List<List<Commit>>(), torn_logs = List<LogNumber>()
+  for log in 0..state.log_count {
+    (commits, is_torn) = read_log(folder, log_name(state.generation, log))
+    if commits.last() is some(commit) { state.last_commit = max(state.last_commit, commit.number) }
+    if is_torn { torn_logs.push(log) }
+    logs.push(commits)
+  }
+
+  verdicts = recovery.replay(edit state.rows, logs)
+  (state, Report { verdicts, torn_logs })
+}
+
+fn read_checkpoint(folder: Path) -> Checkpoint {
+  checkpoint = read_record<Checkpoint>(folder, checkpoint_name)
+    else Checkpoint { generation: 0, log_count: 0, last_commit: 0, rows: Rows() }
+
+  // Logs are only written once their checkpoint is durable, so this one would be out of date.
+  for entry in io.list(folder) {
+    if generation_of(entry.name) is some(generation)
+        and generation > checkpoint.generation
+        and entry.stat.size > 0 {
+      fail Damaged { file_name: checkpoint_name }
+    }
+  }
+
+  checkpoint
+}
+
+fn read_log(folder: Path, file_name: Str) -> (List<Commit>, Bool) {
+  var written = io.read("{folder}/{file_name}")
+  seal = read_record<Seal>(folder, "{file_name}{seal_suffix}")
+  if seal is some(sealed) { written.truncate(sealed.size) }
+
+  contents = frames.read_all(file_name, written) else fail Damaged { file_name }
+  if seal is some(sealed) and (contents.is_torn or written.size < sealed.size) {
+    fail Damaged { file_name }
+  }
+
+  commits = contents.payloads.map(payload => {
+    bytes.try_decode<Commit>(payload) else fail Damaged { file_name }
+  })
+
+  (commits, contents.is_torn)
+}
+
+// Returns none if there's no such file.
+fn read_record<T: Bytes<Anywhere> + Owned>(folder: Path, file_name: Str) -> T? {
+  written = io.read("{folder}/{file_name}") catch io.Error { reason: :missing, .. } { return none }
+  payload = frames.read_one(file_name, written) else fail Damaged { file_name }
+  some(bytes.try_decode<T>(payload) else fail Damaged { file_name })
+}
+
+fn save_record<T: Bytes<Anywhere>>(folder: Path, file_name: Str, record: T) {
+  claim if succeeds { io.save(durable: true) returned _ }
+
+  var framed = List<u8>()
+  frames.append(edit framed, file_name, 0, bytes.encode(record))
+  io.save("{folder}/{file_name}", framed)
+}
+
+pub type LogFile { name: Text, file: io.File, synced_size: Size = 0 }
+
+// Saves the rows, and returns that many empty logs in place of the old ones. Until the checkpoint
+// has been replaced, a crash comes back to the old generation.
+pub fn begin_generation(folder: Path, checkpoint: Checkpoint) -> List<LogFile> {
+  claim before io.remove(_, _) { io.save(durable: true) returned _ }
+
+  var logs = List<LogFile>()
+  for log in 0..checkpoint.log_count {
+    name = log_name(checkpoint.generation, log)
+    logs.push(LogFile { name, file: io.open_to_write("{folder}/{name}") })
+  }
+
+  save_record(folder, checkpoint_name, checkpoint)
+  for name in io.list_names(folder) {
+    if generation_of(name) is some(generation) and generation < checkpoint.generation {
+      io.remove("{folder}/{name}", durable: false)
+    }
+  }
+
+  logs
+}
+
+// Returns the bytes that the next flush would write for these commits.
+pub fn LogFile.encode(self, commits: [Commit]) -> List<u8> {
+  var framed = List<u8>()
+  for commit in commits {
+    frames.append(edit framed, @name, @synced_size, bytes.encode(commit))
+  }
+
+  framed
+}
+
+pub fn LogFile.write_without_sync(self, framed: [u8]) { @file.write_at(@synced_size, framed) }
+
+// After a failure, any part of these commits may be on the disk, so the log has to be sealed.
+pub fn LogFile.flush(edit self, commits: [Commit]) {
+  claim before io.File.sync(_) { io.File.write_at returned _ }
+  claim if succeeds { io.File.sync returned _ }
+  claim if fails { @synced_size == old @synced_size }
+
+  framed = @encode(commits)
+  @write_without_sync(framed)
+  @file.sync()
+  @synced_size += framed.size
+}
+
+// Makes recovery ignore whatever follows the last good flush. It doesn't rely on the failed file.
+pub fn LogFile.seal(self, folder: Path) {
+  claim if succeeds { io.save(durable: true) returned _ }
+
+  save_record(folder, "{@name}{seal_suffix}", Seal { size: @synced_size })
+}

@@ -1,0 +1,62 @@
+import system { FakeDisk }
+import ./durability { Needs }
+import ./transaction { Write }
+
+with Fs, Disk, FileInfo, FileControl = FakeDisk.new()
+
+// A commit in log 0 that sets x to its own number.
+fn commit(number: CommitNumber) -> Commit {
+  var needs = Needs.nothing()
+  needs.add(0, number)
+  Commit { number, session: "ann", needs, writes: [Write { key: "x", value: "{number}" }] }
+}
+
+fn log_with_two_flushes() -> LogFile {
+  io.make_folders("db")
+  first = Checkpoint { generation: 1, log_count: 1, last_commit: 0, rows: Rows() }
+  var log = begin_generation("db", first).pop() else panic("there's one log")
+  log.flush([commit(1)])
+  log.flush([commit(2)])
+  log
+}
+
+test "flushed commits survive a power cut" {
+  _ = log_with_two_flushes()
+  Disk.restart(each(0..10))
+  (state, report) = recover("db")
+  expect state.rows.get("x") == "2" and state.last_commit == 2 and report.torn_logs.is_empty()
+}
+
+test "a whole commit that wasn't synced is kept, unless its log was sealed" {
+  log = log_with_two_flushes()
+  log.write_without_sync(log.encode([commit(3)]))
+  expect recover("db").0.rows.get("x") == "3"
+  log.seal("db")
+  expect recover("db").0.rows.get("x") == "2"
+}
+
+test "a new generation removes the old logs and seals, and no other file" {
+  log_with_two_flushes().seal("db")
+  io.save("db/log-of-mine", "hello")
+  _ = begin_generation("db", Checkpoint { ..recover("db").0, generation: 2 })
+  expect io.list_names("db") == ["checkpoint", "log-2-0", "log-of-mine"]
+  expect recover("db").0.rows.get("x") == "2"
+}
+
+test "a damaged file is refused" {
+  log_with_two_flushes().seal("db")
+  name = each("checkpoint", "log-1-0", "log-1-0.end")
+  if each(true, false) { Fs.files["db/{name}"][5] ^= 1 } else { Fs.files["db/{name}"].clear() }
+  expect recover("db") fails Damaged { .. }
+}
+
+test "a missing checkpoint or log isn't taken for an empty one" {
+  _ = log_with_two_flushes()
+  if each(true, false) {
+    io.remove("db/checkpoint")
+    expect recover("db") fails Damaged { file_name: "checkpoint" }
+  } else {
+    io.remove("db/log-1-0")
+    expect recover("db") fails io.Error { reason: :missing, .. }
+  }
+}
