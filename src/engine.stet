@@ -63,6 +63,24 @@ pub fn Engine.submit(edit self, session: Str, take request: Request) {
   @run_sessions()
 }
 
+// Aborts each transaction that has been sent no commit or abort. After this, nobody waits for a
+// lock.
+pub fn Engine.abandon_open_transactions(edit self) {
+  var abandoned = List<Text>()
+  for name, session in @sessions {
+    if session.expects_more() { abandoned.push(name) }
+  }
+
+  for name in abandoned { @submit(name, :abort) }
+}
+
+fn Session.expects_more(self) -> Bool {
+  match @backlog.last() {
+    some(request) => request is :access(_, _)
+    none => @activity is :open(_)
+  }
+}
+
 // Call this only once the first `count` commits in the log's queue have been synced.
 pub fn Engine.mark_flushed(edit self, log: LogNumber, count: Size) {
   var flushed = List<CommitNumber>()

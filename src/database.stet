@@ -1,0 +1,127 @@
+// The engine together with its files. Nothing is written until the caller asks for a flush.
+import io
+import ./durability { CommitNumber, LogNumber }
+import ./engine { Engine, Event, LogCount, Request }
+import ./storage { Checkpoint, LogFile, Report }
+import ./transaction { Commit }
+import ./versions { Rows }
+
+pub type Notice =
+  | engine(Event)
+  | recovered(Report)
+  | disk_error(LogNumber, io.Error)
+  | already_failed(LogNumber)
+
+// All that a kill would lose.
+type Run { generation: Size, engine: Engine, logs: List<LogFile> }
+
+pub type Database {
+  folder: Path,
+  lock: io.Lock,
+  run: Run,
+  notices: List<Notice>,
+  pub readonly has_met_disk_error: Bool = false,
+}
+
+// Creates the database or recovers it. Fails with `busy` if another process has it open.
+pub fn Database.open(folder: Path, log_count: LogCount) -> Database {
+  io.make_folders(folder)
+  lock = io.lock("{folder}/", wait: 0s)
+  (run, report) = start(folder, log_count)
+  Database { folder, lock, run, notices: [:recovered(report)] }
+}
+
+fn start(folder: Path, log_count: LogCount) -> (Run, Report) {
+  var (state, report) = storage.recover(folder)
+  state.generation += 1
+  state.log_count = log_count
+  logs = storage.begin_generation(folder, state)
+
+  engine = Engine.new(take state.rows, log_count, state.last_commit)
+  (Run { generation: state.generation, engine, logs }, report)
+}
+
+// Returns what has happened since the last call, which includes the replies.
+pub fn Database.take_notices(edit self) -> List<Notice> {
+  @collect_events()
+  replace(edit @notices, [])
+}
+
+fn Database.collect_events(edit self) {
+  for event in take @run.engine.take_events() { @notices.push(:engine(event)) }
+}
+
+fn Database.note(edit self, take notice: Notice) {
+  @collect_events()
+  @notices.push(notice)
+}
+
+pub fn Database.durable_rows(self) -> Rows { @run.engine.durable_rows() }
+
+pub fn Database.submit(edit self, session: Str, take request: Request) {
+  @run.engine.submit(session, request)
+}
+
+// The log's oldest queued commits, or all of them if there's no limit.
+fn Database.queued(self, log: LogNumber, limit: Size?) -> List<Commit> {
+  queue = @run.engine.queues[log]
+  List.filled_by(min(queue.size, limit else queue.size), at => queue[at])
+}
+
+// A write or a sync that goes wrong fails the log. The call itself only fails if the log can't be
+// sealed either. Nobody can then be told how its commits ended, so drop the database.
+pub fn Database.flush(edit self, log: LogNumber, limit: Size? = none) {
+  if @run.engine.horizon.has_ended(log) {
+    @note(:already_failed(log))
+    return
+  }
+
+  commits = @queued(log, limit)
+  if commits.is_empty() { return }
+  @run.logs[log].flush(commits) catch e {
+    @has_met_disk_error = true
+    @note(:disk_error(log, e))
+    @give_up(log)
+    return
+  }
+
+  @run.engine.mark_flushed(log, commits.size)
+}
+
+// Flushes until nothing is queued. One pass may not do, since a log that fails lets waiters commit.
+pub fn Database.flush_all(edit self) {
+  while @run.engine.queues.find_where(queue => not queue.is_empty()) is some(log) { @flush(log) }
+}
+
+// Acts out the worst way for a log to fail: its commits reach the file, and then the sync fails.
+pub fn Database.fail_log(edit self, log: LogNumber) {
+  if @run.engine.horizon.has_ended(log) {
+    @note(:already_failed(log))
+    return
+  }
+
+  file = @run.logs[log]
+  file.write_without_sync(file.encode(@queued(log, none)))
+  @give_up(log)
+}
+
+fn Database.give_up(edit self, log: LogNumber) {
+  @run.logs[log].seal(@folder)
+  @run.engine.mark_failed(log)
+}
+
+// Aborts the open transactions and flushes the rest, so that every session has all its replies.
+pub fn Database.settle(edit self) {
+  @run.engine.abandon_open_transactions()
+  @flush_all()
+}
+
+// Leaves only a checkpoint of what's durable, so `settle` first.
+pub fn Database.close(take self) {
+  _ = storage.begin_generation(@folder, Checkpoint {
+    generation: @run.generation + 1,
+    log_count: 0,
+    last_commit: @run.engine.last_commit,
+    rows: @durable_rows(),
+  })
+}

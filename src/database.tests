@@ -1,0 +1,66 @@
+import system { FakeDisk }
+import ./durability { Dependency }
+import ./outbox { Answer }
+
+with Fs, Disk, FileInfo, FileControl = FakeDisk.new()
+
+fn Database.put(edit self, key: Str, value: Str, log: LogNumber) {
+  @submit("ann", :access(key, :put(value)))
+  @submit("ann", :commit(log))
+}
+
+fn Database.answers(edit self) -> List<Answer> {
+  var answers = List<Answer>()
+  for notice in @take_notices() {
+    if notice is :engine(:reply(_, reply)) { answers.push(reply.answer) }
+  }
+
+  answers
+}
+
+fn reopened_rows() -> Rows { Database.open("db", 1).durable_rows() }
+
+test "a shutdown flushes what's committed, and aborts what isn't" {
+  var database = Database.open("db", 2)
+  database.put("x", "1", 1)
+  database.submit("ann", :access("y", :put("2")))
+  database.settle()
+  expect database.answers() == [:committed(1), :aborted(:requested)]
+
+  database.close()
+  expect io.list_names("db") == ["checkpoint"]
+  expect reopened_rows() == Map.of_pairs([("x", "1")])
+}
+
+test "a commit that was aborted by a failed sync stays aborted, though it's in the file" {
+  var database = Database.open("db", 2)
+  database.put("x", "1", 0)
+  database.put("x", "2", 1)
+  database.flush(1)
+  if each(true, false) {
+    database.fail_log(0)
+  } else {
+    Disk.failing_syncs = 1
+    database.flush(0)
+    expect database.has_met_disk_error
+  }
+
+  lost: Answer = :aborted(:lost(Dependency { log: 0, commit: 1 }))
+  expect database.answers() == [lost, lost]
+  expect not io.read("db/log-1-0").is_empty()
+  _ = take database
+  expect reopened_rows().is_empty()
+}
+
+test "nobody is told anything if a failed log can't be sealed" {
+  var database = Database.open("db", 1)
+  database.put("x", "1", 0)
+  Disk.failing_syncs = 2
+  expect database.flush(0) fails io.Error { .. }
+  expect database.answers() == []
+}
+
+test "only one opener has a database at a time" {
+  _first = Database.open("db", 1)
+  expect Database.open("db", 1) fails io.Error { reason: :busy, .. }
+}
