@@ -1,0 +1,84 @@
+// Reads a script, which has one step on each line. README.md lists the steps.
+import ./durability { LogNumber }
+import ./engine { LogCount, Request }
+
+pub type Step =
+  | request(session: Text, Request)
+  | flush_all
+  | flush(LogNumber, limit: Size?)
+  | fail_log(LogNumber)
+  | dump
+
+pub table Problem   | message: Str {
+  not_utf8          | "the line isn't UTF-8"
+  control_character | "the line has a control character"
+  unknown_step      | "expected `SESSION: REQUEST`, `flush [LOG [COUNT]]`, `fail LOG` or `dump`"
+  unknown_request   | "expected `get KEY`, `put KEY VALUE`, `add KEY NUMBER`, `delete KEY`, `commit [LOG]` or `abort`"
+  bad_amount        | "the amount must be a whole number that fits in 64 bits"
+  bad_count         | "the count must be a whole number, from 0"
+  no_such_log       | "there's no such log (they're numbered from 0, and --logs says how many)"
+}
+
+pub data Mistake { line_number: Int, problem: Problem }
+
+pub fn parse(script: [u8], log_count: LogCount) -> List<Step> {
+  var steps = List<Step>(), line_number = 0
+  for line in script.split('\n') {
+    line_number += 1
+    step = parse_line(line, log_count) catch problem { fail Mistake { line_number, problem } }
+    if step is some(found) { steps.push(found) }
+  }
+
+  steps
+}
+
+// Returns none for a line that's blank or only a comment.
+fn parse_line(line: [u8], log_count: LogCount) -> Step? {
+  text = line.utf8() else fail Problem.not_utf8
+  var words = List<Str>()
+  for word in text.words() {
+    if word.starts_with("#") { break }
+    if word.chars.any(char => char.is_unsafe_to_print()) { fail Problem.control_character }
+    words.push(word)
+  }
+
+  first = try words.first()
+  if first.strip_suffix(":") is some(session) and not session.is_empty() {
+    return :request(session, parse_request(words[1..], log_count))
+  }
+
+  match words {
+    ["flush"] => :flush_all
+    ["flush", log] => :flush(parse_log(log, log_count), none)
+    ["flush", log, count] => :flush(parse_log(log, log_count), parse_count(count))
+    ["fail", log] => :fail_log(parse_log(log, log_count))
+    ["dump"] => :dump
+    else => fail Problem.unknown_step
+  }
+}
+
+fn parse_request(words: [Str], log_count: LogCount) -> Request {
+  match words {
+    ["get", key] => :access(key, :get)
+    ["put", key, value] => :access(key, :put(value))
+    ["add", key, amount] => :access(key, :add(amount.to_int() else fail Problem.bad_amount))
+    ["delete", key] => :access(key, :delete)
+    ["commit"] => :commit(none)
+    ["commit", log] => :commit(parse_log(log, log_count))
+    ["abort"] => :abort
+    else => fail Problem.unknown_request
+  }
+}
+
+fn parse_log(word: Str, log_count: LogCount) -> LogNumber {
+  claim if succeeds { result < log_count }
+
+  log = word.parse_digits(10) else fail Problem.no_such_log
+  if log >= log_count { fail Problem.no_such_log }
+  log
+}
+
+fn parse_count(word: Str) -> Size {
+  count = word.parse_digits(10) else fail Problem.bad_count
+  Size.of(count) else fail Problem.bad_count
+}

@@ -1,0 +1,33 @@
+fn problem_in(line: [u8]) -> Problem? {
+  _ = parse(line, 2) catch mistake { return mistake.problem }
+  none
+}
+
+test "each kind of step is read" {
+  expect parse("ann: get x\nann: put x a#b\nann: add x -3\nann: delete x", 2) == [
+    :request("ann", :access("x", :get)),
+    :request("ann", :access("x", :put("a#b"))),
+    :request("ann", :access("x", :add(-3))),
+    :request("ann", :access("x", :delete)),
+  ]
+  expect parse("a: commit\nb: commit 1\nc: abort", 2)
+    == [:request("a", :commit(none)), :request("b", :commit(1)), :request("c", :abort)]
+  expect parse("flush\nflush 1\nflush 0 3\nfail 1\ndump", 2)
+    == [:flush_all, :flush(1, none), :flush(0, 3), :fail_log(1), :dump]
+}
+
+test "blank lines and comments are passed over, but still counted" {
+  expect parse("# first\r\n\r\n  dump\t# last\r\n", 1) == [:dump]
+  expect parse("# first\n\ndumb\n", 1) fails Mistake { line_number: 3, problem: :unknown_step }
+}
+
+test "each mistake is named" {
+  expect problem_in([0xFF]) == :not_utf8
+  expect problem_in("ann: put x \u{1b}[2J") == :control_character
+  expect problem_in(": get x") == :unknown_step
+  expect problem_in("ann:") == :unknown_request
+  expect problem_in("ann: put x") == :unknown_request
+  expect problem_in("ann: add x 9223372036854775808") == :bad_amount
+  expect problem_in("flush 0 -1") == :bad_count
+  expect problem_in(each("flush 2", "fail -1", "ann: commit 99999999999999999999")) == :no_such_log
+}
