@@ -104,7 +104,7 @@ test "a cascade reaches open transactions, whether they hold a lock or wait for 
 
   expect engine.replies() == [
     ("ann", first_is_lost),
-    ("bob", :withdrawn("x")),
+    ("bob", :withheld("x")),
     ("bob", first_is_lost),
     ("cat", :value("x", "10")),
   ]

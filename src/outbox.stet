@@ -4,7 +4,7 @@ import ./locks { SessionId }
 
 pub type Answer =
   | value(key: Text, value: Text?)
-  | withdrawn(key: Text)      // The value that was read depended on a lost commit.
+  | withheld(key: Text)       // The value that was read depended on a lost commit.
   | committed(CommitNumber?)  // A transaction that wrote nothing has no number.
   | aborted(AbortReason)
 
@@ -31,7 +31,7 @@ pub type Reply {
 // A reply either rests on durable work, or says only that lost work has been taken back.
 pub spec fn Reply.is_final(self, horizon: Horizon) -> Bool {
   horizon.covers(@needs)
-    or (horizon.rules_out(@needs) and @answer is :withdrawn(_) | :aborted(:lost(_)))
+    or (horizon.rules_out(@needs) and @answer is :withheld(_) | :aborted(:lost(_)))
 }
 
 type Decision = send(Reply) | wait_for(CommitNumber)
@@ -49,7 +49,7 @@ fn release(draft: Draft, horizon: Horizon) -> Decision {
     :waiting(cause) => return :wait_for(cause.commit)
     :durable => draft.answer
     :lost(cause) => if draft.answer is :value(key, _) {
-      :withdrawn(key)
+      :withheld(key)
     } else {
       :aborted(:lost(cause))
     }
