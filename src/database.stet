@@ -11,6 +11,11 @@ pub type Notice =
   | recovered(Report)
   | disk_error(LogNumber, io.Error)
   | already_failed(LogNumber)
+  | cut_off(LogNumber, written: List<CommitNumber>, unwritten: List<CommitNumber>)
+  | killed(unanswered_sessions: List<Text>)
+
+// How far a log has got when a kill comes: this many queued commits, and perhaps half of the next.
+pub data Cut { whole_commits: Size, tears_next: Bool = false }
 
 // All that a kill would lose.
 type Run { generation: Size, engine: Engine, logs: List<LogFile> }
@@ -27,14 +32,16 @@ pub type Database {
 pub fn Database.open(folder: Path, log_count: LogCount) -> Database {
   io.make_folders(folder)
   lock = io.lock("{folder}/", wait: 0s)
-  (run, report) = start(folder, log_count)
+  (run, report) = start(folder, log_count, last_commit: 0)
   Database { folder, lock, run, notices: [:recovered(report)] }
 }
 
-fn start(folder: Path, log_count: LogCount) -> (Run, Report) {
+// `last_commit` is the highest number that the caller knows of, though the files may have lost it.
+fn start(folder: Path, log_count: LogCount, last_commit: CommitNumber) -> (Run, Report) {
   var (state, report) = storage.recover(folder)
   state.generation += 1
   state.log_count = log_count
+  state.last_commit = max(state.last_commit, last_commit)
   logs = storage.begin_generation(folder, state)
 
   engine = Engine.new(take state.rows, log_count, state.last_commit)
@@ -108,6 +115,34 @@ pub fn Database.fail_log(edit self, log: LogNumber) {
 fn Database.give_up(edit self, log: LogNumber) {
   @run.logs[log].seal(@folder)
   @run.engine.mark_failed(log)
+}
+
+// Acts out a kill in the middle of the logs' writes, and then recovers from the files alone. A log
+// that has no cut writes nothing more.
+pub fn Database.kill(edit self, cuts: Map<LogNumber, Cut>) {
+  for log in 0..@run.logs.size { @cut_off(log, cuts.get(log) else Cut { whole_commits: 0 }) }
+  @note(:killed(@run.engine.unanswered_sessions()))
+
+  (run, report) = start(@folder, @run.logs.size, @run.engine.last_commit)
+  @run = run
+  @note(:recovered(report))
+}
+
+fn Database.cut_off(edit self, log: LogNumber, cut: Cut) {
+  commits = @queued(log, none)
+  if commits.is_empty() { return }
+
+  file = @run.logs[log]
+  whole = commits.first_items(cut.whole_commits)
+  rest = commits[whole.size..]
+  var framed = file.encode(whole)
+  if cut.tears_next {
+    next = file.encode(rest.first_items(1))
+    framed.extend(next[..next.size / 2])
+  }
+
+  file.write_without_sync(framed)
+  @note(:cut_off(log, whole.map(commit => commit.number), rest.map(commit => commit.number)))
 }
 
 // Aborts the open transactions and flushes the rest, so that every session has all its replies.

@@ -56,6 +56,17 @@ pub fn Engine.take_events(edit self) -> List<Event> { replace(edit @events, []) 
 
 pub fn Engine.durable_rows(self) -> Rows { @versions.durable_rows(@horizon) }
 
+// The sessions that haven't been told how one of their transactions ended.
+pub fn Engine.unanswered_sessions(self) -> List<Text> {
+  var names = List<Text>()
+  for id in 0..@sessions.size {
+    is_open = @sessions.value_at(id).activity is :open(_)
+    if is_open or @outbox.is_holding(id) { names.push(@name(id)) }
+  }
+
+  names
+}
+
 pub fn Engine.submit(edit self, session: Str, take request: Request) {
   id = @sessions.position_or_insert(session, Session {})
   @sessions.value_at(id).backlog.push_back(request)

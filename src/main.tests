@@ -86,6 +86,52 @@ test "a failed log cascades, and the end of a script settles what's left" with s
   })
 }
 
+test "recovery discards a flushed commit whose source was torn, and for good" with scenarios {
+  with_tool(
+    () => expect_output(
+      """
+        ann: put x 1
+        ann: commit 0
+        bob: put y 2
+        bob: commit 0
+        cat: delete y
+        cat: put z 3
+        cat: commit 1
+        flush 1
+        kill 0:1+
+        dan: put y 4
+        dan: commit 0
+        flush
+        kill
+        dump
+        """,
+      """
+          ann queues #1 in log 0 and unlocks
+          ann's outcome is held for #1
+          bob queues #2 in log 0 and unlocks
+          bob's outcome is held for #2
+          cat overwrites y from #2, which could still be lost
+          cat queues #3 in log 1 and unlocks
+          cat's outcome is held for #2, #3
+          log 1 flushes #3
+          log 0 is cut off, having written #1 and lost #2
+          the engine is killed, with no answer for ann, bob, cat
+          recovery finds a torn record in log 0
+          recovery keeps #1 (ann)
+          recovery discards #3 (cat), which depended on the lost #2
+          dan queues #4 in log 0 and unlocks
+          dan's outcome is held for #4
+          log 0 flushes #4
+        dan <- committed #4
+          the engine is killed
+          recovery keeps #4 (dan)
+        durable: x = 1
+        durable: y = 4
+        """,
+    )
+  )
+}
+
 test "a script with a mistake does nothing" with scenarios {
   with_tool(() => {
     expect run_command("db --logs 1", input: "ann: put x 1\nann: commit\nflush 0 all")

@@ -68,6 +68,8 @@ pub type Outbox {
 
 pub fn Outbox.new() -> Outbox { Outbox {} }
 
+pub fn Outbox.is_holding(self, session: SessionId) -> Bool { @held.has(session) }
+
 // Returns the reply if it can go at once, and otherwise holds it.
 pub fn Outbox.post(
   edit self,

@@ -1,4 +1,5 @@
 // Reads a script, which has one step on each line. README.md lists the steps.
+import ./database { Cut }
 import ./durability { LogNumber }
 import ./engine { LogCount, Request }
 
@@ -7,15 +8,17 @@ pub type Step =
   | flush_all
   | flush(LogNumber, limit: Size?)
   | fail_log(LogNumber)
+  | kill(Map<LogNumber, Cut>)
   | dump
 
 pub table Problem   | message: Str {
   not_utf8          | "the line isn't UTF-8"
   control_character | "the line has a control character"
-  unknown_step      | "expected `SESSION: REQUEST`, `flush [LOG [COUNT]]`, `fail LOG` or `dump`"
+  unknown_step      | "expected `SESSION: REQUEST`, `flush [LOG [COUNT]]`, `fail LOG`, `kill [LOG:COUNT[+]]...` or `dump`"
   unknown_request   | "expected `get KEY`, `put KEY VALUE`, `add KEY NUMBER`, `delete KEY`, `commit [LOG]` or `abort`"
   bad_amount        | "the amount must be a whole number that fits in 64 bits"
   bad_count         | "the count must be a whole number, from 0"
+  bad_cut           | "expected LOG:COUNT or LOG:COUNT+, at most once for each log"
   no_such_log       | "there's no such log (they're numbered from 0, and --logs says how many)"
 }
 
@@ -52,6 +55,7 @@ fn parse_line(line: [u8], log_count: LogCount) -> Step? {
     ["flush", log] => :flush(parse_log(log, log_count), none)
     ["flush", log, count] => :flush(parse_log(log, log_count), parse_count(count))
     ["fail", log] => :fail_log(parse_log(log, log_count))
+    ["kill", ..] => :kill(parse_cuts(words[1..], log_count))
     ["dump"] => :dump
     else => fail Problem.unknown_step
   }
@@ -68,6 +72,21 @@ fn parse_request(words: [Str], log_count: LogCount) -> Request {
     ["abort"] => :abort
     else => fail Problem.unknown_request
   }
+}
+
+fn parse_cuts(words: [Str], log_count: LogCount) -> Map<LogNumber, Cut> {
+  var cuts = Map<LogNumber, Cut>()
+  for word in words {
+    (log, some(count)) = word.cut(':') else fail Problem.bad_cut
+    cut = Cut {
+      whole_commits: parse_count(count.trim_suffix("+")),
+      tears_next: count.ends_with("+"),
+    }
+
+    if cuts.put(parse_log(log, log_count), cut) is not none { fail Problem.bad_cut }
+  }
+
+  cuts
 }
 
 fn parse_log(word: Str, log_count: LogCount) -> LogNumber {

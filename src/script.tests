@@ -16,6 +16,14 @@ test "each kind of step is read" {
     == [:flush_all, :flush(1, none), :flush(0, 3), :fail_log(1), :dump]
 }
 
+test "a kill says how far each log gets" {
+  cuts: Map<LogNumber, Cut> =
+    Map.of_pairs([(1, Cut { whole_commits: 2 }), (0, Cut { whole_commits: 0, tears_next: true })])
+  expect parse("kill\nkill 1:2 0:0+", 2) == [:kill(Map()), :kill(cuts)]
+  expect problem_in(each("kill 1", "kill 1:1 1:2")) == :bad_cut
+  expect problem_in(each("kill 1:", "kill 1:1++")) == :bad_count
+}
+
 test "blank lines and comments are passed over, but still counted" {
   expect parse("# first\r\n\r\n  dump\t# last\r\n", 1) == [:dump]
   expect parse("# first\n\ndumb\n", 1) fails Mistake { line_number: 3, problem: :unknown_step }
