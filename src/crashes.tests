@@ -1,0 +1,132 @@
+// Runs the real main on sessions that fight over three counters, and checks what they were told
+// against what's in the database afterwards.
+import random
+import server/scenarios { run_command }
+import ./main
+
+const counters: List<Text> = ["a", "b", "c"]
+
+// Each session runs one transaction. A reader gets every counter. A writer adds 1 to two of them,
+// and puts a row under its own name, which shows whether it was kept.
+data Client { name: Text, adds_to: List<Text>, lines: List<Text> }
+
+fn new_client(edit rng: random.Rng, name: Str) -> Client {
+  var order = copy counters
+  rng.shuffle(edit order)
+  if rng.below(3) == 0 {
+    return Client { name, adds_to: [], lines: order.map(key => "get {key}") + ["commit"] }
+  }
+
+  var lines = List<Text>()
+  if rng.below(3) == 0 { lines.push("get {order[0]}") }  // Its lock then has to be upgraded.
+  lines.append(["add {order[0]} 1", "add {order[1]} 1", "put {name} kept", "commit {rng.below(3)}"])
+  Client { name, adds_to: copy order[..2], lines }
+}
+
+// Interleaves three clients at a time with flushes, failures and perhaps kills.
+fn new_script(edit rng: random.Rng, clients: [Client], has_kills: Bool) -> Text {
+  var script = "", unsent = copy clients
+  while not unsent.is_empty() {
+    at = rng.below(min(unsent.size, 3))
+    script.add("{unsent[at].name}: {unsent[at].lines.remove(0)}\n")
+    if unsent[at].lines.is_empty() { _ = unsent.remove(at) }
+
+    match rng.below(60) {
+      0..=7 => script.add("flush {rng.below(3)} {1 + rng.below(3)}\n")
+      8 => script.add("fail {rng.below(3)}\n")
+      9 if has_kills => {
+        script.add("kill 0:{rng.below(3)}+ 1:{rng.below(3)} 2:{rng.below(3)}\n")
+        unsent.remove_range(0, min(unsent.size, 3))  // These may be in the middle of a transaction.
+      }
+      else => {}
+    }
+  }
+
+  script
+}
+
+fn replies_to(client: Client, output: Str) -> List<Str> {
+  output.lines().filter_map(line => line.strip_prefix("{client.name} <- "))
+}
+
+fn parse_row(text: Str) -> (Text, Text)? {
+  (key, value) = text.cut_text(" = ")
+  (key, try value)
+}
+
+fn number(text: Str) -> Int { text.to_int() else panic("a counter holds a number") }
+
+fn check_promises(clients: [Client], output: Str) {
+  dump = run_command("db", input: "dump")
+  expect dump.exit_code == 0
+  rows = Map.of_pairs(
+    dump.stdout.lines().filter_map(line => parse_row(try line.strip_prefix("durable: ")))
+  )
+  for key in counters {
+    expect number(rows.get(key) else "0")
+      == clients.count(client => rows.has(client.name) and client.adds_to.has(key))
+  }
+
+  var sums_seen = Set<(Text, Int)>()
+  for client in clients {
+    replies = replies_to(client, output)
+    is_committed = replies.any(reply => reply.starts_with("committed"))
+    if is_committed and not client.adds_to.is_empty() { expect rows.has(client.name) }
+    if replies.any(reply => reply.starts_with("aborted")) { expect not rows.has(client.name) }
+
+    // Counters only grow, so a value above the final one was read from work that vanished.
+    values = replies.filter_map(reply => parse_row(reply)).map(((key, text)) => (key, number(text)))
+    for (key, value) in values {
+      own_unkept_add = client.adds_to.has(key) and not rows.has(client.name)
+      expect value <= number(rows.get(key) else "0") + Int(own_unkept_add)
+    }
+
+    // No reader sees half of a writer's work, and no two writers build on the same value.
+    if is_committed and client.adds_to.is_empty() { expect values.sum(value => value.1) % 2 == 0 }
+    if is_committed and not client.adds_to.is_empty() {
+      for value in values.last_items(2) { expect sums_seen.add(value) }
+    }
+  }
+}
+
+fn new_clients(edit rng: random.Rng, count: Size) -> List<Client> {
+  List.filled_by(count, at => new_client(edit rng, "s{at}"))
+}
+
+test "sessions that contend, deadlock and lose logs are told only the truth" (
+  seed: u32,
+  has_kills: Bool,
+) with scenarios {
+  var rng = random.new(seed)
+  clients = new_clients(edit rng, 20)
+  script = new_script(edit rng, clients, has_kills)
+  scenarios.run(main.main, autostart: false, () => {
+    result = run_command("db --logs 3", input: script)
+    expect result.exit_code == 0
+    check_promises(clients, result.stdout)
+    if has_kills { return }
+    for client in clients {
+      replies = replies_to(client, result.stdout)
+      expect replies.count(reply => reply.starts_with("committed") or reply.starts_with("aborted"))
+        == 1
+    }
+  })
+}
+
+// Two runs, so that a fault can also land in the recovery from an earlier one.
+test "real kills, power cuts and disk errors break no promise" with scenarios {
+  var rng = random.new(each(0..4))
+  clients = new_clients(edit rng, 12)
+  scripts = [clients[..8], clients[8..]].map(group => new_script(edit rng, group, has_kills: true))
+  scenarios.run(main.main, autostart: false, () => {
+    var output = ""
+    simulate(
+      () => for script in scripts {
+        output.add("{run_command("db --logs 3", input: script).stdout}\n")
+      }
+    )
+
+    scenarios.power_loss()
+    check_promises(clients, output)
+  })
+}
