@@ -120,3 +120,16 @@ test "a commit needs a working log" {
   expect engine.replies().map(reply => reply.1)
     == [:aborted(:log_failed(0)), :aborted(:no_working_log), :value("x", none), :committed(none)]
 }
+
+test "a waiting session that's aborted by a cascade goes straight on to its next transaction" {
+  var engine = Engine.new(Rows(), 2)
+  engine.write("ann", "x", :put("1"), 0)
+  engine.submit("cat", :access("y", :put("2")))
+  engine.submit("bob", :access("x", :delete))
+  engine.write("bob", "y", :put("3"), 1)
+  engine.submit("bob", :access("x", :get))
+  engine.mark_failed(0)
+
+  expect engine.replies()
+    == [("ann", first_is_lost), ("bob", first_is_lost), ("bob", :value("x", none))]
+}
