@@ -1,4 +1,5 @@
 // Shared and exclusive locks on keys, granted in the order in which they were asked for.
+import sorted { SortedMap }
 
 pub type SessionId = Size
 pub type Mode = reading | writing
@@ -6,7 +7,15 @@ pub type Outcome = granted | queued | deadlock
 
 data Waiter { session: SessionId, mode: Mode }
 
-type Lock { mode: Mode = :reading, holders: Set<SessionId> = Set(), queue: Deque<Waiter> = Deque() }
+// A queue is sorted by ticket, so that a cascade can take many waiters out of the middle quickly.
+type Ticket = Int
+data Place { key: Text, ticket: Ticket }
+
+type Lock {
+  mode: Mode = :reading,
+  holders: Set<SessionId> = Set(),
+  queue: SortedMap<Ticket, Waiter> = SortedMap(),
+}
   // A writer never shares its lock.
   claim @mode is :reading or @holders.size <= 1
 
@@ -32,12 +41,13 @@ fn Lock.try_grant(edit self, waiter: Waiter) -> Bool {
 pub type Locks {
   by_key: Map<Text, Lock> = Map(),
   held_keys: Map<SessionId, Set<Text>> = Map(),
-  awaited_key: Map<SessionId, Text> = Map(),
+  places: Map<SessionId, Place> = Map(),
+  last_ticket: Ticket = 0,
 }
 
 pub fn Locks.new() -> Locks { Locks {} }
 
-pub fn Locks.is_waiting(self, session: SessionId) -> Bool { @awaited_key.has(session) }
+pub fn Locks.is_waiting(self, session: SessionId) -> Bool { @places.has(session) }
 
 // A session that's queued is granted the lock by a later `release_all`.
 pub fn Locks.acquire(edit self, session: SessionId, key: Str, mode: Mode) -> Outcome {
@@ -54,20 +64,25 @@ pub fn Locks.acquire(edit self, session: SessionId, key: Str, mode: Mode) -> Out
   if @would_deadlock(session, key) { return :deadlock }
 
   // A reader that turns writer goes first, since the whole queue is already waiting for it.
-  edit queue = @by_key[key].queue
-  if is_holder { queue.push_front(waiter) } else { queue.push_back(waiter) }
-  @awaited_key[session] = key
+  @last_ticket += 1
+  ticket = if is_holder { -@last_ticket } else { @last_ticket }
+  _ = @by_key[key].queue.put(ticket, waiter)
+  @places[session] = Place { key, ticket }
   :queued
 }
 
 // Whoever waits for a key is waiting for all of its other holders, directly or through the waiters
 // ahead. So the search only has to follow holders.
 fn Locks.would_deadlock(self, session: SessionId, wanted: Str) -> Bool {
+  // Most waiters hold nobody up, and this spares them a search through a crowd.
+  held = @held_keys.get(session) else return false
+  if held.all(key => @by_key[key].queue.is_empty()) { return false }
+
   var to_visit = @by_key[wanted].holders.keys(), visited_keys = Set<Text>()
   to_visit.retain(holder => holder != session)
   while to_visit.pop() is some(holder) {
     if holder == session { return true }
-    key = @awaited_key.get(holder) else continue
+    key = @places.get(holder)?.key else continue
     if visited_keys.add(key) { to_visit.append(@by_key[key].holders.keys()) }
   }
 
@@ -77,18 +92,18 @@ fn Locks.would_deadlock(self, session: SessionId, wanted: Str) -> Bool {
 // Gives up the session's locks and its place in a queue. Returns the sessions that stop waiting.
 pub fn Locks.release_all(edit self, session: SessionId) -> List<SessionId> {
   var keys = @held_keys.swap_remove(session) else Set()
-  if @awaited_key.swap_remove(session) is some(key) {
-    @by_key[key].queue.retain(waiter => waiter.session != session)
-    keys.add(key)
+  if @places.swap_remove(session) is some(place) {
+    _ = @by_key[place.key].queue.remove(place.ticket)
+    keys.add(place.key)
   }
 
   var granted = List<SessionId>()
   for key in keys {
     edit lock = @by_key[key]
     lock.holders.swap_remove(session)
-    while lock.queue.first() is some(waiter) and lock.try_grant(waiter) {
-      lock.queue.pop_front()
-      @awaited_key.swap_remove(waiter.session)
+    while lock.queue.first()?.value is some(waiter) and lock.try_grant(waiter) {
+      _ = lock.queue.pop_first()
+      @places.swap_remove(waiter.session)
       @held_keys.get_or_insert(waiter.session, Set()).add(key)
       granted.push(waiter.session)
     }

@@ -75,5 +75,5 @@ test "grants never conflict, and nobody waits forever" (moves: List<Move>) {
     }
   }
 
-  expect locks.by_key.is_empty() and locks.held_keys.is_empty() and locks.awaited_key.is_empty()
+  expect locks.by_key.is_empty() and locks.held_keys.is_empty() and locks.places.is_empty()
 }

@@ -1,0 +1,33 @@
+#!/bin/sh
+# Runs scripts that would take minutes if any step's cost grew with the number of waiters or commits.
+set -eu
+
+# Runs the script that an awk program prints, and counts the output lines that match a pattern.
+expect_lines() {
+  rm -rf db
+  awk "BEGIN { $3 }" > script
+  timeout 50 "$PROGRAM" db script > out
+  found=$(grep -c -- "$2" out)
+  [ "$found" = "$1" ] || { echo "expected $1 lines with '$2', but got $found"; exit 1; }
+}
+
+# A million commits on one key, of which a kill cuts off the last 400,000.
+expect_lines 1 '^durable: x = 600000$' '
+  for (i = 0; i < 1000000; i++) print "s: add x 1\ns: commit " i % 2
+  print "flush 1\nkill 0:300000+\ndump"'
+
+# A chain of sessions that each wait for the one before.
+expect_lines 100000 '<- committed' '
+  for (i = 1; i <= 100000; i++) print "s" i ": put k" i " 1\ns" i ": put k" i - 1 " 1"
+  for (i = 100000; i >= 1; i--) print "s" i ": commit"'
+
+# A crowd of writers behind a crowd of readers.
+expect_lines 200000 '<- aborted: rolled back' '
+  for (i = 0; i < 100000; i++) print "r" i ": get x"
+  for (i = 0; i < 100000; i++) print "w" i ": put x 1"'
+
+# A cascade through a long lock queue.
+expect_lines 100001 '<- aborted: #1 was lost' '
+  print "a: put y 1\na: commit 0\nb: put x 1"
+  for (i = 0; i < 100000; i++) print "s" i ": get y\ns" i ": put x 1"
+  print "fail 0"'
