@@ -8,6 +8,16 @@ import ./script { Step }
 import ./storage
 import ./transcript
 
+// The engine only takes commits for durable once their sync has succeeded, and only takes them for
+// lost once their log's seal has been saved.
+claim before engine.Engine.mark_flushed(_, _, _) inside Database.flush {
+  storage.LogFile.flush returned _ and io.File.sync returned _
+}
+
+claim before engine.Engine.mark_failed(_, _) inside Database.give_up {
+  storage.LogFile.seal returned _ and io.save returned _
+}
+
 const output_buffer_size = 64 * 1024
 
 // Runs a script of transactions, flushes and failures on the database in FOLDER.
