@@ -17,3 +17,31 @@
 5. I never wait for a lock because of the disk, and the transactions that are kept still act as if
    they had run one at a time.
 6. A failed log aborts only the transactions that it held and those that depend on them.
+
+## Other rules
+- The whole script is read first, and one with a mistake does nothing. A word can't hold a control
+  character.
+- Each `get` and `add` that runs gets one reply, and each transaction one outcome, unless a kill comes
+  first. A value that depended on a lost commit is answered with `KEY is withheld`.
+- A session's requests run in order, and its replies come in order. So a durable commit's reply can
+  wait behind an earlier one. Being in one session doesn't make two transactions depend on each other.
+- Overwriting what somebody only read makes no dependency. So `dump`, which shows what a kill would
+  leave and takes no locks, may show a commit without an earlier one that read its key.
+- Locks are granted first come, first served, except that a reader that turns writer goes first. The
+  session whose request would close a deadlock is the one that's aborted.
+- An `add` to a word, or one that overflows, aborts its transaction, and so does a commit to a failed
+  log. After an abort that it didn't ask for, a session skips requests through its next `commit` or
+  `abort`.
+- A kill ends every session. A name that's used after it starts a new transaction.
+- A commit that a cascade aborted stays in its own log's queue, and counts toward a COUNT. A COUNT
+  that's larger than the queue means all of it.
+- Recovery may keep a commit that was never acknowledged. Only a new process may reuse the number of a
+  commit, and only of one that left no whole record.
+- A real disk error in a flush fails that log as `fail` does, and the script goes on, but exits with 1.
+- A damaged checkpoint, seal or log, or a missing log, is refused and left as it is. The exception is
+  damage to an unsealed log's last flush, or the loss of its end, which looks just like a crash. The
+  disk is trusted not to spoil synced bytes while it appends to the same sector.
+- One process has a database at a time, and a second is refused at once. `--logs` may differ between
+  runs.
+- The rows and the script have to fit in memory. Each start, `kill` and normal end rewrites the
+  checkpoint and empties the logs, and nothing else does.
