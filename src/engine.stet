@@ -6,7 +6,7 @@ import ./outbox { AbortReason, Answer, Outbox, Reply }
 import ./transaction { Commit, Operation, Transaction }
 import ./versions { Rows, Version, Versions }
 
-pub type LogCount = Size where it >= 1
+pub type LogCount = Int where 1 <= it <= 1 << 56  // A Size, but not 0.
 
 // A commit that names no log goes to the working one with the shortest queue.
 pub type Request = access(key: Text, Operation) | commit(LogNumber?) | abort
