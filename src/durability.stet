@@ -48,14 +48,7 @@ pub fn Needs.add_all(edit self, other: Needs) {
     @newest_in(log) == max((old self).newest_in(log), other.newest_in(log))
   }
 
-  for log, commit in other.newest_by_log {
-    invariant every each: LogNumber {
-      @newest_in(each)
-        == max((old self).newest_in(each), if each < log { other.newest_in(each) } else { 0 })
-    }
-
-    @add(log, commit)
-  }
+  for log, commit in other.newest_by_log { @add(log, commit) }
 }
 
 pub data Dependency { log: LogNumber, commit: CommitNumber }

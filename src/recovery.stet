@@ -29,12 +29,6 @@ fn horizon_of(logs: [List<Commit>]) -> Horizon {
 
   var horizon = Horizon.new()
   for log, commits in logs {
-    invariant every each: LogNumber {
-      horizon.flushed_to(each) == if each < log { last_found(logs, each) } else { 0 }
-    }
-
-    invariant every each: LogNumber { not horizon.has_ended(each) }
-
     if commits.last() is some(commit) { horizon.advance(log, commit.number) }
   }
 
