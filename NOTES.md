@@ -29,6 +29,8 @@
   leave and takes no locks, may show a commit without an earlier one that read its key.
 - Locks are granted first come, first served, except that a reader that turns writer goes first. The
   session whose request would close a deadlock is the one that's aborted.
+- When a transaction ends, those that waited for it run in the order in which it took their keys. A
+  cascade goes through the sessions in the order in which they first appeared.
 - An `add` to a word, or one that overflows, aborts its transaction, and so does a commit to a failed
   log. After an abort that it didn't ask for, a session skips requests through its next `commit` or
   `abort`.

@@ -1,20 +1,26 @@
-// Compares the database with a slow model of SPEC.md, which keeps the whole dependency graph. The
-// model has no lock queues, so a request that would have to wait is left out. crashes.tests has
-// those.
+// Compares the database with a slow model of SPEC.md and NOTES.md, which keeps the whole graph of
+// dependencies, and the whole graph of who waits for whom.
 import random
 import system { FakeDisk }
 import ./database { Cut, Database }
+import ./engine { Request }
 import ./outbox { Answer }
 import ./transaction { Operation }
 
 with Fs, Disk, FileInfo, FileControl = FakeDisk.new()
 
-const names: List<Text> = ["ann", "bob", "cat"]
+const names: List<Text> = ["ann", "bob", "cat", "dan"]
 const keys: List<Text> = ["w", "x", "y", "z"]
 const log_count = 3
 
-// `sources` are the commits whose writes it read or overwrote.
-data Work { sources: Set<Int> = Set(), reads: Set<Text> = Set(), writes: Map<Text, Text?> = Map() }
+data Work {
+  sources: Set<Int> = Set(),       // The commits whose writes it read or overwrote.
+  found: Map<Text, Int?> = Map(),  // The one that it found first at each key.
+  locks: Map<Text, Bool> = Map(),  // True for a key that it holds for writing.
+  writes: Map<Text, Text?> = Map(),
+}
+
+data Wait { name: Text, key: Text, is_write: Bool }
 type Place = queued | in_file | gone
 data Logged { log: Int, work: Work, place: Place = :queued }
 data Owed { answer: Text, if_lost: Text, sources: Set<Int> }
@@ -26,6 +32,10 @@ data Model {
   skipping: Set<Text> = Set(),
   owed: Map<Text, List<Owed>> = Map(),
   failed_logs: Set<Int> = Set(),
+  backlogs: Map<Text, List<Request>> = Map(),
+  waits: List<Wait> = [],  // For all keys, first in line first.
+  runnable: List<Text> = [],
+  blocked: List<(Text, Text)> = [],  // Who has had to wait for which key, since the last check.
 }
 
 fn Model.durable(self) -> Set<Int> {
@@ -57,27 +67,121 @@ fn Model.rows(self) -> Map<Text, Text> {
   rows
 }
 
-fn Model.would_wait(self, name: Str, key: Str, operation: Operation) -> Bool {
-  @open.any((other, work) => {
-    other != name and (work.writes.has(key) or (operation != :get and work.reads.has(key)))
-  })
+// The sessions that hold the key in a way that conflicts, or are ahead in the line for it.
+fn Model.blockers(self, at: Int) -> List<Text> {
+  wait = @waits[at]
+  var blockers = @waits[..at].filter(ahead => ahead.key == wait.key).map(ahead => ahead.name)
+  for name, work in @open {
+    holds_for_writing = work.locks.get(wait.key) else continue
+    if name != wait.name and (holds_for_writing or wait.is_write) { blockers.push(name) }
+  }
+
+  blockers
 }
 
-fn Model.access(edit self, name: Str, key: Str, operation: Operation) {
-  if @skipping.has(name) { return }
-  var work = @open.get(name) else Work {}, value: Text? = none, source: Int? = none
-  lost = @lost()
-  for at, commit in @commits {
-    if not lost.has(at + 1) and commit.work.writes.get(key) is some(written) {
-      value = written
-      source = at + 1
+fn Model.place_in_line(self, name: Str) -> Int? { @waits.find_where(wait => wait.name == name) }
+
+fn Model.waits_for_itself(self, name: Str) -> Bool {
+  var reached = Set<Text>()
+  for _ in names {
+    for at, wait in @waits {
+      if wait.name == name or reached.has(wait.name) { reached.extend(@blockers(at)) }
     }
   }
 
+  reached.has(name)
+}
+
+fn Model.grant(edit self, at: Int) {
+  wait = @waits.remove(at)
+  edit holds_for_writing = @open[wait.name].locks.get_or_insert(wait.key, false)
+  if wait.is_write { holds_for_writing = true }
+}
+
+// Ends the transaction, and hands its keys on, whatever the disk has done.
+fn Model.unlock(edit self, name: Str) -> Work {
+  work = @open.swap_remove(name) else panic("it's open")
+  var freed = work.locks.keys()
+  if @place_in_line(name) is some(at) { freed.push(@waits.remove(at).key) }
+  for key in freed {
+    while @waits.find_where(wait => wait.key == key) is some(at) and @blockers(at).is_empty() {
+      @runnable.push(@waits[at].name)
+      @grant(at)
+    }
+  }
+
+  work
+}
+
+fn Model.submit(edit self, name: Str, request: Request) {
+  @backlogs.get_or_insert(name, []).push(request)
+  @runnable.push(name)
+  @run_sessions()
+}
+
+fn Model.run_sessions(edit self) {
+  while not @runnable.is_empty() {
+    name = @runnable.remove(0)
+    while @place_in_line(name) is none and not @backlogs[name].is_empty() {
+      @run(name, @backlogs[name][0])
+      if @place_in_line(name) is none { _ = @backlogs[name].remove(0) }
+    }
+  }
+}
+
+fn Model.run(edit self, name: Str, request: Request) {
+  if @skipping.has(name) {
+    if request is not :access(_, _) { @skipping.swap_remove(name) }
+    return
+  }
+
+  if not @open.has(name) { @open[name] = Work {} }
+  match request {
+    :access(key, operation) => @lock_and_access(name, key, operation)
+    :commit(log) => @commit(name, log else panic("each commit names its log"))
+    :abort => @abort(name, "aborted")
+  }
+}
+
+fn Model.lock_and_access(edit self, name: Str, key: Str, operation: Operation) {
+  at = if @open[name].locks.has(key) { 0 } else { @waits.size }
+  @waits.insert(at, Wait { name, key, is_write: operation != :get })
+  if @blockers(at).is_empty() {
+    @grant(at)
+    @access(name, key, operation)
+  } else if @waits_for_itself(name) {
+    _ = @waits.remove(at)
+    @abort(name, "deadlock")
+    @skipping.add(name)
+  } else {
+    @blocked.push((name, key))
+  }
+}
+
+// The newest commit that wrote the key and isn't lost.
+fn Model.last_writer(self, key: Str) -> Int? {
+  lost = @lost()
+  for at, commit in reverse @commits {
+    if commit.work.writes.has(key) and not lost.has(at + 1) { return at + 1 }
+  }
+
+  none
+}
+
+fn Model.access(edit self, name: Str, key: Str, operation: Operation) {
+  source = @last_writer(key)
+  var value: Text? = if source is some(number) {
+    @commits[number - 1].work.writes[key]
+  } else {
+    none
+  }
+
+  edit work = @open[name]
+  if not work.found.has(key) { work.found[key] = source }
   if source is some(number) { work.sources.add(number) }
   if work.writes.get(key) is some(own) { value = own }
   match operation {
-    :get => work.reads.add(key)
+    :get => {}
     :put(text) => work.writes[key] = text
     :delete => work.writes[key] = none
     :add(amount) => {
@@ -93,24 +197,30 @@ fn Model.access(edit self, name: Str, key: Str, operation: Operation) {
       sources: work.sources,
     })
   }
-
-  @open[name] = work
 }
 
-// Commits in the log, or aborts if there's none.
-fn Model.finish(edit self, name: Str, log: Int?) {
-  if @skipping.swap_remove(name) { return }
-  work = @open.swap_remove(name) else Work {}
-  var sources = work.sources, answer = "aborted"
-  if log is not none and work.writes.is_empty() {
-    answer = "committed 0"
-  } else if log is some(chosen) and not @failed_logs.has(chosen) {
-    @commits.push(Logged { log: chosen, work })
-    sources.add(@commits.size)
-    answer = "committed {@commits.size}"
-  }
-
+fn Model.owe_outcome(edit self, name: Str, answer: Str, sources: Set<Int>) {
   @owed.get_or_insert(name, []).push(Owed { answer, if_lost: "cascaded", sources })
+}
+
+fn Model.abort(edit self, name: Str, answer: Str) {
+  work = @unlock(name)
+  @owe_outcome(name, answer, work.sources)
+}
+
+fn Model.commit(edit self, name: Str, log: Int) {
+  // Whatever the rules for locks are, it has to be as if the whole transaction ran at this instant.
+  expect @open[name].found.all((key, source) => @last_writer(key) == source)
+
+  work = @unlock(name)
+  if work.writes.is_empty() {
+    @owe_outcome(name, "committed 0", work.sources)
+  } else if @failed_logs.has(log) {
+    @owe_outcome(name, "aborted", work.sources)
+  } else {
+    @commits.push(Logged { log, work })
+    @owe_outcome(name, "committed {@commits.size}", work.sources.union(Set.of([@commits.size])))
+  }
 }
 
 fn Model.move_queued(edit self, log: Int, count: Int, to: Place) {
@@ -126,12 +236,15 @@ fn Model.move_queued(edit self, log: Int, count: Int, to: Place) {
 fn Model.fail_log(edit self, log: Int) {
   @failed_logs.add(log)
   @move_queued(log, @commits.size, :gone)
-  for name in names {
+  for name in @backlogs.keys() {
     if @open.get(name) is some(work) and @lost().has_any(work.sources) {
-      @finish(name, none)
+      @abort(name, "cascaded")
       @skipping.add(name)
+      @runnable.push(name)
     }
   }
+
+  @run_sessions()
 }
 
 // Returns each commit that recovery finds, and whether it's kept.
@@ -166,7 +279,20 @@ fn summary(answer: Answer) -> Text {
     :withheld(key) => "{key} withheld"
     :committed(number) => "committed {number else 0}"
     :aborted(:lost(_)) => "cascaded"
+    :aborted(:deadlock) => "deadlock"
     :aborted(_) => "aborted"
+  }
+}
+
+fn random_request(edit rng: random.Rng) -> Request {
+  key = keys[rng.below(keys.size)]
+  match rng.below(28) {
+    0..=7 => :access(key, :get)
+    8..=11 => :access(key, :add(1))
+    12..=15 => :access(key, :put("{rng.below(99)}"))
+    16..=17 => :access(key, :delete)
+    18 => :abort
+    else => :commit(rng.below(log_count))
   }
 }
 
@@ -176,24 +302,13 @@ fn take_step(
   edit model: Model,
   edit database: Database,
 ) -> List<(Int, Bool)> {
-  name = names[rng.below(names.size)]
   log = rng.below(log_count)
   match rng.below(100) {
-    0..=49 => {
-      key = keys[rng.below(keys.size)]
-      operations: List<Operation> = [:get, :get, :add(1), :put("{rng.below(99)}"), :delete]
-      operation = operations[rng.below(operations.size)]
-      if model.would_wait(name, key, operation) { return [] }
-      model.access(name, key, operation)
-      database.submit(name, :access(key, operation))
-    }
-    50..=79 => {
-      model.finish(name, log)
-      database.submit(name, :commit(log))
-    }
-    80..=82 => {
-      model.finish(name, none)
-      database.submit(name, :abort)
+    0..=82 => {
+      name = names[rng.below(names.size)]
+      request = random_request(edit rng)
+      model.submit(name, request)
+      database.submit(name, request)
     }
     83..=94 => {
       count = rng.below(4)
@@ -223,7 +338,9 @@ test "every reply comes when the model says, and recovery keeps what it says" (s
   for _ in 0..120 {
     expected_verdicts = take_step(edit rng, edit model, edit database)
     var replies = List<(Text, Text)>(), verdicts = List<(Int, Bool)>()
+    var blocked = List<(Text, Text)>()
     for notice in database.take_notices() {
+      if notice is :engine(:blocked(name, key)) { blocked.push((name, key)) }
       if notice is :engine(:reply(name, reply)) { replies.push((name, summary(reply.answer))) }
       if notice is :recovered(report) {
         for verdict in report.verdicts { verdicts.push((verdict.number, verdict.missing is none)) }
@@ -235,6 +352,7 @@ test "every reply comes when the model says, and recovery keeps what it says" (s
         == model.take_replies(name)
     }
 
+    expect blocked == replace(edit model.blocked, [])
     expect verdicts == expected_verdicts
     expect database.durable_rows() == model.rows()
   }
