@@ -10,7 +10,7 @@ const counters: List<Text> = ["a", "b", "c"]
 // and puts a row under its own name, which shows whether it was kept.
 data Client { name: Text, adds_to: List<Text>, lines: List<Text> }
 
-fn new_client(edit rng: random.Rng, name: Str) -> Client {
+fn new_client(edit rng: random.Rng, name: Str, log_count: Int) -> Client {
   var order = copy counters
   rng.shuffle(edit order)
   if rng.below(3) == 0 {
@@ -19,12 +19,13 @@ fn new_client(edit rng: random.Rng, name: Str) -> Client {
 
   var lines = List<Text>()
   if rng.below(3) == 0 { lines.push("get {order[0]}") }  // Its lock then has to be upgraded.
-  lines.append(["add {order[0]} 1", "add {order[1]} 1", "put {name} kept", "commit {rng.below(3)}"])
+  lines.append(["add {order[0]} 1", "add {order[1]} 1", "put {name} kept"])
+  lines.push("commit {rng.below(log_count)}")
   Client { name, adds_to: copy order[..2], lines }
 }
 
 // Interleaves three clients at a time with flushes, failures and perhaps kills.
-fn new_script(edit rng: random.Rng, clients: [Client], has_kills: Bool) -> Text {
+fn new_script(edit rng: random.Rng, clients: [Client], log_count: Int, has_kills: Bool) -> Text {
   var script = "", unsent = copy clients
   while not unsent.is_empty() {
     at = rng.below(min(unsent.size, 3))
@@ -32,10 +33,12 @@ fn new_script(edit rng: random.Rng, clients: [Client], has_kills: Bool) -> Text 
     if unsent[at].lines.is_empty() { _ = unsent.remove(at) }
 
     match rng.below(60) {
-      0..=7 => script.add("flush {rng.below(3)} {1 + rng.below(3)}\n")
-      8 => script.add("fail {rng.below(3)}\n")
+      0..=7 => script.add("flush {rng.below(log_count)} {1 + rng.below(3)}\n")
+      8 => script.add("fail {rng.below(log_count)}\n")
       9 if has_kills => {
-        script.add("kill 0:{rng.below(3)}+ 1:{rng.below(3)} 2:{rng.below(3)}\n")
+        script.add("kill 0:{rng.below(3)}+")
+        for log in 1..log_count { script.add(" {log}:{rng.below(3)}") }
+        script.add("\n")
         unsent.remove_range(0, min(unsent.size, 3))  // These may be in the middle of a transaction.
       }
       else => {}
@@ -89,8 +92,12 @@ fn check_promises(clients: [Client], output: Str) {
   }
 }
 
-fn new_clients(edit rng: random.Rng, count: Size) -> List<Client> {
-  List.filled_by(count, at => new_client(edit rng, "s{at}"))
+data Run { arguments: Text, clients: List<Client>, script: Text }
+
+fn new_run(edit rng: random.Rng, prefix: Str, size: Size, log_count: Int, has_kills: Bool) -> Run {
+  clients = List.filled_by(size, at => new_client(edit rng, "{prefix}{at}", log_count))
+  script = new_script(edit rng, clients, log_count, has_kills)
+  Run { arguments: "db --logs {log_count}", clients, script }
 }
 
 test "sessions that contend, deadlock and lose logs are told only the truth" (
@@ -98,10 +105,10 @@ test "sessions that contend, deadlock and lose logs are told only the truth" (
   has_kills: Bool,
 ) with scenarios {
   var rng = random.new(seed)
-  clients = new_clients(edit rng, 20)
-  script = new_script(edit rng, clients, has_kills)
+  log_count = 1 + rng.below(6)
+  Run { arguments, clients, script } = new_run(edit rng, "s", 20, log_count, has_kills)
   scenarios.run(main.main, autostart: false, () => {
-    result = run_command("db --logs 3", input: script)
+    result = run_command(arguments, input: script)
     expect result.exit_code == 0
     check_promises(clients, result.stdout)
     if has_kills { return }
@@ -115,18 +122,19 @@ test "sessions that contend, deadlock and lose logs are told only the truth" (
 
 // Two runs, so that a fault can also land in the recovery from an earlier one.
 test "real kills, power cuts and disk errors break no promise" with scenarios {
-  var rng = random.new(each(0..4))
-  clients = new_clients(edit rng, 12)
-  scripts = [clients[..8], clients[8..]].map(group => new_script(edit rng, group, has_kills: true))
+  (seed, first_logs, second_logs) = each((0, 3, 3), (1, 5, 2), (2, 1, 4), (3, 4, 3))
+  var rng = random.new(seed)
+  first = new_run(edit rng, "s", 8, first_logs, has_kills: true)
+  second = new_run(edit rng, "t", 4, second_logs, has_kills: true)
   scenarios.run(main.main, autostart: false, () => {
     var output = ""
     simulate(
-      () => for script in scripts {
-        output.add("{run_command("db --logs 3", input: script).stdout}\n")
+      () => for run in [first, second] {
+        output.add("{run_command(run.arguments, input: run.script).stdout}\n")
       }
     )
 
     scenarios.power_loss()
-    check_promises(clients, output)
+    check_promises(first.clients + second.clients, output)
   })
 }

@@ -11,7 +11,7 @@ with Fs, Disk, FileInfo, FileControl = FakeDisk.new()
 
 const names: List<Text> = ["ann", "bob", "cat", "dan"]
 const keys: List<Text> = ["w", "x", "y", "z"]
-const log_count = 3
+const log_counts: List<Int> = [1, 2, 3, 3, 4, 5, 9, 70]
 
 data Work {
   sources: Set<Int> = Set(),       // The commits whose writes it read or overwrote.
@@ -26,6 +26,7 @@ data Logged { log: Int, work: Work, place: Place = :queued }
 data Owed { answer: Text, if_lost: Text, sources: Set<Int> }
 
 data Model {
+  log_count: Int,
   commits: List<Logged> = [],  // Commit N is at N - 1.
   commits_before_start: Int = 0,
   open: Map<Text, Work> = Map(),
@@ -250,14 +251,23 @@ fn Model.fail_log(edit self, log: Int) {
 // Returns each commit that recovery finds, and whether it's kept.
 fn Model.kill(edit self, cuts: Map<Size, Cut>) -> List<(Int, Bool)> {
   for log, cut in cuts { @move_queued(log, cut.whole_commits, :in_file) }
-  for log in 0..log_count { @move_queued(log, @commits.size, :gone) }
+  for log in 0..@log_count { @move_queued(log, @commits.size, :gone) }
   var verdicts = List<(Int, Bool)>()
   for at in @commits_before_start..@commits.size {
     if @commits[at].place == :in_file { verdicts.push((at + 1, @durable().has(at + 1))) }
   }
 
-  self = Model { commits: @commits, commits_before_start: @commits.size }
+  self = Model { log_count: @log_count, commits: @commits, commits_before_start: @commits.size }
   verdicts
+}
+
+// A new process only knows of the commits in the files, so it reuses the numbers after those.
+fn Model.crash(edit self) -> List<(Int, Bool)> {
+  while @commits.size > @commits_before_start and @commits.last()?.place != :in_file {
+    @commits.pop()
+  }
+
+  @kill(Map())
 }
 
 fn Model.take_replies(edit self, name: Str) -> List<Text> {
@@ -284,7 +294,7 @@ fn summary(answer: Answer) -> Text {
   }
 }
 
-fn random_request(edit rng: random.Rng) -> Request {
+fn random_request(edit rng: random.Rng, log: Int) -> Request {
   key = keys[rng.below(keys.size)]
   match rng.below(28) {
     0..=7 => :access(key, :get)
@@ -292,7 +302,7 @@ fn random_request(edit rng: random.Rng) -> Request {
     12..=15 => :access(key, :put("{rng.below(99)}"))
     16..=17 => :access(key, :delete)
     18 => :abort
-    else => :commit(rng.below(log_count))
+    else => :commit(log)
   }
 }
 
@@ -302,11 +312,12 @@ fn take_step(
   edit model: Model,
   edit database: Database,
 ) -> List<(Int, Bool)> {
-  log = rng.below(log_count)
+  // Of many logs, only the last few are used, or hardly a commit would be flushed.
+  log = model.log_count - 1 - rng.below(min(model.log_count, 5))
   match rng.below(100) {
     0..=82 => {
       name = names[rng.below(names.size)]
-      request = random_request(edit rng)
+      request = random_request(edit rng, log)
       model.submit(name, request)
       database.submit(name, request)
     }
@@ -321,7 +332,7 @@ fn take_step(
     }
     else => {
       var cuts = Map<Size, Cut>()
-      for cut in 0..log_count {
+      for cut in 0..model.log_count {
         cuts[cut] = Cut { whole_commits: rng.below(5), tears_next: rng.below(2) == 0 }
       }
 
@@ -333,27 +344,40 @@ fn take_step(
   []
 }
 
+fn expect_agreement(edit model: Model, edit database: Database, expected_verdicts: [(Int, Bool)]) {
+  var replies = List<(Text, Text)>(), verdicts = List<(Int, Bool)>(), blocked = List<(Text, Text)>()
+  for notice in database.take_notices() {
+    if notice is :engine(:blocked(name, key)) { blocked.push((name, key)) }
+    if notice is :engine(:reply(name, reply)) { replies.push((name, summary(reply.answer))) }
+    if notice is :recovered(report) {
+      for verdict in report.verdicts { verdicts.push((verdict.number, verdict.missing is none)) }
+    }
+  }
+
+  for name in names {
+    expect replies.filter(reply => reply.0 == name).map(reply => reply.1)
+      == model.take_replies(name)
+  }
+
+  expect blocked == replace(edit model.blocked, [])
+  expect verdicts == expected_verdicts
+  expect database.durable_rows() == model.rows()
+}
+
+// Each process has its own number of logs, and ends with a real kill or a power cut.
 test "every reply comes when the model says, and recovery keeps what it says" (seed: u32) {
-  var rng = random.new(seed), model = Model {}, database = Database.open("db", log_count)
-  for _ in 0..120 {
-    expected_verdicts = take_step(edit rng, edit model, edit database)
-    var replies = List<(Text, Text)>(), verdicts = List<(Int, Bool)>()
-    var blocked = List<(Text, Text)>()
-    for notice in database.take_notices() {
-      if notice is :engine(:blocked(name, key)) { blocked.push((name, key)) }
-      if notice is :engine(:reply(name, reply)) { replies.push((name, summary(reply.answer))) }
-      if notice is :recovered(report) {
-        for verdict in report.verdicts { verdicts.push((verdict.number, verdict.missing is none)) }
-      }
+  var rng = random.new(seed), model = Model { log_count: 0 }
+  for step_count in [120, 40, 40, 0] {
+    recovered = model.crash()
+    model.log_count = log_counts[rng.below(log_counts.size)]
+    var database = Database.open("db", model.log_count)
+    expect_agreement(edit model, edit database, recovered)
+    for _ in 0..step_count {
+      verdicts = take_step(edit rng, edit model, edit database)
+      expect_agreement(edit model, edit database, verdicts)
     }
 
-    for name in names {
-      expect replies.filter(reply => reply.0 == name).map(reply => reply.1)
-        == model.take_replies(name)
-    }
-
-    expect blocked == replace(edit model.blocked, [])
-    expect verdicts == expected_verdicts
-    expect database.durable_rows() == model.rows()
+    _ = take database
+    if rng.below(2) == 0 { Disk.restart(rng.below(10)) }
   }
 }
