@@ -4,7 +4,7 @@ import random
 import system { FakeDisk }
 import ./database { Cut, Database }
 import ./engine { Request }
-import ./outbox { Answer }
+import ./outbox { AbortReason, Answer }
 import ./transaction { Operation }
 
 with Fs, Disk, FileInfo, FileControl = FakeDisk.new()
@@ -23,7 +23,9 @@ data Work {
 data Wait { name: Text, key: Text, is_write: Bool }
 type Place = queued | in_file | gone
 data Logged { log: Int, work: Work, place: Place = :queued }
-data Owed { answer: Text, if_lost: Text, sources: Set<Int> }
+
+// A cascade has no answer of its own, since it only tells of what was lost.
+data Owed { answer: Answer?, sources: Set<Int> }
 
 data Model {
   log_count: Int,
@@ -139,8 +141,8 @@ fn Model.run(edit self, name: Str, request: Request) {
   if not @open.has(name) { @open[name] = Work {} }
   match request {
     :access(key, operation) => @lock_and_access(name, key, operation)
-    :commit(log) => @commit(name, log else panic("each commit names its log"))
-    :abort => @abort(name, "aborted")
+    :commit(log) => @commit(name, log)
+    :abort => @abort(name, :requested)
   }
 }
 
@@ -149,11 +151,10 @@ fn Model.lock_and_access(edit self, name: Str, key: Str, operation: Operation) {
   @waits.insert(at, Wait { name, key, is_write: operation != :get })
   if @blockers(at).is_empty() {
     @grant(at)
-    @access(name, key, operation)
+    @access(name, key, operation) catch reason { @abort_and_skip(name, reason) }
   } else if @waits_for_itself(name) {
     _ = @waits.remove(at)
-    @abort(name, "deadlock")
-    @skipping.add(name)
+    @abort_and_skip(name, :deadlock)
   } else {
     @blocked.push((name, key))
   }
@@ -186,42 +187,53 @@ fn Model.access(edit self, name: Str, key: Str, operation: Operation) {
     :put(text) => work.writes[key] = text
     :delete => work.writes[key] = none
     :add(amount) => {
-      value = "{((value else "0").to_int() else panic("only numbers are put")) + amount}"
+      number = (value else "0").to_int() else fail AbortReason.not_a_number(key)
+      if number > Int.max_value() - amount { fail AbortReason.overflow(key) }
+      value = "{number + amount}"
       work.writes[key] = value
     }
   }
 
-  if operation is :get | :add(_) {
-    @owed.get_or_insert(name, []).push(Owed {
-      answer: "{key} {value else "missing"}",
-      if_lost: "{key} withheld",
-      sources: work.sources,
-    })
-  }
+  if operation is :get | :add(_) { @owe(name, :value(key, value), work.sources) }
 }
 
-fn Model.owe_outcome(edit self, name: Str, answer: Str, sources: Set<Int>) {
-  @owed.get_or_insert(name, []).push(Owed { answer, if_lost: "cascaded", sources })
+fn Model.owe(edit self, name: Str, answer: Answer?, sources: Set<Int>) {
+  @owed.get_or_insert(name, []).push(Owed { answer, sources })
 }
 
-fn Model.abort(edit self, name: Str, answer: Str) {
+// A cascade has no reason.
+fn Model.abort(edit self, name: Str, reason: AbortReason?) {
   work = @unlock(name)
-  @owe_outcome(name, answer, work.sources)
+  @owe(name, reason.map(given => Answer.aborted(given)), work.sources)
 }
 
-fn Model.commit(edit self, name: Str, log: Int) {
+fn Model.abort_and_skip(edit self, name: Str, reason: AbortReason?) {
+  @abort(name, reason)
+  @skipping.add(name)
+}
+
+fn Model.queue_size(self, log: Int) -> Int {
+  @commits.count(commit => commit.log == log and commit.place == :queued)
+}
+
+fn Model.default_log(self) -> Int? {
+  working = List.filled_by(@log_count, log => log).filter(log => not @failed_logs.has(log))
+  working.sorted_by(log => @queue_size(log)).first()
+}
+
+fn Model.commit(edit self, name: Str, wanted_log: Int?) {
   // Whatever the rules for locks are, it has to be as if the whole transaction ran at this instant.
   expect @open[name].found.all((key, source) => @last_writer(key) == source)
 
   work = @unlock(name)
-  if work.writes.is_empty() {
-    @owe_outcome(name, "committed 0", work.sources)
-  } else if @failed_logs.has(log) {
-    @owe_outcome(name, "aborted", work.sources)
-  } else {
-    @commits.push(Logged { log, work })
-    @owe_outcome(name, "committed {@commits.size}", work.sources.union(Set.of([@commits.size])))
-  }
+  if work.writes.is_empty() { return @owe(name, :committed(none), work.sources) }
+  log = wanted_log
+    else @default_log()
+    else return @owe(name, :aborted(:no_working_log), work.sources)
+  if @failed_logs.has(log) { return @owe(name, :aborted(:log_failed(log)), work.sources) }
+
+  @commits.push(Logged { log, work })
+  @owe(name, :committed(@commits.size), work.sources.union(Set.of([@commits.size])))
 }
 
 fn Model.move_queued(edit self, log: Int, count: Int, to: Place) {
@@ -239,8 +251,7 @@ fn Model.fail_log(edit self, log: Int) {
   @move_queued(log, @commits.size, :gone)
   for name in @backlogs.keys() {
     if @open.get(name) is some(work) and @lost().has_any(work.sources) {
-      @abort(name, "cascaded")
-      @skipping.add(name)
+      @abort_and_skip(name, none)
       @runnable.push(name)
     }
   }
@@ -270,38 +281,51 @@ fn Model.crash(edit self) -> List<(Int, Bool)> {
   @kill(Map())
 }
 
-fn Model.take_replies(edit self, name: Str) -> List<Text> {
-  var replies = List<Text>()
-  durable = @durable()
-  lost = @lost()
-  edit owed = @owed.get_or_insert(name, [])
-  while owed.size > 0 and (durable.has_all(owed[0].sources) or lost.has_any(owed[0].sources)) {
-    next = owed.remove(0)
-    replies.push(if lost.has_any(next.sources) { next.if_lost } else { next.answer })
+// The commits that these depend on, however indirectly, and they themselves.
+fn Model.ancestors(self, sources: Set<Int>) -> Set<Int> {
+  var ancestors = sources
+  for at, commit in reverse @commits {
+    if ancestors.has(at + 1) { ancestors.add_all(commit.work.sources) }
   }
 
-  replies
+  ancestors
 }
 
-fn summary(answer: Answer) -> Text {
-  match answer {
-    :value(key, value) => "{key} {value else "missing"}"
-    :withheld(key) => "{key} withheld"
-    :committed(number) => "committed {number else 0}"
-    :aborted(:lost(_)) => "cascaded"
-    :aborted(:deadlock) => "deadlock"
-    :aborted(_) => "aborted"
+// Expects these to be just the session's replies that are due, in order.
+fn Model.expect_replies(edit self, name: Str, answers: [Answer]) {
+  durable = @durable()
+  lost = @lost()
+  owed = copy @owed.get_or_insert(name, [])
+  due = owed.find_where(next => not (durable.has_all(next.sources) or lost.has_any(next.sources)))
+  expect answers.size == (due else owed.size)
+
+  for at, answer in answers {
+    if durable.has_all(owed[at].sources) {
+      expect answer == owed[at].answer
+    } else if owed[at].answer is some(:value(key, _)) {
+      expect answer == :withheld(key)
+    } else {
+      expect answer is :aborted(:lost(cause))
+        and @ancestors(owed[at].sources).has(cause.commit)
+        and @commits[cause.commit - 1].place == :gone
+        and @commits[cause.commit - 1].log == cause.log
+    }
   }
+
+  @owed[name].remove_range(0, answers.size)
 }
 
 fn random_request(edit rng: random.Rng, log: Int) -> Request {
   key = keys[rng.below(keys.size)]
-  match rng.below(28) {
+  match rng.below(32) {
     0..=7 => :access(key, :get)
-    8..=11 => :access(key, :add(1))
-    12..=15 => :access(key, :put("{rng.below(99)}"))
-    16..=17 => :access(key, :delete)
-    18 => :abort
+    8..=12 => :access(key, :add(1))
+    13..=15 => :access(key, :put("{rng.below(99)}"))
+    16 => :access(key, :put("word"))
+    17 => :access(key, :put("{Int.max_value()}"))
+    18..=19 => :access(key, :delete)
+    20 => :abort
+    21..=22 => :commit(none)
     else => :commit(log)
   }
 }
@@ -345,18 +369,19 @@ fn take_step(
 }
 
 fn expect_agreement(edit model: Model, edit database: Database, expected_verdicts: [(Int, Bool)]) {
-  var replies = List<(Text, Text)>(), verdicts = List<(Int, Bool)>(), blocked = List<(Text, Text)>()
+  var replies = List<(Text, Answer)>()
+  var verdicts = List<(Int, Bool)>()
+  var blocked = List<(Text, Text)>()
   for notice in database.take_notices() {
     if notice is :engine(:blocked(name, key)) { blocked.push((name, key)) }
-    if notice is :engine(:reply(name, reply)) { replies.push((name, summary(reply.answer))) }
+    if notice is :engine(:reply(name, reply)) { replies.push((name, reply.answer)) }
     if notice is :recovered(report) {
       for verdict in report.verdicts { verdicts.push((verdict.number, verdict.missing is none)) }
     }
   }
 
   for name in names {
-    expect replies.filter(reply => reply.0 == name).map(reply => reply.1)
-      == model.take_replies(name)
+    model.expect_replies(name, replies.filter(reply => reply.0 == name).map(reply => reply.1))
   }
 
   expect blocked == replace(edit model.blocked, [])
