@@ -60,6 +60,19 @@ test "nobody is told anything if a failed log can't be sealed" {
   expect database.answers() == []
 }
 
+test "a flush of every log comes back for a commit that a failure let through" {
+  var database = Database.open("db", 2)
+  database.put("x", "1", 1)
+  database.submit("bob", :access("x", :delete))
+  database.submit("cat", :access("x", :put("2")))
+  database.submit("cat", :commit(0))  // Log 0 stays empty until log 1's failure aborts Bob.
+  Disk.failing_syncs = 1
+  database.flush_all()
+
+  lost: Answer = :aborted(:lost(Dependency { log: 1, commit: 1 }))
+  expect database.answers() == [lost, lost, :committed(2)]
+}
+
 test "only one opener has a database at a time" {
   _first = Database.open("db", 1)
   expect Database.open("db", 1) fails io.Error { reason: :busy, .. }

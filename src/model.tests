@@ -259,6 +259,23 @@ fn Model.fail_log(edit self, log: Int) {
   @run_sessions()
 }
 
+// If `has_bad_sync`, the first log that has anything to write fails.
+fn Model.flush_all(edit self, has_bad_sync: Bool) {
+  queued_logs = @commits.filter(commit => commit.place == :queued).map(commit => commit.log)
+  if has_bad_sync and queued_logs.min() is some(log) { @fail_log(log) }
+  for log in 0..@log_count { @move_queued(log, @commits.size, :in_file) }
+}
+
+// The end of a script.
+fn Model.settle(edit self) {
+  unfinished = @backlogs.keys().filter(name => {
+    if @backlogs[name].last() is some(request) { request is :access(_, _) } else { @open.has(name) }
+  })
+
+  for name in unfinished { @submit(name, :abort) }
+  @flush_all(has_bad_sync: false)
+}
+
 // Returns each commit that recovery finds, and whether it's kept.
 fn Model.kill(edit self, cuts: Map<Size, Cut>) -> List<(Int, Bool)> {
   for log, cut in cuts { @move_queued(log, cut.whole_commits, :in_file) }
@@ -345,10 +362,17 @@ fn take_step(
       model.submit(name, request)
       database.submit(name, request)
     }
-    83..=94 => {
+    83..=92 => {
       count = rng.below(4)
       model.move_queued(log, count, :in_file)
       database.flush(log, count)
+    }
+    93..=94 => {
+      has_bad_sync = rng.below(2) == 0
+      model.flush_all(has_bad_sync)
+      Disk.failing_syncs = Int(has_bad_sync)
+      database.flush_all()
+      Disk.failing_syncs = 0
     }
     95..=97 => {
       model.fail_log(log)
@@ -389,7 +413,8 @@ fn expect_agreement(edit model: Model, edit database: Database, expected_verdict
   expect database.durable_rows() == model.rows()
 }
 
-// Each process has its own number of logs, and ends with a real kill or a power cut.
+// Each process has its own number of logs, and ends normally or by a real kill. The power may fail
+// after either.
 test "every reply comes when the model says, and recovery keeps what it says" (seed: u32) {
   var rng = random.new(seed), model = Model { log_count: 0 }
   for step_count in [120, 40, 40, 0] {
@@ -402,7 +427,17 @@ test "every reply comes when the model says, and recovery keeps what it says" (s
       expect_agreement(edit model, edit database, verdicts)
     }
 
-    _ = take database
+    if rng.below(3) == 0 {
+      model.settle()
+      database.settle()
+      expect_agreement(edit model, edit database, [])
+      expect model.open.is_empty() and model.owed.all((_, owed) => owed.is_empty())
+      database.close()
+      model.commits_before_start = model.commits.size
+    } else {
+      _ = take database
+    }
+
     if rng.below(2) == 0 { Disk.restart(rng.below(10)) }
   }
 }
