@@ -50,6 +50,44 @@ test "a damaged file is refused" {
   expect recover("db") fails Damaged { .. }
 }
 
+test "damage to any byte before an unsealed log's last flush is refused" {
+  var log = log_with_two_flushes()
+  last_flush_start = log.synced_size
+  log.flush([commit(3), commit(4)])
+  for at in 0..last_flush_start {
+    Fs.files["db/log-1-0"][at] ^= 1
+    expect recover("db") fails Damaged { file_name: "log-1-0" }
+    Fs.files["db/log-1-0"][at] ^= 1
+  }
+}
+
+// A power cut may keep the end of a write, and lose its start.
+test "a hole in the last flush is a tear, even with a whole commit after it" {
+  var log = log_with_two_flushes()
+  last_flush_start = log.synced_size
+  log.flush([commit(3), commit(4)])
+  Fs.files["db/log-1-0"][last_flush_start] = 0
+  (state, report) = recover("db")
+  expect state.rows.get("x") == "2" and report.torn_logs == [0]
+}
+
+test "damage to a sealed log's last flush is refused" {
+  log = log_with_two_flushes()
+  log.seal("db")
+  Fs.files["db/log-1-0"][log.synced_size - 1] ^= 1
+  expect recover("db") fails Damaged { file_name: "log-1-0" }
+}
+
+test "a sound frame that holds something else is refused" {
+  log_with_two_flushes().seal("db")
+  name = each("checkpoint", "log-1-0", "log-1-0.end")
+  if name == "log-1-0" { io.remove("db/log-1-0.end") }
+  var framed = List<u8>()
+  frames.append(edit framed, name, 0, [])
+  Fs.files["db/{name}"] = framed
+  expect recover("db") fails Damaged { file_name } and file_name == name
+}
+
 test "a missing checkpoint or log isn't taken for an empty one" {
   _ = log_with_two_flushes()
   if each(true, false) {
