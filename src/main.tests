@@ -1,4 +1,5 @@
 // These tests run the real main on a simulated machine.
+import system { FakeDisk }
 import server/scenarios { CommandResult, check_concurrent, run_command, start_command, write_file }
 
 fn with_tool(scene: fn()) { scenarios.run(main, autostart: false, scene) }
@@ -160,6 +161,52 @@ test "each other failure has its exit code" with scenarios {
       exit_code: 1,
       stderr: "unlock: the database's file checkpoint is damaged\n",
     }
+  })
+}
+
+// Lets the disk go wrong later and later, while one `flush` writes Ann's log and then Bob's.
+// Returns each different ending: the exit code, the replies, and the rows that the next run finds.
+fn endings(break_disk: nonblocking fn(edit FakeDisk, Int)) -> List<Text> {
+  script = "ann: put x 1\nann: commit 0\nbob: put y 2\nbob: commit 1\nflush"
+  var found = List<Text>()
+  for delay in 0..30 {
+    scenarios.main_host().edit_disk(disk => break_disk(edit disk, delay))
+    result = run_command("db{delay}", input: script)
+    expect result.stderr.is_empty() == (result.exit_code == 0)
+    scenarios.main_host().edit_disk(disk => {
+      disk.failing_changes = []
+      disk.syncs_before_failure = none
+    })
+
+    scenarios.power_loss()
+    output = result.stdout + run_command("db{delay}", input: "dump").stdout
+    lines = output.lines().filter(line => not line.starts_with(" "))
+    found.push_unique("exit {result.exit_code}; {lines.join("; ")}")
+  }
+
+  found
+}
+
+test "one disk error fails one log, and the script goes on but exits with 1" with scenarios {
+  with_tool(() => {
+    expect endings((edit disk, delay) => disk.failing_changes = [delay]) == [
+      "exit 1; durable: nothing",
+      "exit 1; ann <- aborted: #1 was lost with log 0; bob <- committed #2; durable: y = 2",
+      "exit 1; ann <- committed #1; bob <- aborted: #2 was lost with log 1; durable: x = 1",
+      "exit 1; ann <- committed #1; bob <- committed #2; durable: x = 1; durable: y = 2",
+      "exit 0; ann <- committed #1; bob <- committed #2; durable: x = 1; durable: y = 2",
+    ]
+  })
+}
+
+test "a disk that dies stops the script, and what was released is still printed" with scenarios {
+  with_tool(() => {
+    expect endings((edit disk, delay) => disk.syncs_before_failure = delay) == [
+      "exit 1; durable: nothing",
+      "exit 1; ann <- committed #1; durable: x = 1",
+      "exit 1; ann <- committed #1; bob <- committed #2; durable: x = 1; durable: y = 2",
+      "exit 0; ann <- committed #1; bob <- committed #2; durable: x = 1; durable: y = 2",
+    ]
   })
 }
 
