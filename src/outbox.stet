@@ -24,14 +24,20 @@ pub data Draft { session: SessionId, answer: Answer, needs: Needs, position: Siz
 pub type Reply {
   pub readonly session: SessionId,
   pub readonly answer: Answer,
-  needs: Needs,
-  position: Size,
+  pub readonly position: Size,
 }
 
-// A reply either rests on durable work, or says only that lost work has been taken back.
-pub spec fn Reply.is_final(self, horizon: Horizon) -> Bool {
-  horizon.covers(@needs)
-    or (horizon.rules_out(@needs) and @answer is :withheld(_) | :aborted(:lost(_)))
+// Whether the draft's session is being told its very answer, once that's durable, or else a notice
+// that holds nothing of the answer, once that's lost.
+pub spec fn Reply.settles(self, draft: Draft, horizon: Horizon) -> Bool {
+  @session == draft.session
+    and ((horizon.covers(draft.needs) and @answer == draft.answer)
+      or (horizon.rules_out(draft.needs) and @answer is :withheld(_) | :aborted(:lost(_))))
+}
+
+// The same, for whichever of the drafts is at its position.
+pub spec fn Reply.settles_one_of(self, drafts: [Draft], horizon: Horizon) -> Bool {
+  @position < drafts.size and @settles(drafts[@position], horizon)
 }
 
 type Decision = send(Reply) | wait_for(CommitNumber)
@@ -40,10 +46,8 @@ fn release(draft: Draft, horizon: Horizon) -> Decision {
   claim (result is :wait_for(_))
     == not (horizon.covers(draft.needs) or horizon.rules_out(draft.needs))
   claim if result is :send(reply) {
-    reply.session == draft.session and reply.needs == draft.needs and reply.is_final(horizon)
+    reply.position == draft.position and reply.settles(draft, horizon)
   }
-
-  claim if horizon.covers(draft.needs) { result is :send(reply) and reply.answer == draft.answer }
 
   answer: Answer = match horizon.fate(draft.needs) {
     :waiting(cause) => return :wait_for(cause.commit)
@@ -55,7 +59,7 @@ fn release(draft: Draft, horizon: Horizon) -> Decision {
     }
   }
 
-  :send(Reply { session: draft.session, answer, needs: draft.needs, position: draft.position })
+  :send(Reply { session: draft.session, answer, position: draft.position })
 }
 
 // Each session in `held` is in `waiting_for` once, under a commit that its first draft needs. So a
@@ -64,9 +68,21 @@ pub type Outbox {
   held: Map<SessionId, Deque<Draft>> = Map(),
   waiting_for: Map<CommitNumber, List<SessionId>> = Map(),
   posted: Size = 0,
+  pub readonly history: ProofOnly<List<Draft>> = proof_only([]),  // Every draft, as it was posted.
 }
+  claim @history.size == @posted
+  // A draft doesn't change while it's held.
+  claim every _, drafts in @held {
+    every draft in drafts {
+      draft.position < @history.size and @history[draft.position] == draft
+    }
+  }
 
-pub fn Outbox.new() -> Outbox { Outbox {} }
+pub fn Outbox.new() -> Outbox {
+  claim result.history.is_empty()
+
+  Outbox {}
+}
 
 pub fn Outbox.is_holding(self, session: SessionId) -> Bool { @held.has(session) }
 
@@ -78,10 +94,17 @@ pub fn Outbox.post(
   take needs: Needs,
   horizon: Horizon,
 ) -> Reply? {
-  claim if result is some(reply) { reply.needs == old needs and reply.is_final(horizon) }
+  claim if result is some(reply) {
+    reply.position == old @posted and reply.settles_one_of(@history, horizon)
+  }
+
+  claim @history
+    == old @history
+      + [Draft { session, answer: old answer, needs: old needs, position: old @posted }]
 
   draft = Draft { session, answer, needs, position: @posted }
   @posted += 1
+  @history = proof_only(@history + [draft])
   if not @held.has(session) {
     match release(draft, horizon) {
       :send(reply) => return reply
@@ -94,7 +117,8 @@ pub fn Outbox.post(
 }
 
 pub fn Outbox.after_flush(edit self, flushed: [CommitNumber], horizon: Horizon) -> List<Reply> {
-  claim every reply in result { reply.is_final(horizon) }
+  claim every reply in result { reply.settles_one_of(@history, horizon) }
+  claim @history == old @history
 
   var sessions = List<SessionId>()
   for commit in flushed {
@@ -105,14 +129,16 @@ pub fn Outbox.after_flush(edit self, flushed: [CommitNumber], horizon: Horizon) 
 }
 
 pub fn Outbox.after_failure(edit self, horizon: Horizon) -> List<Reply> {
-  claim every reply in result { reply.is_final(horizon) }
+  claim every reply in result { reply.settles_one_of(@history, horizon) }
+  claim @history == old @history
 
   @waiting_for.clear()
   @release_for(@held.keys(), horizon)
 }
 
 fn Outbox.release_for(edit self, sessions: [SessionId], horizon: Horizon) -> List<Reply> {
-  claim every reply in result { reply.is_final(horizon) }
+  claim every reply in result { reply.settles_one_of(@history, horizon) }
+  claim @history == old @history
 
   var replies = List<Reply>()
   for session in sessions {
