@@ -32,6 +32,10 @@ pub spec fn Needs.includes(self, other: Needs) -> Bool {
   every log: LogNumber { @newest_in(log) >= other.newest_in(log) }
 }
 
+pub spec fn Needs.includes_all(self, sources: [Needs]) -> Bool {
+  every source in sources { @includes(source) }
+}
+
 pub fn Needs.add(edit self, log: LogNumber, commit: CommitNumber) {
   claim @newest_in(log) == max((old self).newest_in(log), commit)
   claim every other: LogNumber {

@@ -26,7 +26,14 @@ pub type Event =
 type Activity = idle | open(Transaction) | skipping
 
 // `backlog` has the requests that haven't run yet, because the first is waiting for a lock.
-type Session { activity: Activity = :idle, backlog: Deque<Request> = Deque() }
+// `sources` has the needs of each version that its latest transaction has read or overwritten, and
+// then of its own commit. Only proofs keep it, to judge the needs that the code works out.
+type Session {
+  activity: Activity = :idle,
+  backlog: Deque<Request> = Deque(),
+  sources: ProofOnly<List<Needs>> = proof_only([]),
+}
+  claim if @activity is :open(transaction) { transaction.needs.includes_all(@sources) }
 
 pub type Engine {
   pub readonly horizon: Horizon,
@@ -38,7 +45,15 @@ pub type Engine {
   sessions: Map<Text, Session> = Map(),  // A SessionId is a position here, so none is removed.
   runnable: Deque<SessionId> = Deque(),
   events: List<Event> = [],
+
+  // For each answer that has been posted, its session's sources at that moment.
+  answer_sources: ProofOnly<List<List<Needs>>> = proof_only([]),
 }
+  claim @answer_sources.size == @outbox.history.size
+  claim every at, draft in @outbox.history { draft.needs.includes_all(@answer_sources[at]) }
+  claim every event in @events {
+    if event is :reply(_, reply) { reply.settles_one_of(@outbox.history, @horizon) }
+  }
 
 pub fn Engine.new(take rows: Rows, log_count: LogCount, last_commit: CommitNumber = 0) -> Engine {
   Engine {
@@ -52,7 +67,19 @@ pub fn Engine.new(take rows: Rows, log_count: LogCount, last_commit: CommitNumbe
 }
 
 // Returns what has happened since the last call.
-pub fn Engine.take_events(edit self) -> List<Event> { replace(edit @events, []) }
+pub fn Engine.take_events(edit self) -> List<Event> {
+  // Nobody hears a value, a commit or the reason for an abort while any work that their transaction
+  // had seen could still vanish. The only other reply is a notice that something was lost.
+  claim every event in result {
+    if event is :reply(_, reply) {
+      reply.position < @answer_sources.size
+        and (reply.answer is :withheld(_) | :aborted(:lost(_))
+          or every source in @answer_sources[reply.position] { @horizon.covers(source) })
+    }
+  }
+
+  replace(edit @events, [])
+}
 
 pub fn Engine.durable_rows(self) -> Rows { @versions.durable_rows(@horizon) }
 
@@ -141,7 +168,11 @@ fn Engine.run(edit self, id: SessionId, request: Request) {
     return
   }
 
-  if session.activity is :idle { session.activity = :open(Transaction.new()) }
+  if session.activity is :idle {
+    session.sources = proof_only([])
+    session.activity = :open(Transaction.new())
+  }
+
   match request {
     :access(key, operation) => @access(id, key, operation)
     :commit(log) => @commit(id, log)
@@ -167,7 +198,12 @@ fn Engine.access_locked(edit self, id: SessionId, key: Str, operation: Operation
     @events.push(:depends(@name(id), key, operation.lock_mode(), writer))
   }
 
-  :open(transaction) = edit @sessions.value_at(id).activity else panic("`run` has opened one")
+  edit session = @sessions.value_at(id)
+  session.sources = proof_only(
+    session.sources + if @versions.latest(key) is some(version) { [version.needs] } else { [] }
+  )
+
+  :open(transaction) = edit session.activity else panic("`run` has opened one")
   value = transaction.run(key, operation, latest) catch reason {
     @abort(id, reason, then: :skipping)
     return
@@ -190,6 +226,8 @@ fn Engine.commit(edit self, id: SessionId, wanted_log: LogNumber?) {
 
   @last_commit += 1
   commit = transaction.to_commit(@name(id), log, @last_commit)
+  edit session = @sessions.value_at(id)
+  session.sources = proof_only(session.sources + [commit.needs])
   for write in commit.writes {
     @versions.install(write.key, Version { value: write.value, needs: commit.needs }, @horizon)
   }
@@ -220,6 +258,8 @@ fn Engine.shortest_working_log(self) -> LogNumber? {
 
 // Even an abort is held, since its reason can reveal what the transaction saw.
 fn Engine.abort(edit self, id: SessionId, take reason: AbortReason, take then: Activity) {
+  proved require then is not :open(_)
+
   transaction = @end_transaction(id, then)
   @post(id, :aborted(reason), transaction.needs)
 }
@@ -227,6 +267,9 @@ fn Engine.abort(edit self, id: SessionId, take reason: AbortReason, take then: A
 // The sessions that get the locks only run once the current request is done, so they see its
 // writes.
 fn Engine.end_transaction(edit self, id: SessionId, take then: Activity) -> Transaction {
+  proved require then is not :open(_)
+  claim id < @sessions.size and result.needs.includes_all(@sessions.value_at(id).sources)
+
   :open(transaction) = replace(edit @sessions.value_at(id).activity, then)
     else panic("only an open transaction is ended")
   for granted in @locks.release_all(id) { @runnable.push_back(granted) }
@@ -234,6 +277,9 @@ fn Engine.end_transaction(edit self, id: SessionId, take then: Activity) -> Tran
 }
 
 fn Engine.post(edit self, id: SessionId, take answer: Answer, needs: Needs) {
+  proved require id < @sessions.size and needs.includes_all(@sessions.value_at(id).sources)
+
+  @answer_sources = proof_only(@answer_sources + [@sessions.value_at(id).sources])
   key: Text? = if answer is :value(named, _) { named } else { none }
   @events.push(match @outbox.post(id, answer, needs, @horizon) {
     some(reply) => :reply(@name(id), reply)
@@ -242,6 +288,8 @@ fn Engine.post(edit self, id: SessionId, take answer: Answer, needs: Needs) {
 }
 
 fn Engine.deliver(edit self, take replies: List<Reply>) {
+  proved require every reply in replies { reply.settles_one_of(@outbox.history, @horizon) }
+
   for reply in take replies { @events.push(:reply(@name(reply.session), reply)) }
 }
 

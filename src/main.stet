@@ -7,6 +7,7 @@ import ./engine { LogCount }
 import ./script { Step }
 import ./storage
 import ./transcript
+import ./versions
 
 // The engine only takes commits for durable once their sync has succeeded, and only takes them for
 // lost once their log's seal has been saved.
@@ -17,6 +18,9 @@ claim before engine.Engine.mark_flushed(_, _, _) inside Database.flush {
 claim before engine.Engine.mark_failed(_, _) inside Database.give_up {
   storage.LogFile.seal returned _ and io.save returned _
 }
+
+// A transaction sees committed work in just one place, which notes it among the session's sources.
+claim never uses versions.Versions.latest except [engine.Engine.access_locked]
 
 const output_buffer_size = 64 * 1024
 
