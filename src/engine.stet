@@ -212,7 +212,38 @@ fn Engine.access_locked(edit self, id: SessionId, key: Str, operation: Operation
   if operation.has_reply() { @post(id, :value(key, value), transaction.needs) }
 }
 
+// Whether a log's queue ends with the transaction's whole record, and its writes are the latest
+// versions of their keys, all with these needs. So whoever sees one of them inherits those.
+spec fn Engine.has_queued(
+  self,
+  transaction: Transaction,
+  number: CommitNumber,
+  needs: Needs,
+) -> Bool {
+  any log in 0..@queues.size {
+    @queues[log].last() is some(commit)
+      and commit.number == number
+      and commit.needs == needs
+      and commit.records(transaction, log)
+      and every write in commit.writes {
+        @versions.latest(write.key) is some(version) and version.needs == needs
+      }
+  }
+}
+
 fn Engine.commit(edit self, id: SessionId, wanted_log: LogNumber?) {
+  // It gets one answer. That's only "committed" if all that it wrote is queued, and any other
+  // answer leaves no trace of it.
+  claim @outbox.history.size == old @outbox.history.size + 1
+  claim @outbox.history.last() is some(draft)
+    and draft.session == id
+    and (old self).sessions.value_at(id).activity is :open(transaction)
+    and match draft.answer {
+      :committed(some(number)) => @has_queued(transaction, number, draft.needs)
+      :committed(none) => transaction.is_read_only()
+      else => identical(@queues, old @queues) and identical(@versions, old @versions)
+    }
+
   transaction = @end_transaction(id, then: :idle)
   if transaction.is_read_only() {
     @post(id, :committed(none), transaction.needs)

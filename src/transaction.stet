@@ -61,8 +61,18 @@ fn sum(key: Str, value: Str, amount: Int) -> Text {
   "{total}"
 }
 
+// Whether this is the transaction's record for that log, with all its writes and dependencies.
+pub spec fn Commit.records(self, transaction: Transaction, log: LogNumber) -> Bool {
+  @needs.includes(transaction.needs)
+    and @needs.newest_in(log) >= @number
+    and @writes.size == transaction.writes.size
+    and every at, entry in transaction.writes.entry_list() {
+      @writes[at].key == entry.key and @writes[at].value == entry.value
+    }
+}
+
 pub fn Transaction.to_commit(self, session: Str, log: LogNumber, number: CommitNumber) -> Commit {
-  claim result.needs.includes(@needs) and result.needs.newest_in(log) >= number
+  claim result.number == number and result.records(self, log)
 
   var needs = @needs
   needs.add(log, number)

@@ -28,6 +28,7 @@ pub fn Versions.latest(self, key: Str) -> read Version? {
 
 pub fn Versions.install(edit self, key: Str, take version: Version, horizon: Horizon) {
   claim @latest(key) == old version
+  claim every other: Text { other == key or @latest(other) == (old self).latest(other) }
 
   edit history = @histories.get_or_insert(key, Deque())
   while history.size > 1 and horizon.fate(history[1].needs) is :durable { history.pop_front() }
