@@ -78,6 +78,13 @@ fn Database.queued(self, log: LogNumber, limit: Size?) -> List<Commit> {
 // A write or a sync that goes wrong fails the log. The call itself only fails if the log can't be
 // sealed either. Nobody can then be told how its commits ended, so drop the database.
 pub fn Database.flush(edit self, log: LogNumber, limit: Size? = none) {
+  // The engine hears of the very commits that were synced, in the log whose file they went to.
+  claim before Engine.mark_flushed(engine, flushed_log, count) {
+    last LogFile.flush(file, commits) returned _
+      and file.name == (old self).run.logs[flushed_log].name
+      and commits == engine.queues[flushed_log].items()[..count]
+  }
+
   if @run.engine.horizon.has_ended(log) {
     @note(:already_failed(log))
     return
@@ -113,6 +120,10 @@ pub fn Database.fail_log(edit self, log: LogNumber) {
 }
 
 fn Database.give_up(edit self, log: LogNumber) {
+  claim before Engine.mark_failed(_, failed_log) {
+    last LogFile.seal(file, _) returned _ and file.name == (old self).run.logs[failed_log].name
+  }
+
   @run.logs[log].seal(@folder)
   @run.engine.mark_failed(log)
 }

@@ -54,6 +54,19 @@ pub type Engine {
   claim every event in @events {
     if event is :reply(_, reply) { reply.settles_one_of(@outbox.history, @horizon) }
   }
+  // A commit never counts as durable while it's still in a queue.
+  claim every log: LogNumber { @horizon.flushed_to(log) <= @last_commit }
+  claim every log, queue in @queues {
+    every commit in queue {
+      @horizon.flushed_to(log) < commit.number <= @last_commit
+        and commit.needs.newest_in(log) >= commit.number
+    }
+  }
+  claim every queue in @queues {
+    every later in 0..queue.size {
+      every earlier in 0..later { queue[earlier].number < queue[later].number }
+    }
+  }
 
 pub fn Engine.new(take rows: Rows, log_count: LogCount, last_commit: CommitNumber = 0) -> Engine {
   Engine {
@@ -121,15 +134,47 @@ fn Session.expects_more(self) -> Bool {
 
 // Call this only once the first `count` commits in the log's queue have been synced.
 pub fn Engine.mark_flushed(edit self, log: LogNumber, count: Size) {
+  // Just those commits leave the queue, and the log is durable no further than the last of them.
+  claim if count > 0 {
+    @queues[log].items() == (old @queues)[log].items()[count..]
+      and @horizon.flushed_to(log) == (old @queues)[log][count - 1].number
+  }
+
+  claim every other: LogNumber {
+    (other == log and count > 0) or @horizon.flushed_to(other) == (old @horizon).flushed_to(other)
+  }
+
   var flushed = List<CommitNumber>()
-  for _ in 0..count {
-    commit = @queues[log].pop_front() else panic("only queued commits are flushed")
-    @horizon.advance(log, commit.number)
-    flushed.push(commit.number)
+  for done in 0..count {
+    invariant if done > 0 {
+      log < @queues.size
+        and log < old @queues.size
+        and done <= (old @queues)[log].size
+        and @queues[log].items() == (old @queues)[log].items()[done..]
+        and @horizon.flushed_to(log) == (old @queues)[log][done - 1].number
+    }
+
+    invariant if done == 0 { identical(@queues, old @queues) }
+    invariant every other: LogNumber {
+      (other == log and done > 0) or @horizon.flushed_to(other) == (old @horizon).flushed_to(other)
+    }
+
+    flushed.push(@mark_oldest_flushed(log))
   }
 
   @events.push(:flushed(log, flushed))
   @deliver(@outbox.after_flush(flushed, @horizon))
+}
+
+fn Engine.mark_oldest_flushed(edit self, log: LogNumber) -> CommitNumber {
+  commit = @queues[log].pop_front() else panic("only queued commits are flushed")
+  spec queue = (old @queues)[log]
+  prove every at in 0..@queues[log].size {
+    @queues[log][at] == queue[at + 1] and queue[0].number < queue[at + 1].number
+  }
+
+  @horizon.advance(log, commit.number)
+  commit.number
 }
 
 // Call this only once recovery is sure to ignore all that the log hasn't flushed. A commit in

@@ -3,7 +3,9 @@ import cli
 import io
 import system
 import ./database { Database }
+import ./durability
 import ./engine { LogCount }
+import ./recovery
 import ./script { Step }
 import ./storage
 import ./transcript
@@ -18,6 +20,10 @@ claim before engine.Engine.mark_flushed(_, _, _) inside Database.flush {
 claim before engine.Engine.mark_failed(_, _) inside Database.give_up {
   storage.LogFile.seal returned _ and io.save returned _
 }
+
+// Nothing else makes the running engine take a commit for durable, or for lost.
+claim never uses durability.Horizon.advance except [engine.Engine.mark_flushed, recovery.replay]
+claim never uses durability.Horizon.end except [engine.Engine.mark_failed]
 
 // A transaction sees committed work in just one place, which notes it among the session's sources.
 claim never uses versions.Versions.latest except [engine.Engine.access_locked]

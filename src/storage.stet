@@ -101,7 +101,7 @@ fn save_record<T: Bytes<Anywhere>>(folder: Path, file_name: Str, record: T) {
   io.save("{folder}/{file_name}", framed)
 }
 
-pub type LogFile { name: Text, file: io.File, synced_size: Size = 0 }
+pub type LogFile { pub readonly name: Text, file: io.File, synced_size: Size = 0 }
 
 // Saves the rows, and returns that many empty logs in place of the old ones. Until the checkpoint
 // has been replaced, a crash comes back to the old generation.
