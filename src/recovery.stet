@@ -8,20 +8,52 @@ pub data Verdict { number: CommitNumber, session: Text, missing: CommitNumber? }
 
 // Each of `logs` has the commits that were found whole in that log, oldest first.
 pub fn replay(edit rows: Rows, take logs: List<List<Commit>>) -> List<Verdict> {
-  found = horizon_of(logs)
-  var commits = List<Commit>()
-  for log in take logs { commits.append(log) }
-  commits.sort_by_int(commit => commit.number)
+  // Every commit in every log is judged, and it's kept exactly if each log reaches as far as it
+  // needs.
+  claim every log in old logs {
+    every commit in log {
+      any verdict in result {
+        verdict.number == commit.number
+          and (verdict.missing is none) == is_within(commit.needs, old logs)
+      }
+    }
+  }
 
-  commits.map(commit => Verdict {
+  found = horizon_of(logs)
+  in_commit_order(logs).map(commit => Verdict {
     number: commit.number,
     session: commit.session,
     missing: apply_if_kept(edit rows, commit, found),
   })
 }
 
+fn in_commit_order(take logs: List<List<Commit>>) -> List<Commit> {
+  claim every log in old logs {
+    every commit in log { result.has(commit) }
+  }
+
+  claim result.size == (old logs).sum(log => log.size)
+  claim every at in 1..result.size { result[at - 1].number <= result[at].number }
+
+  var commits = List<Commit>()
+  for at, log in take logs {
+    invariant every done in (old logs)[..at] {
+      every commit in done { commits.has(commit) }
+    }
+
+    commits.append(log)
+  }
+
+  commits.sort_by_int(commit => commit.number)
+  commits
+}
+
 spec fn last_found(logs: [List<Commit>], log: LogNumber) -> Int {
   if log < logs.size and logs[log].last() is some(commit) { commit.number } else { 0 }
+}
+
+spec fn is_within(needs: Needs, logs: [List<Commit>]) -> Bool {
+  every log: LogNumber { needs.newest_in(log) <= last_found(logs, log) }
 }
 
 fn horizon_of(logs: [List<Commit>]) -> Horizon {

@@ -40,6 +40,18 @@ fn generation_of(file_name: Str) -> Int? {
 
 // Changes no file. What it returns isn't durable until it has been passed to `begin_generation`.
 pub fn recover(folder: Path) -> (Checkpoint, Report) {
+  // It replays every log that the checkpoint names, each in its own place.
+  claim if succeeds { recovery.replay called }
+  claim before recovery.replay(_, logs) {
+    last read_checkpoint returned checkpoint
+      and logs.size == checkpoint.log_count
+      and every log, commits in logs {
+        any read_log(_, name) returned found {
+          name == log_name(checkpoint.generation, log) and found.0 == commits
+        }
+      }
+  }
+
   var state = read_checkpoint(folder)
   var logs = List<List<Commit>>(), torn_logs = List<LogNumber>()
   for log in 0..state.log_count {
