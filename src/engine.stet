@@ -25,6 +25,8 @@ pub type Event =
 // After an abort that it didn't ask for, a session skips the rest of that transaction.
 type Activity = idle | open(Transaction) | skipping
 
+data KeyUse { key: Text, mode: Mode }
+
 // `backlog` has the requests that haven't run yet, because the first is waiting for a lock.
 // `sources` has the needs of each version that its latest transaction has read or overwritten, and
 // then of its own commit. Only proofs keep it, to judge the needs that the code works out.
@@ -32,6 +34,8 @@ type Session {
   activity: Activity = :idle,
   backlog: Deque<Request> = Deque(),
   sources: ProofOnly<List<Needs>> = proof_only([]),
+  // What that transaction has done to which keys.
+  key_uses: ProofOnly<List<KeyUse>> = proof_only([]),
 }
   claim if @activity is :open(transaction) { transaction.needs.includes_all(@sources) }
 
@@ -53,6 +57,12 @@ pub type Engine {
   claim every at, draft in @outbox.history { draft.needs.includes_all(@answer_sources[at]) }
   claim every event in @events {
     if event is :reply(_, reply) { reply.settles_one_of(@outbox.history, @horizon) }
+  }
+  // A transaction has the lock on each key that it has used, until it ends.
+  claim every id in 0..@sessions.size {
+    if @sessions.value_at(id).activity is :open(_) {
+      every used in @sessions.value_at(id).key_uses { @locks.holds(id, used.key, used.mode) }
+    }
   }
   // A commit never counts as durable while it's still in a queue.
   claim every log: LogNumber { @horizon.flushed_to(log) <= @last_commit }
@@ -215,6 +225,7 @@ fn Engine.run(edit self, id: SessionId, request: Request) {
 
   if session.activity is :idle {
     session.sources = proof_only([])
+    session.key_uses = proof_only([])
     session.activity = :open(Transaction.new())
   }
 
@@ -237,6 +248,8 @@ fn Engine.access(edit self, id: SessionId, key: Str, operation: Operation) {
 }
 
 fn Engine.access_locked(edit self, id: SessionId, key: Str, operation: Operation) {
+  proved require @locks.holds(id, key, if operation is :get { :reading } else { :writing })
+
   latest = @versions.latest(key)
   if latest is some(version) and @horizon.fate(version.needs) is not :durable {
     writer = version.needs.newest() else panic("a version that isn't durable needs a commit")
@@ -246,6 +259,10 @@ fn Engine.access_locked(edit self, id: SessionId, key: Str, operation: Operation
   edit session = @sessions.value_at(id)
   session.sources = proof_only(
     session.sources + if @versions.latest(key) is some(version) { [version.needs] } else { [] }
+  )
+
+  session.key_uses = proof_only(
+    session.key_uses + [KeyUse { key, mode: if operation is :get { :reading } else { :writing } }]
   )
 
   :open(transaction) = edit session.activity else panic("`run` has opened one")
@@ -370,3 +387,22 @@ fn Engine.deliver(edit self, take replies: List<Reply>) {
 }
 
 fn Engine.name(self, id: SessionId) -> Text { @sessions.key_at(id) }
+
+// While a transaction is open, no other open one has read or written a key that it has written.
+pub proof fn open_transactions_never_conflict(
+  engine: Engine,
+  first_id: SessionId,
+  second_id: SessionId,
+) {
+  require first_id < engine.sessions.size, second_id < engine.sessions.size, first_id != second_id
+
+  spec first = engine.sessions.value_at(first_id)
+  spec second = engine.sessions.value_at(second_id)
+  claim if first.activity is :open(_) and second.activity is :open(_) {
+    every one in first.key_uses {
+      every other in second.key_uses {
+        if one.key == other.key { one.mode is :reading }
+      }
+    }
+  }
+}

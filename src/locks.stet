@@ -19,10 +19,17 @@ type Lock {
   // A writer never shares its lock.
   claim @mode is :reading or @holders.size <= 1
 
+spec fn Lock.is_held_by(self, session: SessionId, mode: Mode) -> Bool {
+  @holders.has(session) and (mode is :reading or @mode is :writing)
+}
+
 // Makes the waiter a holder, unless another holder is in its way.
 fn Lock.try_grant(edit self, waiter: Waiter) -> Bool {
-  claim if result {
-    @holders.has(waiter.session) and (waiter.mode is :reading or @mode is :writing)
+  claim if result { @is_held_by(waiter.session, waiter.mode) }
+  claim every session: SessionId {
+    every mode: Mode {
+      if (old self).is_held_by(session, mode) { @is_held_by(session, mode) }
+    }
   }
 
   if @holders.is_empty() {
@@ -49,9 +56,24 @@ pub fn Locks.new() -> Locks { Locks {} }
 
 pub fn Locks.is_waiting(self, session: SessionId) -> Bool { @places.has(session) }
 
+pub spec fn Locks.holds(self, session: SessionId, key: Str, mode: Mode) -> Bool {
+  @by_key.get(key) is some(lock) and lock.is_held_by(session, mode)
+}
+
+// Whether the session still holds every lock that it held earlier.
+pub spec fn Locks.keeps(self, earlier: Locks, session: SessionId) -> Bool {
+  every key: Text {
+    every mode: Mode {
+      if earlier.holds(session, key, mode) { @holds(session, key, mode) }
+    }
+  }
+}
+
 // A session that's queued is granted the lock by a later `release_all`.
 pub fn Locks.acquire(edit self, session: SessionId, key: Str, mode: Mode) -> Outcome {
   require not @is_waiting(session)
+  claim if result is :granted { @holds(session, key, mode) }
+  claim every holder: SessionId { @keeps(old self, holder) }
 
   waiter = Waiter { session, mode }
   edit lock = @by_key.get_or_insert(key, Lock {})
@@ -91,6 +113,8 @@ fn Locks.would_deadlock(self, session: SessionId, wanted: Str) -> Bool {
 
 // Gives up the session's locks and its place in a queue. Returns the sessions that stop waiting.
 pub fn Locks.release_all(edit self, session: SessionId) -> List<SessionId> {
+  claim every other: SessionId { other == session or @keeps(old self, other) }
+
   var keys = @held_keys.swap_remove(session) else Set()
   if @places.swap_remove(session) is some(place) {
     _ = @by_key[place.key].queue.remove(place.ticket)
