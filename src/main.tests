@@ -133,6 +133,48 @@ test "recovery discards a flushed commit whose source was torn, and for good" wi
   )
 }
 
+test "an abort that the data or a deadlock caused is held like any other result" with scenarios {
+  with_tool(
+    () => expect_output(
+      """
+        ann: put x 9223372036854775807
+        ann: put y word
+        ann: commit 0
+        bob: add x 1
+        cat: add y 1
+        dan: delete x
+        eve: put z 1
+        eve: put x 1
+        dan: put z 2
+        flush 0
+        fail 0
+        fail 1
+        eve: commit
+        """,
+      """
+          ann queues #1 in log 0 and unlocks
+          ann's outcome is held for #1
+          bob overwrites x from #1, which could still be lost
+          bob's outcome is held for #1
+          cat overwrites y from #1, which could still be lost
+          cat's outcome is held for #1
+          dan overwrites x from #1, which could still be lost
+          eve waits for the lock on x
+          dan's outcome is held for #1
+          eve overwrites x from #1, which could still be lost
+          log 0 flushes #1
+        ann <- committed #1
+        bob <- aborted: x would overflow
+        cat <- aborted: y isn't a 64-bit whole number
+        dan <- aborted: deadlock
+          log 0 fails, and loses nothing
+          log 1 fails, and loses nothing
+        eve <- aborted: every log has failed
+        """,
+    )
+  )
+}
+
 test "a script with a mistake does nothing" with scenarios {
   with_tool(() => {
     expect run_command("db --logs 1", input: "ann: put x 1\nann: commit\nflush 0 all")
