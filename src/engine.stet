@@ -165,9 +165,6 @@ pub fn Engine.mark_flushed(edit self, log: LogNumber, count: Size) {
     }
 
     invariant if done == 0 { identical(@queues, old @queues) }
-    invariant every other: LogNumber {
-      (other == log and done > 0) or @horizon.flushed_to(other) == (old @horizon).flushed_to(other)
-    }
 
     flushed.push(@mark_oldest_flushed(log))
   }

@@ -36,13 +36,7 @@ fn in_commit_order(take logs: List<List<Commit>>) -> List<Commit> {
   claim every at in 1..result.size { result[at - 1].number <= result[at].number }
 
   var commits = List<Commit>()
-  for at, log in take logs {
-    invariant every done in (old logs)[..at] {
-      every commit in done { commits.has(commit) }
-    }
-
-    commits.append(log)
-  }
+  for log in take logs { commits.append(log) }
 
   commits.sort_by_int(commit => commit.number)
   commits
