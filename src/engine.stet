@@ -318,7 +318,12 @@ fn Engine.commit(edit self, id: SessionId, wanted_log: LogNumber?) {
   commit = transaction.to_commit(@name(id), log, @last_commit)
   edit session = @sessions.value_at(id)
   session.sources = proof_only(session.sources + [commit.needs])
-  for write in commit.writes {
+  for at, write in commit.writes {
+    // The prover can find this, but only by a long search.
+    invariant every done in commit.writes[..at] {
+      @versions.latest(done.key) is some(version) and version.needs == commit.needs
+    }
+
     @versions.install(write.key, Version { value: write.value, needs: commit.needs }, @horizon)
   }
 
