@@ -38,7 +38,7 @@
 - A commit that a cascade aborted stays in its own log's queue, and counts toward a COUNT. A COUNT
   that's larger than the queue means all of it.
 - Recovery may keep a commit that was never acknowledged. Only a new process may reuse the number of a
-  commit, and only of one that left no whole record.
+  commit, and only of one that left no whole record before its log's seal or tear.
 - A real disk error in a flush fails that log as `fail` does, and the script goes on, but exits with 1.
 - A damaged checkpoint, seal or log, or a missing log, is refused and left as it is. The exception is
   damage to an unsealed log's last flush, or the loss of its end, which looks just like a crash. The

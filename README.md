@@ -80,24 +80,47 @@ sessions in memory, src/storage.stet describes the files, and src/database.stet 
 
 ## What's proved
 
-- Every operation, even a refused one, inherits all the dependencies of the version that it's given,
-  and a commit record keeps all those of its transaction.
-- A reply is only released when all the dependencies recorded for it are flushed, or as a bare notice
-  that one was lost.
-- The engine is only told of a flush after a sync has succeeded. It's only told that a log has failed
-  after a seal has been saved, which is a file that says where that log ends.
-- Recovery's test keeps a commit exactly when each log reaches as far as it needs, and a discarded one
-  changes no row. So it keeps what was acknowledged, provided that flushed records are read back, and
-  discards what a failed log aborted, provided that the seal is obeyed.
-- A lock that's held for writing never has two holders.
+Each proof is about the engine in any state, with any number of sessions and logs. None rules out a
+panic, and none says that a reply ever comes.
+
+- **Nobody hears of work that could still vanish.** The engine releases a value, a commit or the reason
+  for an abort only when every version that its transaction had read or overwritten by then is durable,
+  and so is the commit itself. It's the very answer that was worked out. Its only other reply is a bare
+  notice, and only if a failed log has lost something that the answer waited for.
+- **Dependencies are passed on.** A transaction that wrote anything is only answered "committed" if a
+  record with all its writes and dependencies is queued. The record, its versions and its answer have
+  the same dependencies. A commit that's refused changes no queue and no version.
+- **Durable means synced.** A commit never counts as durable while it's queued. A flush only counts for
+  the commits that it gave to that log's file, after a sync has succeeded. A log only counts as failed
+  after its seal has been saved, which is a file that says where that log ends.
+- **Recovery judges everything.** It reads every log that the checkpoint names, and takes their commits
+  in order. It keeps one exactly when each log reaches as far as it needs, and a discarded one changes no
+  row. So it keeps what was acknowledged, provided that flushed records are read back, and discards what
+  a failed log aborted, provided that the seal is obeyed.
+- **Transactions don't overlap.** One holds the lock on each key that it has used until it ends. So
+  while it's open, no other open one has read or written a key that it has written.
+
+The proofs know what a transaction has seen from a note that `Engine.access_locked` makes, and the
+compiler checks that nothing else looks up a key's latest version. They stop at the replies that the
+engine hands out, and at the calls that write and read the files.
 
 ## What's only tested
 
-- That the engine takes the right locks, hands each operation the right version and each reply the right
-  dependencies, and aborts nothing needlessly. Random runs are compared, reply by reply, with a model
-  that keeps the whole dependency graph (src/model.tests).
-- That the right bytes are synced, sealed, read back, replayed and checkpointed. Sessions contend and
-  deadlock under simulated kills, power cuts and disk errors (src/crashes.tests), and test/run.sh sends
-  a real SIGKILL.
-- Lock queues, deadlock detection, parsing and the output. test/large.sh runs a million commits, and
-  crowds of 100,000 sessions, in a few seconds.
+- That each reply has the right value, and comes as soon as it may. That a commit frees its locks at
+  once, waiters get their turns, and deadlocks are found. That a failed log's writes are undone, and
+  nothing is aborted needlessly. That recovery and `dump` give the right rows. Random runs are compared,
+  step by step, with a model that keeps the whole graphs of dependencies and of waits (src/model.tests).
+  They have from 1 to 70 logs, and go on through disk errors, kills and power cuts, with a new number
+  of logs for each process.
+- That the right bytes are synced, sealed, read back and checkpointed, and that damage is told from a
+  tear (src/storage.tests). Sessions contend and deadlock under simulated kills, power cuts and disk
+  errors (src/crashes.tests), and test/run.sh sends a real SIGKILL.
+- That replies are printed, in the right words and under the right name, even when the disk stops the
+  script, and that the exit code is right wherever the disk fails (src/main.tests).
+- Parsing, and speed. test/large.sh runs a million commits, and crowds of 100,000 sessions, in a few
+  seconds.
+
+## What's checked as it runs
+
+The program stops with a panic, and doesn't go on, if a log would be flushed after it has failed, or if
+a session that's waiting would ask for another lock.

@@ -28,13 +28,14 @@ type Activity = idle | open(Transaction) | skipping
 data KeyUse { key: Text, mode: Mode }
 
 // `backlog` has the requests that haven't run yet, because the first is waiting for a lock.
-// `sources` has the needs of each version that its latest transaction has read or overwritten, and
-// then of its own commit. Only proofs keep it, to judge the needs that the code works out.
 type Session {
   activity: Activity = :idle,
   backlog: Deque<Request> = Deque(),
+
+  // Only proofs keep these, to judge the needs that the code works out and the locks that it takes.
+  // `sources` has the needs of each version that the latest transaction has read or overwritten,
+  // and then those of its own commit.
   sources: ProofOnly<List<Needs>> = proof_only([]),
-  // What that transaction has done to which keys.
   key_uses: ProofOnly<List<KeyUse>> = proof_only([]),
 }
   claim if @activity is :open(transaction) { transaction.needs.includes_all(@sources) }
@@ -53,6 +54,7 @@ pub type Engine {
   // For each answer that has been posted, its session's sources at that moment.
   answer_sources: ProofOnly<List<List<Needs>>> = proof_only([]),
 }
+  // An answer waits for all its sources, and each reply settles an answer that was posted.
   claim @answer_sources.size == @outbox.history.size
   claim every at, draft in @outbox.history { draft.needs.includes_all(@answer_sources[at]) }
   claim every event in @events {
