@@ -77,3 +77,20 @@ test "only one opener has a database at a time" {
   _first = Database.open("db", 1)
   expect Database.open("db", 1) fails io.Error { reason: :busy, .. }
 }
+
+test "a database whose folder is moved while it's open leaves the one in its place alone" {
+  var moved = Database.open("db", 1)
+  moved.put("old", "1", 0)
+  io.rename("db", "aside")
+
+  var newcomer = Database.open("db", 1)
+  newcomer.put("new", "2", 0)
+  newcomer.settle()
+  expect newcomer.answers() == [:committed(1)]
+  newcomer.close()
+
+  moved.settle()
+  moved.close()
+  expect reopened_rows() == Map.of_pairs([("new", "2")])
+  expect Database.open("aside", 1).durable_rows() == Map.of_pairs([("old", "1")])
+}
