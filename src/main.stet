@@ -28,6 +28,22 @@ claim never uses durability.Horizon.end except [engine.Engine.mark_failed]
 // A transaction sees committed work in just one place, which notes it among the session's sources.
 claim never uses versions.Versions.latest except [engine.Engine.access_locked]
 
+// The database's files are reached through its open folder and never by a path, so none lands in
+// another folder that has since been given the same name.
+claim never uses files except [
+  read_steps,
+  io.Folder.open_or_create,
+  io.Folder.lock,
+  io.Folder.list,
+  io.Folder.list_names,
+  io.Folder.read,
+  io.Folder.save,
+  io.Folder.remove,
+  io.Folder.open_to_write,
+  io.File.write_at,
+  io.File.sync,
+]
+
 const output_buffer_size = 64 * 1024
 
 // Runs a script of transactions, flushes and failures on the database in FOLDER.
@@ -43,6 +59,8 @@ data OutputLost { cause: io.Error }
 
 // Returns false if the disk made a log fail.
 fn run(folder: Path, log_count: LogCount, take steps: List<Step>) -> Bool {
+  claim io.Folder.open_or_create.calls.size <= 1
+
   var database = Database.open(folder, log_count), out = ""
   run_steps(edit database, steps, edit out) catch io.Error(e) {
     print(edit database, edit out)  // The replies that were released still stand.
