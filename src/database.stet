@@ -21,7 +21,7 @@ pub data Cut { whole_commits: Size, tears_next: Bool = false }
 type Run { generation: Size, engine: Engine, logs: List<LogFile> }
 
 pub type Database {
-  folder: Path,
+  folder: io.Folder,
   lock: io.Lock,
   run: Run,
   notices: List<Notice>,
@@ -29,15 +29,15 @@ pub type Database {
 }
 
 // Creates the database or recovers it. Fails with `busy` if another process has it open.
-pub fn Database.open(folder: Path, log_count: LogCount) -> Database {
-  io.make_folders(folder)
-  lock = io.lock("{folder}/", wait: 0s)
+pub fn Database.open(path: Path, log_count: LogCount) -> Database {
+  folder = io.Folder.open_or_create(path)
+  lock = folder.lock(wait: 0s)
   (run, report) = start(folder, log_count, last_commit: 0)
   Database { folder, lock, run, notices: [:recovered(report)] }
 }
 
 // `last_commit` is the highest number that the caller knows of, though the files may have lost it.
-fn start(folder: Path, log_count: LogCount, last_commit: CommitNumber) -> (Run, Report) {
+fn start(folder: io.Folder, log_count: LogCount, last_commit: CommitNumber) -> (Run, Report) {
   var (state, report) = storage.recover(folder)
   state.generation += 1
   state.log_count = log_count

@@ -18,7 +18,7 @@ claim before engine.Engine.mark_flushed(_, _, _) inside Database.flush {
 }
 
 claim before engine.Engine.mark_failed(_, _) inside Database.give_up {
-  storage.LogFile.seal returned _ and io.save returned _
+  storage.LogFile.seal returned _ and io.Folder.save returned _
 }
 
 // Nothing else makes the running engine take a commit for durable, or for lost.

@@ -39,7 +39,7 @@ fn generation_of(file_name: Str) -> Int? {
 }
 
 // Changes no file. What it returns isn't durable until it has been passed to `begin_generation`.
-pub fn recover(folder: Path) -> (Checkpoint, Report) {
+pub fn recover(folder: io.Folder) -> (Checkpoint, Report) {
   // It replays every log that the checkpoint names, each in its own place.
   claim if succeeds { recovery.replay called }
   claim before recovery.replay(_, logs) {
@@ -65,12 +65,12 @@ pub fn recover(folder: Path) -> (Checkpoint, Report) {
   (state, Report { verdicts, torn_logs })
 }
 
-fn read_checkpoint(folder: Path) -> Checkpoint {
+fn read_checkpoint(folder: io.Folder) -> Checkpoint {
   checkpoint = read_record<Checkpoint>(folder, checkpoint_name)
     else Checkpoint { generation: 0, log_count: 0, last_commit: 0, rows: Rows() }
 
   // Logs are only written once their checkpoint is durable, so this one would be out of date.
-  for entry in io.list(folder) {
+  for entry in folder.list() {
     if generation_of(entry.name) is some(generation)
         and generation > checkpoint.generation
         and entry.stat.size > 0 {
@@ -81,8 +81,8 @@ fn read_checkpoint(folder: Path) -> Checkpoint {
   checkpoint
 }
 
-fn read_log(folder: Path, file_name: Str) -> (List<Commit>, Bool) {
-  var written = io.read("{folder}/{file_name}")
+fn read_log(folder: io.Folder, file_name: Str) -> (List<Commit>, Bool) {
+  var written = folder.read(file_name)
   seal = read_record<Seal>(folder, "{file_name}{seal_suffix}")
   if seal is some(sealed) { written.truncate(sealed.size) }
 
@@ -99,37 +99,37 @@ fn read_log(folder: Path, file_name: Str) -> (List<Commit>, Bool) {
 }
 
 // Returns none if there's no such file.
-fn read_record<T: Bytes<Anywhere> + Owned>(folder: Path, file_name: Str) -> T? {
-  written = io.read("{folder}/{file_name}") catch io.Error { reason: :missing, .. } { return none }
+fn read_record<T: Bytes<Anywhere> + Owned>(folder: io.Folder, file_name: Str) -> T? {
+  written = folder.read(file_name) catch io.Error { reason: :missing, .. } { return none }
   payload = frames.read_one(file_name, written) else fail Damaged { file_name }
   some(bytes.try_decode<T>(payload) else fail Damaged { file_name })
 }
 
-fn save_record<T: Bytes<Anywhere>>(folder: Path, file_name: Str, record: T) {
-  claim if succeeds { io.save(durable: true) returned _ }
+fn save_record<T: Bytes<Anywhere>>(folder: io.Folder, file_name: Str, record: T) {
+  claim if succeeds { io.Folder.save(durable: true) returned _ }
 
   var framed = List<u8>()
   frames.append(edit framed, file_name, 0, bytes.encode(record))
-  io.save("{folder}/{file_name}", framed)
+  folder.save(file_name, framed)
 }
 
 pub type LogFile { pub readonly name: Text, file: io.File, synced_size: Size = 0 }
 
 // Saves the rows, and returns that many empty logs in place of the old ones. Until the checkpoint
 // has been replaced, a crash comes back to the old generation.
-pub fn begin_generation(folder: Path, checkpoint: Checkpoint) -> List<LogFile> {
-  claim before io.remove(_, _) { io.save(durable: true) returned _ }
+pub fn begin_generation(folder: io.Folder, checkpoint: Checkpoint) -> List<LogFile> {
+  claim before io.Folder.remove(_, _, _) { io.Folder.save(durable: true) returned _ }
 
   var logs = List<LogFile>()
   for log in 0..checkpoint.log_count {
     name = log_name(checkpoint.generation, log)
-    logs.push(LogFile { name, file: io.open_to_write("{folder}/{name}") })
+    logs.push(LogFile { name, file: folder.open_to_write(name) })
   }
 
   save_record(folder, checkpoint_name, checkpoint)
-  for name in io.list_names(folder) {
+  for name in folder.list_names() {
     if generation_of(name) is some(generation) and generation < checkpoint.generation {
-      io.remove("{folder}/{name}", durable: false)
+      folder.remove(name, durable: false)
     }
   }
 
@@ -161,8 +161,8 @@ pub fn LogFile.flush(edit self, commits: [Commit]) {
 }
 
 // Makes recovery ignore whatever follows the last good flush. It doesn't rely on the failed file.
-pub fn LogFile.seal(self, folder: Path) {
-  claim if succeeds { io.save(durable: true) returned _ }
+pub fn LogFile.seal(self, folder: io.Folder) {
+  claim if succeeds { io.Folder.save(durable: true) returned _ }
 
   save_record(folder, "{@name}{seal_suffix}", Seal { size: @synced_size })
 }

@@ -4,6 +4,8 @@ import ./transaction { Write }
 
 with Fs, Disk, FileInfo, FileControl = FakeDisk.new()
 
+fn db() -> io.Folder { io.Folder.open_or_create("db") }
+
 // A commit in log 0 that sets x to its own number.
 fn commit(number: CommitNumber) -> Commit {
   var needs = Needs.nothing()
@@ -12,9 +14,8 @@ fn commit(number: CommitNumber) -> Commit {
 }
 
 fn log_with_two_flushes() -> LogFile {
-  io.make_folders("db")
   first = Checkpoint { generation: 1, log_count: 1, last_commit: 0, rows: Rows() }
-  var log = begin_generation("db", first).pop() else panic("there's one log")
+  var log = begin_generation(db(), first).pop() else panic("there's one log")
   log.flush([commit(1)])
   log.flush([commit(2)])
   log
@@ -23,31 +24,31 @@ fn log_with_two_flushes() -> LogFile {
 test "flushed commits survive a power cut" {
   _ = log_with_two_flushes()
   Disk.restart(each(0..10))
-  (state, report) = recover("db")
+  (state, report) = recover(db())
   expect state.rows.get("x") == "2" and state.last_commit == 2 and report.torn_logs.is_empty()
 }
 
 test "a whole commit that wasn't synced is kept, unless its log was sealed" {
   log = log_with_two_flushes()
   log.write_without_sync(log.encode([commit(3)]))
-  expect recover("db").0.rows.get("x") == "3"
-  log.seal("db")
-  expect recover("db").0.rows.get("x") == "2"
+  expect recover(db()).0.rows.get("x") == "3"
+  log.seal(db())
+  expect recover(db()).0.rows.get("x") == "2"
 }
 
 test "a new generation removes the old logs and seals, and no other file" {
-  log_with_two_flushes().seal("db")
+  log_with_two_flushes().seal(db())
   io.save("db/log-of-mine", "hello")
-  _ = begin_generation("db", Checkpoint { ..recover("db").0, generation: 2 })
+  _ = begin_generation(db(), Checkpoint { ..recover(db()).0, generation: 2 })
   expect io.list_names("db") == ["checkpoint", "log-2-0", "log-of-mine"]
-  expect recover("db").0.rows.get("x") == "2"
+  expect recover(db()).0.rows.get("x") == "2"
 }
 
 test "a damaged file is refused" {
-  log_with_two_flushes().seal("db")
+  log_with_two_flushes().seal(db())
   name = each("checkpoint", "log-1-0", "log-1-0.end")
   if each(true, false) { Fs.files["db/{name}"][5] ^= 1 } else { Fs.files["db/{name}"].clear() }
-  expect recover("db") fails Damaged { .. }
+  expect recover(db()) fails Damaged { .. }
 }
 
 test "damage to any byte before an unsealed log's last flush is refused" {
@@ -56,7 +57,7 @@ test "damage to any byte before an unsealed log's last flush is refused" {
   log.flush([commit(3), commit(4)])
   for at in 0..last_flush_start {
     Fs.files["db/log-1-0"][at] ^= 1
-    expect recover("db") fails Damaged { file_name: "log-1-0" }
+    expect recover(db()) fails Damaged { file_name: "log-1-0" }
     Fs.files["db/log-1-0"][at] ^= 1
   }
 }
@@ -67,34 +68,34 @@ test "a hole in the last flush is a tear, even with a whole commit after it" {
   last_flush_start = log.synced_size
   log.flush([commit(3), commit(4)])
   Fs.files["db/log-1-0"][last_flush_start] = 0
-  (state, report) = recover("db")
+  (state, report) = recover(db())
   expect state.rows.get("x") == "2" and report.torn_logs == [0]
 }
 
 test "damage to a sealed log's last flush is refused" {
   log = log_with_two_flushes()
-  log.seal("db")
+  log.seal(db())
   Fs.files["db/log-1-0"][log.synced_size - 1] ^= 1
-  expect recover("db") fails Damaged { file_name: "log-1-0" }
+  expect recover(db()) fails Damaged { file_name: "log-1-0" }
 }
 
 test "a sound frame that holds something else is refused" {
-  log_with_two_flushes().seal("db")
+  log_with_two_flushes().seal(db())
   name = each("checkpoint", "log-1-0", "log-1-0.end")
   if name == "log-1-0" { io.remove("db/log-1-0.end") }
   var framed = List<u8>()
   frames.append(edit framed, name, 0, [])
   Fs.files["db/{name}"] = framed
-  expect recover("db") fails Damaged { file_name } and file_name == name
+  expect recover(db()) fails Damaged { file_name } and file_name == name
 }
 
 test "a missing checkpoint or log isn't taken for an empty one" {
   _ = log_with_two_flushes()
   if each(true, false) {
     io.remove("db/checkpoint")
-    expect recover("db") fails Damaged { file_name: "checkpoint" }
+    expect recover(db()) fails Damaged { file_name: "checkpoint" }
   } else {
     io.remove("db/log-1-0")
-    expect recover("db") fails io.Error { reason: :missing, .. }
+    expect recover(db()) fails io.Error { reason: :missing, .. }
   }
 }
