@@ -175,6 +175,14 @@ test "an abort that the data or a deadlock caused is held like any other result"
   )
 }
 
+test "a byte-order mark doesn't cut the first request off from its transaction" with scenarios {
+  with_tool(() => {
+    write_file("transfer", "\u{feff}ann: add x -5\nann: add y 5\nann: commit")
+    expect run_command("db transfer").exit_code == 0
+    expect_output("dump", "durable: x = -5\ndurable: y = 5")
+  })
+}
+
 test "a script with a mistake does nothing" with scenarios {
   with_tool(() => {
     expect run_command("db --logs 1", input: "ann: put x 1\nann: commit\nflush 0 all")
