@@ -39,3 +39,30 @@ test "each mistake is named" {
   expect problem_in("flush 0 -1") == :bad_count
   expect problem_in(each("flush 2", "fail -1", "ann: commit 99999999999999999999")) == :no_such_log
 }
+
+type Line = request | step | comment | blank
+
+// What an editor may add to a file without showing it.
+data SavedFile { has_mark: Bool, has_crlf: Bool, lines: List<Line> }
+
+table text_of(line: Line) -> Str {
+  :request => "ann: put x 1"
+  :step    => "flush 0"
+  :comment => "# dump"
+  :blank   => ""
+}
+
+test "scripts mean the same however they were saved, even when they're joined" (
+  files: List<SavedFile>,
+) {
+  var shown = "", saved = ""
+  for file in files {
+    if file.has_mark { saved.add("\u{feff}") }
+    for line in file.lines {
+      shown.add("{text_of(line)}\n")
+      saved.add(text_of(line) + if file.has_crlf { "\r\n" } else { "\n" })
+    }
+  }
+
+  expect parse(saved, 1) == parse(shown, 1)
+}
