@@ -20,7 +20,7 @@
 
 ## Other rules
 - The whole script is read first, and one with a mistake does nothing. A word can't hold a control
-  character.
+  character. CR LF, and a byte-order mark at the start of a line, make no difference.
 - Each `get` and `add` that runs gets one reply, and each transaction one outcome, unless a kill comes
   first. A value that depended on a lost commit is answered with `KEY is withheld`.
 - A session's requests run in order, and its replies come in order. So a durable commit's reply can

@@ -24,6 +24,8 @@ pub table Problem   | message: Str {
 
 pub data Mistake { line_number: Int, problem: Problem }
 
+const byte_order_mark = "\u{feff}"
+
 pub fn parse(script: [u8], log_count: LogCount) -> List<Step> {
   var steps = List<Step>(), line_number = 0
   for line in script.split('\n') {
@@ -37,7 +39,11 @@ pub fn parse(script: [u8], log_count: LogCount) -> List<Step> {
 
 // Returns none for a line that's blank or only a comment.
 fn parse_line(line: [u8], log_count: LogCount) -> Step? {
-  text = line.utf8() else fail Problem.not_utf8
+  var text = line.utf8() else fail Problem.not_utf8
+
+  // Where files have been joined, any line may begin with their marks.
+  while text.strip_prefix(byte_order_mark) is some(rest) { text = rest }
+
   var words = List<Str>()
   for word in text.words() {
     if word.starts_with("#") { break }
