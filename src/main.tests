@@ -195,6 +195,16 @@ test "a script with a mistake does nothing" with scenarios {
   })
 }
 
+test "a file that's only named somewhat like a log is left alone" with scenarios {
+  name = each("log-01-07", "log-2027-01", "log-0-1")
+  with_tool(() => {
+    expect_output("dump", "durable: nothing")
+    write_file("db/{name}", "mine")
+    expect_output("dump", "durable: nothing")
+    expect scenarios.read_file("db/{name}") == "mine"
+  })
+}
+
 test "each other failure has its exit code" with scenarios {
   with_tool(() => {
     expect run_command("db --logs 0").exit_code == 2
