@@ -30,12 +30,22 @@ pub data Report { verdicts: List<Verdict>, torn_logs: List<LogNumber> }
 
 fn log_name(generation: Size, log: LogNumber) -> Text { "log-{generation}-{log}" }
 
+// Whether the program gives this name to one of that generation's files. The first generation is 1.
+spec fn is_file_of(generation: Size, file_name: Str) -> Bool {
+  generation >= 1 and any log: LogNumber {
+    file_name == log_name(generation, log)
+      or file_name == "{log_name(generation, log)}{seal_suffix}"
+  }
+}
+
 // Returns none unless this is the name of a log or a seal.
-fn generation_of(file_name: Str) -> Int? {
+fn generation_of(file_name: Str) -> Size? {
+  claim if result is some(generation) { is_file_of(generation, file_name) }
+
   numbers = try file_name.trim_suffix(seal_suffix).strip_prefix("log-")
   (generation, some(log)) = numbers.cut('-') else return none
   _ = try log.parse_digits(10)
-  generation.parse_digits(10)
+  Size.of(try generation.parse_digits(10))
 }
 
 // Changes no file. What it returns isn't durable until it has been passed to `begin_generation`.
@@ -118,7 +128,11 @@ pub type LogFile { pub readonly name: Text, file: io.File, synced_size: Size = 0
 // Saves the rows, and returns that many empty logs in place of the old ones. Until the checkpoint
 // has been replaced, a crash comes back to the old generation.
 pub fn begin_generation(folder: io.Folder, checkpoint: Checkpoint) -> List<LogFile> {
-  claim before io.Folder.remove(_, _, _) { io.Folder.save(durable: true) returned _ }
+  // It only removes the logs and seals of earlier generations, and only once the rows are safe.
+  claim before io.Folder.remove(_, name, _) {
+    io.Folder.save(durable: true) returned _
+      and any earlier in 0..checkpoint.generation { is_file_of(earlier, name) }
+  }
 
   var logs = List<LogFile>()
   for log in 0..checkpoint.log_count {
