@@ -45,6 +45,8 @@
   disk is trusted not to spoil synced bytes while it appends to the same sector.
 - One process has a database at a time, and a second is refused at once. `--logs` may differ between
   runs.
+- In the folder, the names `checkpoint`, `log-G-N` and `log-G-N.end` belong to the database, where G
+  counts from 1, N from 0, and neither has a leading zero. Other files are left alone.
 - A run stays with its folder if that's moved. FOLDER may be a link, but the files in it may not.
 - The rows and the script have to fit in memory. Each start, `kill` and normal end rewrites the
   checkpoint and empties the logs, and nothing else does.

@@ -42,10 +42,13 @@ spec fn is_file_of(generation: Size, file_name: Str) -> Bool {
 fn generation_of(file_name: Str) -> Size? {
   claim if result is some(generation) { is_file_of(generation, file_name) }
 
-  numbers = try file_name.trim_suffix(seal_suffix).strip_prefix("log-")
-  (generation, some(log)) = numbers.cut('-') else return none
-  _ = try log.parse_digits(10)
-  Size.of(try generation.parse_digits(10))
+  name = file_name.trim_suffix(seal_suffix)
+  (first, some(second)) = (try name.strip_prefix("log-")).cut('-') else return none
+  generation = try Size.of(try first.parse_digits(10))
+  log = try LogNumber.of(try second.parse_digits(10))
+
+  // Another spelling, such as log-01-07, is somebody else's file.
+  if generation >= 1 and name == log_name(generation, log) { generation } else { none }
 }
 
 // Changes no file. What it returns isn't durable until it has been passed to `begin_generation`.

@@ -44,6 +44,11 @@ test "a new generation removes the old logs and seals, and no other file" {
   expect recover(db()).0.rows.get("x") == "2"
 }
 
+test "each log and seal is known by its name" (generation: Size, log: LogNumber) {
+  name = log_name(generation, log) + each("", seal_suffix)
+  expect generation_of(name) == if generation == 0 { none } else { some(generation) }
+}
+
 test "a damaged file is refused" {
   log_with_two_flushes().seal(db())
   name = each("checkpoint", "log-1-0", "log-1-0.end")
