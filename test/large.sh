@@ -31,3 +31,19 @@ expect_lines 100001 '<- aborted: #1 was lost' '
   print "a: put y 1\na: commit 0\nb: put x 1"
   for (i = 0; i < 100000; i++) print "s" i ": get y\ns" i ": put x 1"
   print "fail 0"'
+
+# A long reader that has to wait for a short writer at every key.
+expect_lines 200001 '<- committed' '
+  for (i = 0; i < 200000; i++) print "w: put k" i " 1\nscan: get k" i "\nw: commit"
+  print "scan: commit"'
+
+# A crowd that reads a busy record and then writes it, so that all but one deadlock.
+expect_lines 299999 '<- aborted: deadlock' '
+  for (i = 0; i < 300000; i++) print "s" i ": get x"
+  for (i = 0; i < 300000; i++) print "s" i ": put x 1\ns" i ": commit"'
+
+# A chain that grows at its far end, by sessions that each hold up a reader.
+expect_lines 100000 '<- committed' '
+  for (i = 1; i <= 100000; i++) print "s" i ": put k" i " 1\nr" i ": get k" i
+  for (i = 1; i <= 100000; i++) print "s" i ": put k" i - 1 " 1"
+  for (i = 1; i <= 100000; i++) print "s" i ": commit"'
