@@ -77,3 +77,59 @@ test "grants never conflict, and nobody waits forever" (moves: List<Move>) {
 
   expect locks.by_key.is_empty() and locks.held_keys.is_empty() and locks.places.is_empty()
 }
+
+// In these tests, a wait whose cost grew with the pile would run past the time limit.
+const pile_size = 100_000
+
+// The ways for a pile of sessions to be in the way at one key.
+type Pile = readers | queue | chain
+
+// The sessions from 2 up hold the key, wait for it, or wait for each other.
+fn Locks.pile_ahead(edit self, pile: Pile, key: Str) {
+  expect @acquire(2, key, :reading) == :granted
+  for session in 3..pile_size {
+    match pile {
+      :readers => expect @acquire(session, key, :reading) == :granted
+      :queue => expect @acquire(session, key, :writing) == :queued
+      :chain => {
+        expect @acquire(session, "{session}", :writing) == :granted
+        expect @acquire(session - 1, "{session}", :writing) == :queued
+      }
+    }
+  }
+}
+
+// Session 0 holds the key, and the sessions from 2 up wait for it or for each other.
+fn Locks.pile_behind(edit self, pile: Pile, key: Str) {
+  expect @acquire(0, key, :writing) == :granted
+  for session in 2..pile_size {
+    expect @acquire(session, "{session}", :writing) == :granted
+    wanted = if pile is :chain and session > 2 { "{session - 1}" } else { "{key}" }
+    expect @acquire(session, wanted, if pile is :readers { :reading } else { :writing }) == :queued
+  }
+}
+
+test "a wait is quick however much is ahead, if little is behind" {
+  set_time_limit(60s)
+  var locks = Locks.new()
+  locks.pile_ahead(each(Pile.all), "busy")
+  for _ in 0..pile_size {
+    expect locks.acquire(0, "own", :writing) == :granted
+    expect locks.acquire(1, "own", :writing) == :queued
+    expect locks.acquire(0, "busy", :writing) == :queued
+    expect locks.release_all(1) == [] and locks.release_all(0) == []
+  }
+}
+
+test "a wait is quick however much is held or behind, if little is ahead" {
+  set_time_limit(60s)
+  var locks = Locks.new()
+  for at in 0..pile_size { expect locks.acquire(0, "held {at}", :writing) == :granted }
+  locks.pile_behind(each(Pile.all), "busy")
+  for at in 0..pile_size {
+    expect locks.acquire(1, "next {at}", :writing) == :granted
+    expect locks.acquire(0, "next {at}", :writing) == :queued
+    expect locks.acquire(1, "busy", :writing) == :deadlock
+    expect locks.release_all(1) == [0]
+  }
+}
