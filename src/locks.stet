@@ -94,18 +94,68 @@ pub fn Locks.acquire(edit self, session: SessionId, key: Str, mode: Mode) -> Out
 }
 
 // Whoever waits for a key is waiting for all of its other holders, directly or through the waiters
-// ahead. So the search only has to follow holders.
+// ahead. So it's a deadlock if such waits lead from a holder of the wanted key to the session.
+//
+// A search from either end can tell, and one end may have a crowd. So they take turns, with a limit
+// that grows, and a wait only costs about as much as the shorter search.
 fn Locks.would_deadlock(self, session: SessionId, wanted: Str) -> Bool {
-  // Most waiters hold nobody up, and this spares them a search through a crowd.
-  held = @held_keys.get(session) else return false
-  if held.all(key => @by_key[key].queue.is_empty()) { return false }
+  // The second reader to turn writer needs no search, however busy the key is.
+  lock = @by_key[wanted]
+  if lock.holders.has(session)
+      and lock.queue.first()?.value is some(first)
+      and lock.holders.has(first.session) {
+    return true
+  }
 
-  var to_visit = @by_key[wanted].holders.keys(), visited_keys = Set<Text>()
-  to_visit.retain(holder => holder != session)
-  while to_visit.pop() is some(holder) {
-    if holder == session { return true }
-    key = @places.get(holder)?.key else continue
-    if visited_keys.add(key) { to_visit.append(@by_key[key].holders.keys()) }
+  var step_limit = 4
+  loop {
+    if @search_ahead(session, wanted, step_limit) is some(is_deadlock) { return is_deadlock }
+    if @search_behind(session, wanted, step_limit) is some(is_deadlock) { return is_deadlock }
+    step_limit *= 2
+  }
+}
+
+// Whether any holder of the wanted key waits, however indirectly, for a key that the session holds.
+// Returns none if it would take too many steps.
+fn Locks.search_ahead(self, session: SessionId, wanted: Str, step_limit: Int) -> Bool? {
+  var to_visit: List<Str> = [wanted], visited_keys = Set<Str>(), steps = 0
+  while to_visit.pop() is some(key) {
+    holders = @by_key[key].holders
+    steps += holders.size
+    if steps > step_limit { return none }
+
+    for holder in holders {
+      place = @places.get(holder) else continue
+      if not visited_keys.add(place.key) { continue }
+      if @by_key[place.key].holders.has(session) { return true }
+      to_visit.push(place.key)
+    }
+  }
+
+  false
+}
+
+// Whether anybody who waits for the session, however indirectly, holds the wanted key. Returns none
+// if it would take too many steps.
+fn Locks.search_behind(self, session: SessionId, wanted: Str, step_limit: Int) -> Bool? {
+  holders = @by_key[wanted].holders
+  var to_visit: List<SessionId> = [session], visited_keys = Set<Str>(), steps = 0
+  while to_visit.pop() is some(blocker) {
+    held = @held_keys.get(blocker) else continue
+    steps += held.size
+    if steps > step_limit { return none }
+
+    for key in held {
+      queue = @by_key[key].queue
+      if queue.is_empty() or not visited_keys.add(key) { continue }
+      steps += queue.size
+      if steps > step_limit { return none }
+
+      for entry in queue.iter() {
+        if holders.has(entry.value.session) { return true }
+        to_visit.push(entry.value.session)
+      }
+    }
   }
 
   false

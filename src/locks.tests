@@ -1,3 +1,5 @@
+import random
+
 test "readers share a lock, and nobody passes a waiting writer" {
   var locks = Locks.new()
   expect locks.acquire(0, "x", :reading) == :granted
@@ -78,6 +80,40 @@ test "grants never conflict, and nobody waits forever" (moves: List<Move>) {
   expect locks.by_key.is_empty() and locks.held_keys.is_empty() and locks.places.is_empty()
 }
 
+// The slow way: who waits for the session, going over every wait until no more are found.
+fn Locks.all_behind(self, session: SessionId) -> Set<SessionId> {
+  var behind = Set<SessionId>()
+  for _ in 0..@places.size {
+    for waiter, place in @places {
+      holders = @by_key[place.key].holders
+      if holders.has(session) or holders.has_any(behind) { behind.add(waiter) }
+    }
+  }
+
+  behind
+}
+
+test "a search from either end finds just the deadlocks, or else says nothing" (seed: u32) {
+  var rng = random.new(seed), locks = Locks.new()
+  for _ in 0..100 {
+    session = rng.below(12)
+    key = "{rng.below(8)}"
+    if rng.below(10) == 0 { _ = locks.release_all(session) }
+    if locks.is_waiting(session) { continue }
+
+    if locks.by_key.get(key) is some(lock) {
+      is_deadlock = lock.holders.has_any(locks.all_behind(session))
+      expect locks.would_deadlock(session, key) == is_deadlock
+      expect locks.search_ahead(session, key, 1000) == is_deadlock
+      expect locks.search_behind(session, key, 1000) == is_deadlock
+      expect locks.search_ahead(session, key, rng.below(9)) != some(not is_deadlock)
+      expect locks.search_behind(session, key, rng.below(9)) != some(not is_deadlock)
+    }
+
+    _ = locks.acquire(session, key, if rng.below(3) == 0 { :writing } else { :reading })
+  }
+}
+
 // In these tests, a wait whose cost grew with the pile would run past the time limit.
 const pile_size = 100_000
 
@@ -132,4 +168,11 @@ test "a wait is quick however much is held or behind, if little is ahead" {
     expect locks.acquire(1, "busy", :writing) == :deadlock
     expect locks.release_all(1) == [0]
   }
+}
+
+test "a deadlock is found around a long chain" {
+  set_time_limit(60s)
+  var locks = Locks.new()
+  locks.pile_ahead(:chain, "busy")
+  expect locks.acquire(pile_size - 1, "busy", :writing) == :deadlock
 }
