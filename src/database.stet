@@ -38,6 +38,11 @@ pub fn Database.open(path: Path, log_count: LogCount) -> Database {
 
 // `last_commit` is the highest number that the caller knows of, though the files may have lost it.
 fn start(folder: io.Folder, log_count: LogCount, last_commit: CommitNumber) -> (Run, Report) {
+  // The engine takes its first rows for durable, though recovery may have read unsynced bytes.
+  claim before Engine.new(rows, _, _) {
+    last storage.begin_generation(_, saved) returned _ and saved.rows == rows
+  }
+
   var (state, report) = storage.recover(folder)
   state.generation += 1
   state.log_count = log_count

@@ -24,6 +24,7 @@ claim before engine.Engine.mark_failed(_, _) inside Database.give_up {
 // Nothing else makes the running engine take a commit for durable, or for lost.
 claim never uses durability.Horizon.advance except [engine.Engine.mark_flushed, recovery.replay]
 claim never uses durability.Horizon.end except [engine.Engine.mark_failed]
+claim never uses engine.Engine.new except [database.start]
 
 // A transaction sees committed work in just one place, which notes it among the session's sources.
 claim never uses versions.Versions.latest except [engine.Engine.access_locked]

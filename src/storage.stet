@@ -131,6 +131,10 @@ pub type LogFile { pub readonly name: Text, file: io.File, synced_size: Size = 0
 // Saves the rows, and returns that many empty logs in place of the old ones. Until the checkpoint
 // has been replaced, a crash comes back to the old generation.
 pub fn begin_generation(folder: io.Folder, checkpoint: Checkpoint) -> List<LogFile> {
+  claim if succeeds {
+    save_record<Checkpoint>(_, checkpoint_name, checkpoint) returned _
+  }
+
   // It only removes the logs and seals of earlier generations, and only once the rows are safe.
   claim before io.Folder.remove(_, name, _) {
     io.Folder.save(durable: true) returned _
