@@ -1,6 +1,6 @@
 // Decides which of the commits found in the logs to keep, and replays those.
 import ./durability { CommitNumber, Horizon, LogNumber, Needs }
-import ./transaction { Commit }
+import ./transaction { Commit, Write }
 import ./versions { Rows }
 
 // `missing` is the lost commit for which this one was discarded, or none if it was kept.
@@ -61,12 +61,26 @@ fn horizon_of(logs: [List<Commit>]) -> Horizon {
   horizon
 }
 
+// Whether each key has the value of its last write, and every other key is as it was.
+spec fn has_applied(rows: Rows, earlier: Rows, writes: [Write]) -> Bool {
+  (every at, write in writes {
+    rows.get(write.key) == write.value
+      or any later in at + 1..writes.size { writes[later].key == write.key }
+  })
+    and every key: Text {
+      rows.get(key) == earlier.get(key) or any write in writes { write.key == key }
+    }
+}
+
 fn apply_if_kept(edit rows: Rows, commit: Commit, found: Horizon) -> CommitNumber? {
   claim (result is none) == found.covers(commit.needs)
   claim if result is not none { identical(rows, old rows) }
+  claim if result is none { has_applied(rows, old rows, commit.writes) }
 
   if found.fate(commit.needs) is :waiting(cause) | :lost(cause) { return cause.commit }
-  for write in commit.writes {
+  for at, write in commit.writes {
+    invariant has_applied(rows, old rows, commit.writes[..at])
+
     if write.value is some(value) { rows[write.key] = value } else { rows.swap_remove(write.key) }
   }
 

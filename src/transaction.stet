@@ -42,6 +42,20 @@ pub fn Transaction.run(edit self, key: Str, operation: Operation, latest: read V
   claim if latest is some(version) { @needs.includes(version.needs) }
   claim @needs.includes(old @needs)
 
+  // Each write is kept for the commit, and no earlier one is forgotten.
+  claim if succeeds {
+    match operation {
+      :get => identical(@writes, old @writes)
+      :put(value) => @writes.has(key) and @writes[key] == value
+      :delete => @writes.has(key) and @writes[key] is none
+      :add(_) => @writes.has(key) and @writes[key] == result
+    }
+  }
+
+  claim every other: Text {
+    other == key or @writes.get(other) == (old @writes).get(other)
+  }
+
   if latest is some(version) { @needs.add_all(version.needs) }
   current: Text? = if @writes.get(key) is some(written) { written } else { latest?.value }
   next: Text? = match operation {
