@@ -270,6 +270,21 @@ test "a disk that dies stops the script, and what was released is still printed"
   })
 }
 
+test "a flush's replies are printed before the next step waits for the disk" with scenarios {
+  with_tool(() => {
+    write_file(
+      "script",
+      "ann: put x 1\nann: commit 0\nbob: put y 2\nbob: commit 1\nflush 0\nflush 1",
+    )
+    process = start_command("db script")
+    while process.exit_code() is none and not process.stdout().contains("<-") {
+      _ = process.wait_for_exit(1ms)
+    }
+
+    expect process.stdout().ends_with("ann <- committed #1\n")
+  })
+}
+
 test "two commands at once act as if one ran after the other" with scenarios {
   with_tool(() => {
     write_file("add", "ann: add x 1\nann: commit")
