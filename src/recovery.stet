@@ -19,12 +19,22 @@ pub fn replay(edit rows: Rows, take logs: List<List<Commit>>) -> List<Verdict> {
     }
   }
 
+  claim every at in 1..result.size { result[at - 1].number <= result[at].number }
+
   found = horizon_of(logs)
-  in_commit_order(logs).map(commit => Verdict {
+  commits = in_commit_order(logs)
+  verdicts = commits.map(commit => Verdict {
     number: commit.number,
     session: commit.session,
     missing: apply_if_kept(edit rows, commit, found),
   })
+
+  prove every at, commit in commits {
+    verdicts[at].number == commit.number
+      and (verdicts[at].missing is none) == is_within(commit.needs, old logs)
+  }
+
+  verdicts
 }
 
 fn in_commit_order(take logs: List<List<Commit>>) -> List<Commit> {
