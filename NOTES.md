@@ -7,6 +7,18 @@
   ends at its last good flush, and only then reports the aborts. If it can't record that, it stops.
 - **Does a kill end the command?** Taken as no: the engine loses its memory, recovers from its files,
   and the script goes on, so that one output shows both sides of the kill.
+- **Does the rest of a transaction still run after a `kill`?** Taken as yes: a kill ends every session,
+  and a name that's used after it starts a new transaction. So a transfer that spans a kill commits
+  only its second half. It could be skipped instead, as after an abort.
+- **Does a session's commit depend on its own earlier ones?** Taken as no, unless it reads or overwrites
+  them. So recovery may keep the second and lose the first, if neither was acknowledged. Chaining them
+  would keep their order, but a failed log would abort more.
+- **Must a commit survive harm to the files after a crash?** Taken as no. Most harm is refused, but not
+  these, after which the command exits with 0:
+  - Damage to an unsealed log's last flush, or the loss of its end, looks just like a crash, and
+    acknowledged commits are dropped. To tell them apart would take a second sync for each flush.
+  - If a seal is deleted, the commits that its log's failure aborted may come back.
+  - If the checkpoint is deleted while no log holds anything, the database starts out empty.
 
 ## Rules that must always hold
 1. I'm never told a result, even if I only read, until everything that it depends on is durable.
@@ -24,7 +36,7 @@
 - Each `get` and `add` that runs gets one reply, and each transaction one outcome, unless a kill comes
   first. A value that depended on a lost commit is answered with `KEY is withheld`.
 - A session's requests run in order, and its replies come in order. So a durable commit's reply can
-  wait behind an earlier one. Being in one session doesn't make two transactions depend on each other.
+  wait behind an earlier one.
 - Overwriting what somebody only read makes no dependency. So `dump`, which shows what a kill would
   leave and takes no locks, may show a commit without an earlier one that read its key.
 - Locks are granted first come, first served, except that a reader that turns writer goes first. The
@@ -34,19 +46,19 @@
 - An `add` to a word, or one that overflows, aborts its transaction, and so does a commit to a failed
   log. After an abort that it didn't ask for, a session skips requests through its next `commit` or
   `abort`.
-- A kill ends every session. A name that's used after it starts a new transaction.
 - A commit that a cascade aborted stays in its own log's queue, and counts toward a COUNT. A COUNT
   that's larger than the queue means all of it.
 - Recovery may keep a commit that was never acknowledged. Only a new process may reuse the number of a
   commit, and only of one that left no whole record before its log's seal or tear.
 - A real disk error in a flush fails that log as `fail` does, and the script goes on, but exits with 1.
-- A damaged checkpoint, seal or log, or a missing log, is refused and left as it is. The exception is
-  damage to an unsealed log's last flush, or the loss of its end, which looks just like a crash. The
-  disk is trusted not to spoil synced bytes while it appends to the same sector.
+- A damaged checkpoint, seal or log, or a missing log, is refused and left as it is, apart from the
+  cases in the last question above. The disk is trusted not to spoil synced bytes while it appends to
+  the same sector.
 - One process has a database at a time, and a second is refused at once. `--logs` may differ between
-  runs.
+  runs. Each log takes an open file, and two during a `kill`.
 - In the folder, the names `checkpoint`, `log-G-N` and `log-G-N.end` belong to the database, where G
   counts from 1, N from 0, and neither has a leading zero. Other files are left alone.
-- A run stays with its folder if that's moved. FOLDER may be a link, but the files in it may not.
+- A run stays with its folder if that's moved, and stops if it's removed. FOLDER may be a link, but the
+  database's files may not.
 - The rows and the script have to fit in memory. Each start, `kill` and normal end rewrites the
   checkpoint and empties the logs, and nothing else does.

@@ -92,13 +92,17 @@ panic, and none says that a reply ever comes.
   the same dependencies. A commit that's refused changes no queue and no version.
 - **Durable means synced.** A commit never counts as durable while it's queued. A flush only counts for
   the commits that it gave to that log's file, after a sync has succeeded. A log only counts as failed
-  after its seal has been saved, which is a file that says where that log ends.
+  after its seal has been saved, which is a file that says where that log ends. The rows
+  that recovery finds are saved in a checkpoint before anybody can read them.
 - **Recovery judges everything.** It reads every log that the checkpoint names, and takes their commits
-  in order. It keeps one exactly when each log reaches as far as it needs, and a discarded one changes no
-  row. So it keeps what was acknowledged, provided that flushed records are read back, and discards what
-  a failed log aborted, provided that the seal is obeyed.
+  in order. It keeps one exactly when each log reaches as far as it needs. A kept one changes just the
+  rows that it wrote, and a discarded one changes none. So it keeps what was acknowledged, provided that
+  flushed records are read back, and discards what a failed log aborted, provided that the seal is obeyed.
 - **Transactions don't overlap.** One holds the lock on each key that it has used until it ends. So
   while it's open, no other open one has read or written a key that it has written.
+- **It keeps to its own files.** A run opens its folder once, and reaches the database only through
+  that, whatever is renamed meanwhile. It only removes files that have the exact name of an earlier log
+  or seal.
 
 The proofs know what a transaction has seen from a note that `Engine.access_locked` makes, and the
 compiler checks that nothing else looks up a key's latest version. They stop at the replies that the
@@ -118,7 +122,8 @@ engine hands out, and at the calls that write and read the files.
 - That replies are printed, in the right words and under the right name, even when the disk stops the
   script, and that the exit code is right wherever the disk fails (src/main.tests).
 - Parsing, and speed. test/large.sh runs a million commits, and crowds of 100,000 sessions, in a few
-  seconds.
+  seconds. A wait is quick unless the waiter has a crowd ahead of it and also holds up a crowd or holds
+  many keys. Then it takes time in proportion to the smaller side (src/locks.tests).
 
 ## What's checked as it runs
 
