@@ -45,6 +45,9 @@ claim never uses files except [
   io.File.sync,
 ]
 
+// Only one function removes files, and its claim says which.
+claim never uses io.Folder.remove except [storage.begin_generation]
+
 const output_buffer_size = 64 * 1024
 
 // Runs a script of transactions, flushes and failures on the database in FOLDER.
