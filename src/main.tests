@@ -175,6 +175,244 @@ test "an abort that the data or a deadlock caused is held like any other result"
   )
 }
 
+test "a kill in the middle of a transfer lets neither half commit" with scenarios {
+  with_tool(
+    () => expect_output(
+      """
+        z: put a 100
+        z: put b 0
+        z: commit
+        flush
+        ann: add a -30
+        kill
+        ann: add b 30
+        ann: commit
+        flush
+        dump
+        """,
+      """
+          z queues #1 in log 0 and unlocks
+          z's outcome is held for #1
+          log 0 flushes #1
+        z <- committed #1
+        ann <- a = 70
+          the engine is killed, with no answer for ann
+          recovery keeps #1 (z)
+          ann skips a request of its aborted transaction
+          ann skips a request of its aborted transaction
+        durable: a = 100
+        durable: b = 0
+        """,
+    )
+  )
+}
+
+test "a transaction that was told it aborted stays aborted after a kill" with scenarios {
+  with_tool(
+    () => expect_output(
+      """
+        ann: put a 1
+        bob: put b 1
+        ann: put b 2
+        bob: put a 2
+        kill
+        bob: put c 2
+        bob: commit
+        flush
+        dump
+        """,
+      """
+          ann waits for the lock on b
+        bob <- aborted: deadlock
+          the engine is killed, with no answer for ann
+          bob skips a request of its aborted transaction
+          bob skips a request of its aborted transaction
+        durable: nothing
+        """,
+    )
+  )
+}
+
+test "the last request that was sent before a kill counts, though it never ran" with scenarios {
+  with_tool(
+    () => expect_output(
+      """
+        ann: put x 1
+        bob: put x 2
+        bob: commit
+        cat: put x 3
+        cat: commit
+        cat: put y 3
+        kill
+        bob: put p 2
+        bob: commit 1
+        cat: put q 3
+        cat: commit 0
+        flush
+        dump
+        """,
+      """
+          bob waits for the lock on x
+          cat waits for the lock on x
+          the engine is killed, with no answer for ann, bob, cat
+          bob queues #1 in log 1 and unlocks
+          bob's outcome is held for #1
+          cat skips a request of its aborted transaction
+          cat skips a request of its aborted transaction
+          log 1 flushes #1
+        bob <- committed #1
+        durable: p = 2
+        """,
+    )
+  )
+}
+
+test "a session skips to the end of its transaction, however many kills come first" with scenarios {
+  with_tool(
+    () => expect_output(
+      """
+        ann: put x 1
+        kill
+        ann: put y 1
+        bob: put y 2
+        bob: commit 0
+        kill 0:1
+        kill
+        ann: put z 1
+        ann: abort
+        ann: add y 5
+        ann: commit 1
+        flush
+        dump
+        """,
+      """
+          the engine is killed, with no answer for ann
+          ann skips a request of its aborted transaction
+          bob queues #1 in log 0 and unlocks
+          bob's outcome is held for #1
+          log 0 is cut off, having written #1
+          the engine is killed, with no answer for bob
+          recovery keeps #1 (bob)
+          the engine is killed
+          ann skips a request of its aborted transaction
+          ann skips a request of its aborted transaction
+        ann <- y = 7
+          ann queues #2 in log 1 and unlocks
+          ann's outcome is held for #2
+          log 1 flushes #2
+        ann <- committed #2
+        durable: y = 7
+        """,
+    )
+  )
+}
+
+test "a reader skips after a kill too, but not in the next run" with scenarios {
+  with_tool(() => {
+    expect_output(
+      """
+        ann: put x 5
+        ann: commit 0
+        cat: get x
+        kill 0:1
+        cat: get x
+        cat: put y 5
+        """,
+      """
+          ann queues #1 in log 0 and unlocks
+          ann's outcome is held for #1
+          cat reads x from #1, which could still be lost
+          cat's value of x is held for #1
+          log 0 is cut off, having written #1
+          the engine is killed, with no answer for ann, cat
+          recovery keeps #1 (ann)
+          cat skips a request of its aborted transaction
+          cat skips a request of its aborted transaction
+        """,
+    )
+    expect_output(
+      """
+        cat: get x
+        cat: get y
+        cat: commit
+        """,
+      """
+        cat <- x = 5
+        cat <- y is missing
+        cat <- committed, read-only
+        """,
+    )
+  })
+}
+
+test "a cascade takes sessions in their order since the kill, counting skipped requests"
+    with scenarios {
+  with_tool(
+    () => expect_output(
+      """
+        ann: put k 1
+        bob: put m 1
+        kill
+        bob: abort
+        cat: put x 1
+        cat: commit 0
+        ann: commit
+        ann: get x
+        bob: get x
+        fail 0
+        """,
+      """
+          the engine is killed, with no answer for ann, bob
+          bob skips a request of its aborted transaction
+          cat queues #1 in log 0 and unlocks
+          cat's outcome is held for #1
+          ann skips a request of its aborted transaction
+          ann reads x from #1, which could still be lost
+          ann's value of x is held for #1
+          bob reads x from #1, which could still be lost
+          bob's value of x is held for #1
+          log 0 fails, and loses #1
+        cat <- aborted: #1 was lost with log 0
+        ann <- x is withheld
+        bob <- x is withheld
+        bob <- aborted: #1 was lost with log 0
+        ann <- aborted: #1 was lost with log 0
+        """,
+    )
+  )
+}
+
+test "recovery may keep a session's later commit and lose its earlier one" with scenarios {
+  with_tool(
+    () => expect_output(
+      """
+        ann: put x 1
+        ann: commit 0
+        ann: put y 2
+        ann: commit 1
+        flush 1
+        kill
+        ann: get y
+        ann: commit
+        dump
+        """,
+      """
+          ann queues #1 in log 0 and unlocks
+          ann's outcome is held for #1
+          ann queues #2 in log 1 and unlocks
+          ann's outcome is held for #2
+          log 1 flushes #2
+          log 0 is cut off, having written nothing and lost #1
+          the engine is killed, with no answer for ann
+          recovery keeps #2 (ann)
+        ann <- y = 2
+        ann <- committed, read-only
+        durable: y = 2
+        """,
+    )
+  )
+}
+
 test "a byte-order mark doesn't cut the first request off from its transaction" with scenarios {
   with_tool(() => {
     write_file("transfer", "\u{feff}ann: add x -5\nann: add y 5\nann: commit")
