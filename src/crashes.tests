@@ -24,7 +24,8 @@ fn new_client(edit rng: random.Rng, name: Str, log_count: Int) -> Client {
   Client { name, adds_to: copy order[..2], lines }
 }
 
-// Interleaves three clients at a time with flushes, failures and perhaps kills.
+// Interleaves three clients at a time with flushes, failures and perhaps kills. Each client sends
+// its whole transaction, whatever happens in the middle of it.
 fn new_script(edit rng: random.Rng, clients: [Client], log_count: Int, has_kills: Bool) -> Text {
   var script = "", unsent = copy clients
   while not unsent.is_empty() {
@@ -39,7 +40,6 @@ fn new_script(edit rng: random.Rng, clients: [Client], log_count: Int, has_kills
         script.add("kill 0:{rng.below(3)}+")
         for log in 1..log_count { script.add(" {log}:{rng.below(3)}") }
         script.add("\n")
-        unsent.remove_range(0, min(unsent.size, 3))  // These may be in the middle of a transaction.
       }
       else => {}
     }

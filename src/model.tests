@@ -32,6 +32,7 @@ data Model {
   commits: List<Logged> = [],  // Commit N is at N - 1.
   commits_before_start: Int = 0,
   open: Map<Text, Work> = Map(),
+  mid_transaction: Set<Text> = Set(),  // Who has sent a request since their last commit or abort.
   skipping: Set<Text> = Set(),
   owed: Map<Text, List<Owed>> = Map(),
   failed_logs: Set<Int> = Set(),
@@ -39,6 +40,8 @@ data Model {
   waits: List<Wait> = [],  // For all keys, first in line first.
   runnable: List<Text> = [],
   blocked: List<(Text, Text)> = [],  // Who has had to wait for which key, since the last check.
+  skipped: List<Text> = [],          // Whose requests have been skipped since then.
+  unanswered: List<Text> = [],       // Who has been left with no answer by a `kill` since then.
 }
 
 fn Model.durable(self) -> Set<Int> {
@@ -117,6 +120,12 @@ fn Model.unlock(edit self, name: Str) -> Work {
 }
 
 fn Model.submit(edit self, name: Str, request: Request) {
+  if request is :access(_, _) {
+    @mid_transaction.add(name)
+  } else {
+    @mid_transaction.swap_remove(name)
+  }
+
   @backlogs.get_or_insert(name, []).push(request)
   @runnable.push(name)
   @run_sessions()
@@ -135,6 +144,7 @@ fn Model.run_sessions(edit self) {
 fn Model.run(edit self, name: Str, request: Request) {
   if @skipping.has(name) {
     if request is not :access(_, _) { @skipping.swap_remove(name) }
+    @skipped.push(name)
     return
   }
 
@@ -285,16 +295,27 @@ fn Model.kill(edit self, cuts: Map<Size, Cut>) -> List<(Int, Bool)> {
     if @commits[at].place == :in_file { verdicts.push((at + 1, @durable().has(at + 1))) }
   }
 
-  self = Model { log_count: @log_count, commits: @commits, commits_before_start: @commits.size }
+  self = Model {
+    log_count: @log_count,
+    commits: @commits,
+    commits_before_start: @commits.size,
+    mid_transaction: @mid_transaction,
+    skipping: @mid_transaction,
+    unanswered: @backlogs.keys().filter(name => @open.has(name) or not @owed[name].is_empty()),
+  }
+
   verdicts
 }
 
-// A new process only knows of the commits in the files, so it reuses the numbers after those.
+// A new process knows of no session, and only of the commits in the files, so it reuses the numbers
+// after those.
 fn Model.crash(edit self) -> List<(Int, Bool)> {
   while @commits.size > @commits_before_start and @commits.last()?.place != :in_file {
     @commits.pop()
   }
 
+  @mid_transaction.clear()
+  @backlogs.clear()
   @kill(Map())
 }
 
@@ -396,8 +417,11 @@ fn expect_agreement(edit model: Model, edit database: Database, expected_verdict
   var replies = List<(Text, Answer)>()
   var verdicts = List<(Int, Bool)>()
   var blocked = List<(Text, Text)>()
+  var skipped = List<Text>(), unanswered = List<Text>()
   for notice in database.take_notices() {
     if notice is :engine(:blocked(name, key)) { blocked.push((name, key)) }
+    if notice is :engine(:skipped(name)) { skipped.push(name) }
+    if notice is :killed(sessions) { unanswered.extend(sessions) }
     if notice is :engine(:reply(name, reply)) { replies.push((name, reply.answer)) }
     if notice is :recovered(report) {
       for verdict in report.verdicts { verdicts.push((verdict.number, verdict.missing is none)) }
@@ -409,6 +433,8 @@ fn expect_agreement(edit model: Model, edit database: Database, expected_verdict
   }
 
   expect blocked == replace(edit model.blocked, [])
+  expect skipped == replace(edit model.skipped, [])
+  expect unanswered == replace(edit model.unanswered, [])
   expect verdicts == expected_verdicts
   expect database.durable_rows() == model.rows()
 }
