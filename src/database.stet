@@ -17,7 +17,7 @@ pub type Notice =
 // How far a log has got when a kill comes: this many queued commits, and perhaps half of the next.
 pub data Cut { whole_commits: Size, tears_next: Bool = false }
 
-// All that a kill would lose.
+// All that a kill replaces.
 type Run { generation: Size, engine: Engine, logs: List<LogFile> }
 
 pub type Database {
@@ -32,14 +32,19 @@ pub type Database {
 pub fn Database.open(path: Path, log_count: LogCount) -> Database {
   folder = io.Folder.open_or_create(path)
   lock = folder.lock(wait: 0s)
-  (run, report) = start(folder, log_count, last_commit: 0)
+  (run, report) = start(folder, log_count, last_commit: 0, interrupted: Set())
   Database { folder, lock, run, notices: [:recovered(report)] }
 }
 
 // `last_commit` is the highest number that the caller knows of, though the files may have lost it.
-fn start(folder: io.Folder, log_count: LogCount, last_commit: CommitNumber) -> (Run, Report) {
+fn start(
+  folder: io.Folder,
+  log_count: LogCount,
+  last_commit: CommitNumber,
+  take interrupted: Set<Text>,
+) -> (Run, Report) {
   // The engine takes its first rows for durable, though recovery may have read unsynced bytes.
-  claim before Engine.new(rows, _, _) {
+  claim before Engine.new(rows, _, _, _) {
     last storage.begin_generation(_, saved) returned _ and saved.rows == rows
   }
 
@@ -49,7 +54,7 @@ fn start(folder: io.Folder, log_count: LogCount, last_commit: CommitNumber) -> (
   state.last_commit = max(state.last_commit, last_commit)
   logs = storage.begin_generation(folder, state)
 
-  engine = Engine.new(take state.rows, log_count, state.last_commit)
+  engine = Engine.new(take state.rows, log_count, state.last_commit, interrupted)
   (Run { generation: state.generation, engine, logs }, report)
 }
 
@@ -133,13 +138,15 @@ fn Database.give_up(edit self, log: LogNumber) {
   @run.engine.mark_failed(log)
 }
 
-// Acts out a kill in the middle of the logs' writes, and then recovers from the files alone. A log
-// that has no cut writes nothing more.
+// Acts out a kill in the middle of the logs' writes, and then recovers the rows from the files
+// alone. A log that has no cut writes nothing more. A session that's in mid-transaction skips the
+// rest.
 pub fn Database.kill(edit self, cuts: Map<LogNumber, Cut>) {
   for log in 0..@run.logs.size { @cut_off(log, cuts.get(log) else Cut { whole_commits: 0 }) }
   @note(:killed(@run.engine.unanswered_sessions()))
 
-  (run, report) = start(@folder, @run.logs.size, @run.engine.last_commit)
+  interrupted = @run.engine.take_interrupted()
+  (run, report) = start(@folder, @run.logs.size, @run.engine.last_commit, interrupted)
   @run = run
   @note(:recovered(report))
 }

@@ -22,14 +22,14 @@ pub type Event =
   | flushed(LogNumber, List<CommitNumber>)
   | failed(LogNumber, lost: List<CommitNumber>)
 
-// After an abort that it didn't ask for, a session skips the rest of that transaction.
+// After a kill, or an abort that it didn't ask for, a session skips the rest of that transaction.
 type Activity = idle | open(Transaction) | skipping
 
 data KeyUse { key: Text, mode: Mode }
 
 // `backlog` has the requests that haven't run yet, because the first is waiting for a lock.
 type Session {
-  activity: Activity = :idle,
+  activity: Activity,
   backlog: Deque<Request> = Deque(),
 
   // Only proofs keep these, to judge the needs that the code works out and the locks that it takes.
@@ -50,6 +50,9 @@ pub type Engine {
   sessions: Map<Text, Session> = Map(),  // A SessionId is a position here, so none is removed.
   runnable: Deque<SessionId> = Deque(),
   events: List<Event> = [],
+
+  // Those that a kill left in mid-transaction. Each only joins `sessions` with its next request.
+  interrupted: Set<Text>,
 
   // For each answer that has been posted, its session's sources at that moment.
   answer_sources: ProofOnly<List<List<Needs>>> = proof_only([]),
@@ -80,7 +83,12 @@ pub type Engine {
     }
   }
 
-pub fn Engine.new(take rows: Rows, log_count: LogCount, last_commit: CommitNumber = 0) -> Engine {
+pub fn Engine.new(
+  take rows: Rows,
+  log_count: LogCount,
+  last_commit: CommitNumber = 0,
+  take interrupted: Set<Text> = Set(),
+) -> Engine {
   Engine {
     horizon: Horizon.new(),
     queues: List.filled_by(log_count, _ => Deque<Commit>()),
@@ -88,6 +96,7 @@ pub fn Engine.new(take rows: Rows, log_count: LogCount, last_commit: CommitNumbe
     versions: Versions.new(rows),
     locks: Locks.new(),
     outbox: Outbox.new(),
+    interrupted,
   }
 }
 
@@ -119,8 +128,19 @@ pub fn Engine.unanswered_sessions(self) -> List<Text> {
   names
 }
 
+// Returns the sessions that are in mid-transaction, for the engine that takes over after a kill.
+pub fn Engine.take_interrupted(edit self) -> Set<Text> {
+  var names = replace(edit @interrupted, Set())
+  for name, session in @sessions {
+    if session.is_mid_transaction() { names.add(name) }
+  }
+
+  names
+}
+
 pub fn Engine.submit(edit self, session: Str, take request: Request) {
-  id = @sessions.position_or_insert(session, Session {})
+  activity: Activity = if @interrupted.swap_remove(session) { :skipping } else { :idle }
+  id = @sessions.position_or_insert(session, Session { activity })
   @sessions.value_at(id).backlog.push_back(request)
   @runnable.push_back(id)
   @run_sessions()
@@ -131,16 +151,17 @@ pub fn Engine.submit(edit self, session: Str, take request: Request) {
 pub fn Engine.abandon_open_transactions(edit self) {
   var abandoned = List<Text>()
   for name, session in @sessions {
-    if session.expects_more() { abandoned.push(name) }
+    if session.is_mid_transaction() and session.activity is not :skipping { abandoned.push(name) }
   }
 
   for name in abandoned { @submit(name, :abort) }
 }
 
-fn Session.expects_more(self) -> Bool {
+// Whether it has sent a request since its last commit or abort, whatever became of any of them.
+fn Session.is_mid_transaction(self) -> Bool {
   match @backlog.last() {
     some(request) => request is :access(_, _)
-    none => @activity is :open(_)
+    none => @activity is not :idle
   }
 }
 

@@ -47,3 +47,9 @@ expect_lines 100000 '<- committed' '
   for (i = 1; i <= 100000; i++) print "s" i ": put k" i " 1\nr" i ": get k" i
   for (i = 1; i <= 100000; i++) print "s" i ": put k" i - 1 " 1"
   for (i = 1; i <= 100000; i++) print "s" i ": commit"'
+
+# A crowd that's interrupted by a kill, and sits through many more before it sends its commits.
+expect_lines 500000 'skips a request' '
+  for (i = 0; i < 500000; i++) print "s" i ": put k" i " 1"
+  for (i = 0; i < 1000; i++) print "kill"
+  for (i = 0; i < 500000; i++) print "s" i ": commit"'
