@@ -1,59 +1,56 @@
 # Notes
 
 ## Open questions about the spec
-- **Is a read inside an open transaction a "result"?** Taken as yes: its reply is held too, and so is
-  an abort that the data caused. A session needn't wait for a reply before its next request.
-- **Does a failed log keep what it was writing?** Nobody can know, so the engine records that the log
-  ends at its last good flush, and only then reports the aborts. If it can't record that, it stops.
-- **Does a kill end the command?** Taken as no: the engine loses its memory, recovers from its files,
-  and the script goes on, so that one output shows both sides of the kill.
-- **Does the rest of a transaction still run after a `kill`?** Taken as yes: a kill ends every session,
-  and a name that's used after it starts a new transaction. So a transfer that spans a kill commits
-  only its second half. It could be skipped instead, as after an abort.
-- **Does a session's commit depend on its own earlier ones?** Taken as no, unless it reads or overwrites
-  them. So recovery may keep the second and lose the first, if neither was acknowledged. Chaining them
-  would keep their order, but a failed log would abort more.
-- **Must a commit survive harm to the files after a crash?** Taken as no. Most harm is refused, but not
-  these, after which the command exits with 0:
-  - Damage to an unsealed log's last flush, or the loss of its end, looks just like a crash, and
-    acknowledged commits are dropped. To tell them apart would take a second sync for each flush.
-  - If a seal is deleted, the commits that its log's failure aborted may come back.
-  - If the checkpoint is deleted while no log holds anything, the database starts out empty.
+None.
 
 ## Rules that must always hold
 1. I'm never told a result, even if I only read, until everything that it depends on is durable.
 2. Once I'm told that my commit happened, it survives every kill, power cut and failed log.
 3. Recovery never keeps a commit that read or overwrote one that was lost, and it keeps every other
    commit that it finds whole in a log.
-4. Once I'm told that my transaction aborted, none of it ever appears.
+4. Once I'm told that my transaction aborted, none of it ever appears, even the part that I send after
+   a kill.
 5. I never wait for a lock because of the disk, and the transactions that are kept still act as if
    they had run one at a time.
 6. A failed log aborts only the transactions that it held and those that depend on them.
+7. All the requests that I send for one transaction take effect together or not at all, wherever a
+   kill falls among them.
 
 ## Other rules
 - The whole script is read first, and one with a mistake does nothing. A word can't hold a control
   character. CR LF, and a byte-order mark at the start of a line, make no difference.
+- A read inside an open transaction is a result, so its reply is held too, and so is an abort that the
+  data caused. A session needn't wait for a reply before its next request.
 - Each `get` and `add` that runs gets one reply, and each transaction one outcome, unless a kill comes
   first. A value that depended on a lost commit is answered with `KEY is withheld`.
 - A session's requests run in order, and its replies come in order. So a durable commit's reply can
   wait behind an earlier one.
+- A session's commit doesn't depend on its own earlier ones unless it reads or overwrites them.
 - Overwriting what somebody only read makes no dependency. So `dump`, which shows what a kill would
   leave and takes no locks, may show a commit without an earlier one that read its key.
 - Locks are granted first come, first served, except that a reader that turns writer goes first. The
   session whose request would close a deadlock is the one that's aborted.
 - When a transaction ends, those that waited for it run in the order in which it took their keys. A
-  cascade goes through the sessions in the order in which they first appeared.
+  cascade goes through the sessions in the order in which they first appeared since the last kill. A
+  skipped request counts as an appearance.
 - An `add` to a word, or one that overflows, aborts its transaction, and so does a commit to a failed
   log. After an abort that it didn't ask for, a session skips requests through its next `commit` or
   `abort`.
+- A script goes on after `kill`, and the requests that were waiting are dropped. Whether a session is in
+  mid-transaction goes by the last request that it sent, whether that ran, was waiting or was skipped.
+  So one whose last was `commit` or `abort` starts afresh, even if that hadn't run or been answered.
+- A skipped request gets no reply, takes no lock and uses no commit number. A kill doesn't name a
+  session that has only skipped since the last one, and the end of the script prints nothing for it.
+- A failed log ends at its last good flush. The engine records that, and only then reports the aborts.
+  If it can't record that, it stops.
 - A commit that a cascade aborted stays in its own log's queue, and counts toward a COUNT. A COUNT
   that's larger than the queue means all of it.
 - Recovery may keep a commit that was never acknowledged. Only a new process may reuse the number of a
   commit, and only of one that left no whole record before its log's seal or tear.
 - A real disk error in a flush fails that log as `fail` does, and the script goes on, but exits with 1.
-- A damaged checkpoint, seal or log, or a missing log, is refused and left as it is, apart from the
-  cases in the last question above. The disk is trusted not to spoil synced bytes while it appends to
-  the same sector.
+- A commit needn't survive harm that's done to the files afterwards. A damaged checkpoint, seal or log,
+  or a missing log, is refused and left as it is, apart from the cases under "Limits" in README.md. The
+  disk is trusted not to spoil synced bytes while it appends to the same sector.
 - One process has a database at a time, and a second is refused at once. `--logs` may differ between
   runs. Each log takes an open file, and two during a `kill`.
 - In the folder, the names `checkpoint`, `log-G-N` and `log-G-N.end` belong to the database, where G

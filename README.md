@@ -64,12 +64,29 @@ a comment. Logs are numbered from 0.
 | `ann: abort` | Rolls back. |
 | `flush [LOG [COUNT]]` | Writes and syncs every log, one log, or that log's oldest COUNT queued commits. |
 | `fail LOG` | The log's queued commits reach its file, but the sync fails. They're lost, and so is the log until the next recovery. |
-| `kill [LOG:COUNT[+]]...` | Kills the engine, recovers and goes on. Each log that's named first writes COUNT queued commits, and with `+` half of the next. |
+| `kill [LOG:COUNT[+]]...` | Kills the engine, recovers and goes on. Each log that's named first writes COUNT queued commits, and with `+` half of the next. A session that has sent a request since its last `commit` or `abort` is in mid-transaction, and skips its requests through its next `commit` or `abort`, however many kills come first. So none of that transaction takes effect. A new run starts with nobody skipping. |
 | `dump` | Prints the durable rows. |
 
 At the end of the script, open transactions are rolled back and the logs are flushed. The exit code is
 1 if the database is busy or damaged or the disk failed, 2 for a mistake in the command or the script,
 and 3 if output was lost.
+
+## Limits
+
+**Some harm to the files goes unnoticed.** Most is refused, but in these cases the command goes on and
+exits with 0:
+
+- After a crash, damage to a log's last flush, or the loss of any amount of its end, looks like the
+  crash itself, unless that log had failed. The commits from there on are dropped, even acknowledged
+  ones, and so are those that depend on them.
+- A failed log has a seal, `log-G-N.end`, which says where it ends. If that's deleted before the next
+  recovery, commits that were reported as aborted may come back.
+- If `checkpoint` is deleted while the logs hold nothing, as after a normal end, every row is lost and
+  the database starts out empty.
+
+**A session's commits can survive out of order.** Recovery may keep a session's later unacknowledged
+commit and lose its earlier one, if they went to different logs. That can't happen if the later one
+read or overwrote the earlier one's work, or once the earlier one has been acknowledged.
 
 ## How it works
 
