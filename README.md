@@ -117,6 +117,10 @@ panic, and none says that a reply ever comes.
   flushed records are read back, and discards what a failed log aborted, provided that the seal is obeyed.
 - **Transactions don't overlap.** One holds the lock on each key that it has used until it ends. So
   while it's open, no other open one has read or written a key that it has written.
+- **A kill doesn't split a transaction.** It leaves just those sessions skipping whose last request to the
+  engine was a read or a write. No later kill, flush, failure or request ends that, until the session
+  sends `commit` or `abort`. A request that's skipped changes no row, lock, queue or commit number, and
+  gets no reply. That the closing `commit` or `abort` is itself skipped is only tested.
 - **It keeps to its own files.** A run opens its folder once, and reaches the database only through
   that, whatever is renamed meanwhile. It only removes files that have the exact name of an earlier log
   or seal.
@@ -129,13 +133,15 @@ engine hands out, and at the calls that write and read the files.
 
 - That each reply has the right value, and comes as soon as it may. That a commit frees its locks at
   once, waiters get their turns, and deadlocks are found. That a failed log's writes are undone, and
-  nothing is aborted needlessly. That recovery and `dump` give the right rows. Random runs are compared,
-  step by step, with a model that keeps the whole graphs of dependencies and of waits (src/model.tests).
-  They have from 1 to 70 logs, and go on through disk errors, kills and power cuts, with a new number
-  of logs for each process.
+  nothing is aborted needlessly. That recovery and `dump` give the right rows. That a kill names the
+  right sessions, and a new run starts with nobody skipping. Random runs are compared, step by step,
+  with a model that keeps the whole graphs of dependencies and of waits (src/model.tests). They have
+  from 1 to 70 logs, and go on through disk errors, kills and power cuts, with a new number of logs for
+  each process.
 - That the right bytes are synced, sealed, read back and checkpointed, and that damage is told from a
   tear (src/storage.tests). Sessions contend and deadlock under simulated kills, power cuts and disk
-  errors (src/crashes.tests), and test/run.sh sends a real SIGKILL.
+  errors, and each transaction has to take effect whole or not at all (src/crashes.tests). test/run.sh
+  sends a real SIGKILL.
 - That replies are printed, in the right words and under the right name, even when the disk stops the
   script, and that the exit code is right wherever the disk fails (src/main.tests).
 - Parsing, and speed. test/large.sh runs a million commits, and crowds of 100,000 sessions, in a few

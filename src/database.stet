@@ -142,6 +142,14 @@ fn Database.give_up(edit self, log: LogNumber) {
 // alone. A log that has no cut writes nothing more. A session that's in mid-transaction skips the
 // rest.
 pub fn Database.kill(edit self, cuts: Map<LogNumber, Cut>) {
+  // Just those that were in mid-transaction are left skipping, and a later kill will find them too.
+  claim if succeeds {
+    every name: Text {
+      @run.engine.is_skipping(name) == (old self).run.engine.is_mid_transaction(name)
+        and @run.engine.is_mid_transaction(name) == @run.engine.is_skipping(name)
+    }
+  }
+
   for log in 0..@run.logs.size { @cut_off(log, cuts.get(log) else Cut { whole_commits: 0 }) }
   @note(:killed(@run.engine.unanswered_sessions()))
 

@@ -57,6 +57,7 @@ pub type Engine {
   // For each answer that has been posted, its session's sources at that moment.
   answer_sources: ProofOnly<List<List<Needs>>> = proof_only([]),
 }
+  claim every name in @interrupted { not @sessions.has(name) }
   // An answer waits for all its sources, and each reply settles an answer that was posted.
   claim @answer_sources.size == @outbox.history.size
   claim every at, draft in @outbox.history { draft.needs.includes_all(@answer_sources[at]) }
@@ -89,6 +90,11 @@ pub fn Engine.new(
   last_commit: CommitNumber = 0,
   take interrupted: Set<Text> = Set(),
 ) -> Engine {
+  claim every name: Text {
+    result.is_skipping(name) == (old interrupted).has(name)
+      and result.is_mid_transaction(name) == (old interrupted).has(name)
+  }
+
   Engine {
     horizon: Horizon.new(),
     queues: List.filled_by(log_count, _ => Deque<Commit>()),
@@ -128,8 +134,33 @@ pub fn Engine.unanswered_sessions(self) -> List<Text> {
   names
 }
 
+// `submit` claims that this is whether the last request under that name was a read or a write.
+pub spec fn Engine.is_mid_transaction(self, name: Str) -> Bool {
+  if @sessions.get(name) is some(session) {
+    session.is_mid_transaction()
+  } else {
+    @interrupted.has(name)
+  }
+}
+
+// Whether it's skipping a transaction whose commit or abort it hasn't sent yet.
+pub spec fn Engine.is_skipping(self, name: Str) -> Bool {
+  session = @sessions.get(name) else return @interrupted.has(name)
+  session.activity is :skipping and every request in session.backlog { request is :access(_, _) }
+}
+
+// Whether the same sessions are in mid-transaction, and none has stopped skipping.
+spec fn Engine.is_in_step_with(self, earlier: Engine) -> Bool {
+  every name: Text {
+    @is_mid_transaction(name) == earlier.is_mid_transaction(name)
+      and if earlier.is_skipping(name) { @is_skipping(name) }
+  }
+}
+
 // Returns the sessions that are in mid-transaction, for the engine that takes over after a kill.
 pub fn Engine.take_interrupted(edit self) -> Set<Text> {
+  claim every name: Text { result.has(name) == (old self).is_mid_transaction(name) }
+
   var names = replace(edit @interrupted, Set())
   for name, session in @sessions {
     if session.is_mid_transaction() { names.add(name) }
@@ -139,6 +170,22 @@ pub fn Engine.take_interrupted(edit self) -> Set<Text> {
 }
 
 pub fn Engine.submit(edit self, session: Str, take request: Request) {
+  claim every name: Text {
+    @is_mid_transaction(name)
+      == if name == session {
+        old request is :access(_, _)
+      } else {
+        (old self).is_mid_transaction(name)
+      }
+  }
+
+  // Only its own commit or abort ends a session's skipping.
+  claim every name: Text {
+    if (old self).is_skipping(name) and (name != session or old request is :access(_, _)) {
+      @is_skipping(name)
+    }
+  }
+
   activity: Activity = if @interrupted.swap_remove(session) { :skipping } else { :idle }
   id = @sessions.position_or_insert(session, Session { activity })
   @sessions.value_at(id).backlog.push_back(request)
@@ -177,6 +224,8 @@ pub fn Engine.mark_flushed(edit self, log: LogNumber, count: Size) {
     (other == log and count > 0) or @horizon.flushed_to(other) == (old @horizon).flushed_to(other)
   }
 
+  claim @is_in_step_with(old self)
+
   var flushed = List<CommitNumber>()
   for done in 0..count {
     invariant if done > 0 {
@@ -210,6 +259,8 @@ fn Engine.mark_oldest_flushed(edit self, log: LogNumber) -> CommitNumber {
 // Call this only once recovery is sure to ignore all that the log hasn't flushed. A commit in
 // another log that depended on it stays queued there, and recovery will discard it.
 pub fn Engine.mark_failed(edit self, log: LogNumber) {
+  claim @is_in_step_with(old self)
+
   @events.push(:failed(log, @queues[log].map(commit => commit.number)))
   @queues[log].clear()
   @horizon.end(log)
@@ -217,6 +268,8 @@ pub fn Engine.mark_failed(edit self, log: LogNumber) {
   @deliver(@outbox.after_failure(@horizon))
 
   for id in 0..@sessions.size {
+    invariant @is_in_step_with(old self)
+
     :open(transaction) = @sessions.value_at(id).activity else continue
     :lost(cause) = @horizon.fate(transaction.needs) else continue
     @abort(id, :lost(cause), then: :skipping)
@@ -227,15 +280,43 @@ pub fn Engine.mark_failed(edit self, log: LogNumber) {
 }
 
 fn Engine.run_sessions(edit self) {
+  claim @is_in_step_with(old self)
+
   while @runnable.pop_front() is some(id) {
+    invariant @is_in_step_with(old self)
+
     while not @locks.is_waiting(id)
         and @sessions.value_at(id).backlog.pop_front() is some(request) {
+      invariant @is_in_step_with(old self)
+
       @run(id, request)
     }
   }
 }
 
 fn Engine.run(edit self, id: SessionId, request: Request) {
+  // `request` was the first in the backlog, so it's the last that was sent if that's now empty.
+  claim every name: Text {
+    @is_mid_transaction(name)
+      == if name == (old self).name(id) and (old self).sessions.value_at(id).backlog.is_empty() {
+        request is :access(_, _)
+      } else {
+        (old self).is_mid_transaction(name)
+      }
+  }
+
+  claim every name: Text {
+    if (old self).is_skipping(name) and (name != (old self).name(id) or request is :access(_, _)) {
+      @is_skipping(name)
+    }
+  }
+
+  // A request that's skipped does nothing, and only a commit or an abort ends the skipping.
+  claim if (old self).sessions.value_at(id).activity is :skipping {
+    identical(self, Engine { ..old self, sessions: @sessions, events: @events })
+      and (@sessions.value_at(id).activity is :skipping) == (request is :access(_, _))
+  }
+
   edit session = @sessions.value_at(id)
   if session.activity is :skipping {
     if request is :commit(_) | :abort { session.activity = :idle }
@@ -257,6 +338,9 @@ fn Engine.run(edit self, id: SessionId, request: Request) {
 }
 
 fn Engine.access(edit self, id: SessionId, key: Str, operation: Operation) {
+  proved require id < @sessions.size and @sessions.value_at(id).activity is :open(_)
+  claim @is_in_step_with(old self)
+
   match @locks.acquire(id, key, operation.lock_mode()) {
     :granted => @access_locked(id, key, operation)
     :deadlock => @abort(id, :deadlock, then: :skipping)
@@ -269,6 +353,7 @@ fn Engine.access(edit self, id: SessionId, key: Str, operation: Operation) {
 
 fn Engine.access_locked(edit self, id: SessionId, key: Str, operation: Operation) {
   proved require @locks.holds(id, key, if operation is :get { :reading } else { :writing })
+  claim @is_in_step_with(old self)
 
   latest = @versions.latest(key)
   if latest is some(version) and @horizon.fate(version.needs) is not :durable {
@@ -377,6 +462,7 @@ fn Engine.shortest_working_log(self) -> LogNumber? {
 // Even an abort is held, since its reason can reveal what the transaction saw.
 fn Engine.abort(edit self, id: SessionId, take reason: AbortReason, take then: Activity) {
   proved require then is not :open(_)
+  claim if old then is :skipping { @is_in_step_with(old self) }
 
   transaction = @end_transaction(id, then)
   @post(id, :aborted(reason), transaction.needs)
