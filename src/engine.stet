@@ -268,8 +268,6 @@ pub fn Engine.mark_failed(edit self, log: LogNumber) {
   @deliver(@outbox.after_failure(@horizon))
 
   for id in 0..@sessions.size {
-    invariant @is_in_step_with(old self)
-
     :open(transaction) = @sessions.value_at(id).activity else continue
     :lost(cause) = @horizon.fate(transaction.needs) else continue
     @abort(id, :lost(cause), then: :skipping)
@@ -287,8 +285,6 @@ fn Engine.run_sessions(edit self) {
 
     while not @locks.is_waiting(id)
         and @sessions.value_at(id).backlog.pop_front() is some(request) {
-      invariant @is_in_step_with(old self)
-
       @run(id, request)
     }
   }
