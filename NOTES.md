@@ -15,23 +15,35 @@ None.
 6. A failed log aborts only the transactions that it held and those that depend on them.
 7. All the requests that I send for one transaction take effect together or not at all, wherever a
    kill falls among them.
+8. A scan never shows me a row, or leaves one out, because of work that could still vanish.
+9. While my transaction is open, nobody else adds, changes or removes a key in a range that I've
+   scanned.
 
 ## Other rules
 - The whole script is read first, and one with a mistake does nothing. A word can't hold a control
   character. CR LF, and a byte-order mark at the start of a line, make no difference.
 - A read inside an open transaction is a result, so its reply is held too, and so is an abort that the
   data caused. A session needn't wait for a reply before its next request.
-- Each `get` and `add` that runs gets one reply, and each transaction one outcome, unless a kill comes
-  first. A value that depended on a lost commit is answered with `KEY is withheld`.
+- Each `get`, `add` and `scan` that runs gets one reply, and each transaction one outcome, unless a kill
+  comes first. One that depended on a lost commit is `KEY is withheld` or `scan RANGE is withheld`.
+- A scan sees and depends on what a `get` of every key in its range would, including deleted keys and
+  those that its own transaction has written. If it finds LIMIT rows, the keys after them don't count.
+  In cascades, kills, skipping and recovery it's a read like any other.
 - A session's requests run in order, and its replies come in order. So a durable commit's reply can
   wait behind an earlier one.
 - A session's commit doesn't depend on its own earlier ones unless it reads or overwrites them.
 - Overwriting what somebody only read makes no dependency. So `dump`, which shows what a kill would
   leave and takes no locks, may show a commit without an earlier one that read its key.
-- Locks are granted first come, first served, except that a reader that turns writer goes first. The
-  session whose request would close a deadlock is the one that's aborted.
-- When a transaction ends, those that waited for it run in the order in which it took their keys. A
-  cascade goes through the sessions in the order in which they first appeared since the last kill. A
+- A scan locks its whole range for reading, all at once, whatever its LIMIT and whichever keys exist.
+- Two locks clash if they share a key and either is for writing. A request waits for other transactions'
+  clashing locks and for clashing requests ahead of it, but passes a request that clashes with a lock of
+  its own transaction.
+- A reader that turns writer goes ahead of all waiters, whether it read the key or scanned a range that
+  has it. The session whose request would close a cycle of waits is the one that's aborted.
+- When a transaction ends, the waiters that it frees run in the order in which it took its keys and
+  ranges, with any that it was waiting for last. Each goes by the first that shares a key with its
+  request, even if they don't clash. Ties go to the longest waiter, even over a reader that turns writer.
+- A cascade goes through the sessions in the order in which they first appeared since the last kill. A
   skipped request counts as an appearance.
 - An `add` to a word, or one that overflows, aborts its transaction, and so does a commit to a failed
   log. After an abort that it didn't ask for, a session skips requests through its next `commit` or
