@@ -24,6 +24,11 @@ pub fn KeyRange.overlaps(self, other: KeyRange) -> Bool {
   @start < other.end and other.start < @end
 }
 
+pub fn KeyRange.widen_to(edit self, other: KeyRange) {
+  if other.start < @start { @start = other.start }
+  if other.end > @end { @end = other.end }
+}
+
 // What's left of the range after one of its keys.
 pub fn KeyRange.after(take self, key: Str) -> KeyRange {
   KeyRange { start: key.bytes + [0], end: @end }
