@@ -56,6 +56,8 @@ pub fn RangeMap.new<V>() -> RangeMap<V> { RangeMap { values: Map() } }
 
 pub fn RangeMap.is_empty<V>(self) -> Bool { @values.is_empty() }
 
+pub fn RangeMap.ranges<V>(self) -> List<KeyRange> { @values.keys() }
+
 pub fn RangeMap.get<V>(self, range: KeyRange) -> edit V? { @values.get(range) }
 
 pub fn RangeMap.get_or_insert<V>(edit self, range: KeyRange, take value: V) -> edit V {
