@@ -1,4 +1,6 @@
 // Shared and exclusive locks on keys, granted in the order in which they were asked for.
+part deadlocks
+
 import sorted { SortedMap }
 
 pub type SessionId = Size
@@ -83,82 +85,31 @@ pub fn Locks.acquire(edit self, session: SessionId, key: Str, mode: Mode) -> Out
     return :granted
   }
 
-  if @would_deadlock(session, key) { return :deadlock }
+  // The second reader to turn writer needs no search, however busy the key is.
+  if is_holder and lock.queue.first()?.value is some(first) and lock.holders.has(first.session) {
+    return :deadlock
+  }
 
   // A reader that turns writer goes first, since the whole queue is already waiting for it.
   @last_ticket += 1
   ticket = if is_holder { -@last_ticket } else { @last_ticket }
-  _ = @by_key[key].queue.put(ticket, waiter)
-  @places[session] = Place { key, ticket }
-  :queued
+  _ = lock.queue.put(ticket, waiter)
+  @wait(session, Place { key, ticket })
 }
 
-// Whoever waits for a key is waiting for all of its other holders, directly or through the waiters
-// ahead. So it's a deadlock if such waits lead from a holder of the wanted key to the session.
-//
-// A search from either end can tell, and one end may have a crowd. So they take turns, with a limit
-// that grows, and a wait only costs about as much as the shorter search.
-fn Locks.would_deadlock(self, session: SessionId, wanted: Str) -> Bool {
-  // The second reader to turn writer needs no search, however busy the key is.
-  lock = @by_key[wanted]
-  if lock.holders.has(session)
-      and lock.queue.first()?.value is some(first)
-      and lock.holders.has(first.session) {
-    return true
-  }
-
-  var step_limit = 4
-  loop {
-    if @search_ahead(session, wanted, step_limit) is some(is_deadlock) { return is_deadlock }
-    if @search_behind(session, wanted, step_limit) is some(is_deadlock) { return is_deadlock }
-    step_limit *= 2
-  }
+// The session has just joined a queue. It leaves again if it would wait there forever.
+fn Locks.wait(edit self, session: SessionId, take place: Place) -> Outcome {
+  @places[session] = place
+  if not @is_deadlocked(session) { return :queued }
+  _ = @leave_queue(session)
+  :deadlock
 }
 
-// Whether any holder of the wanted key waits, however indirectly, for a key that the session holds.
-// Returns none if it would take too many steps.
-fn Locks.search_ahead(self, session: SessionId, wanted: Str, step_limit: Int) -> Bool? {
-  var to_visit: List<Str> = [wanted], visited_keys = Set<Str>(), steps = 0
-  while to_visit.pop() is some(key) {
-    holders = @by_key[key].holders
-    steps += holders.size
-    if steps > step_limit { return none }
-
-    for holder in holders {
-      place = @places.get(holder) else continue
-      if not visited_keys.add(place.key) { continue }
-      if @by_key[place.key].holders.has(session) { return true }
-      to_visit.push(place.key)
-    }
-  }
-
-  false
-}
-
-// Whether anybody who waits for the session, however indirectly, holds the wanted key. Returns none
-// if it would take too many steps.
-fn Locks.search_behind(self, session: SessionId, wanted: Str, step_limit: Int) -> Bool? {
-  holders = @by_key[wanted].holders
-  var to_visit: List<SessionId> = [session], visited_keys = Set<Str>(), steps = 0
-  while to_visit.pop() is some(blocker) {
-    held = @held_keys.get(blocker) else continue
-    steps += held.size
-    if steps > step_limit { return none }
-
-    for key in held {
-      queue = @by_key[key].queue
-      if queue.is_empty() or not visited_keys.add(key) { continue }
-      steps += queue.size
-      if steps > step_limit { return none }
-
-      for entry in queue.iter() {
-        if holders.has(entry.value.session) { return true }
-        to_visit.push(entry.value.session)
-      }
-    }
-  }
-
-  false
+// Returns what the session was waiting for.
+fn Locks.leave_queue(edit self, session: SessionId) -> Text? {
+  place = try @places.swap_remove(session)
+  _ = @by_key[place.key].queue.remove(place.ticket)
+  place.key
 }
 
 // Gives up the session's locks and its place in a queue. Returns the sessions that stop waiting.
@@ -166,10 +117,7 @@ pub fn Locks.release_all(edit self, session: SessionId) -> List<SessionId> {
   claim every other: SessionId { other == session or @keeps(old self, other) }
 
   var keys = @held_keys.swap_remove(session) else Set()
-  if @places.swap_remove(session) is some(place) {
-    _ = @by_key[place.key].queue.remove(place.ticket)
-    keys.add(place.key)
-  }
+  if @leave_queue(session) is some(key) { keys.add(key) }
 
   var granted = List<SessionId>()
   for key in keys {

@@ -93,6 +93,14 @@ fn Locks.all_behind(self, session: SessionId) -> Set<SessionId> {
   behind
 }
 
+// Puts back the request that has just been refused, to try the searches on it.
+fn Locks.queue_anyway(edit self, session: SessionId, key: Str, mode: Mode) {
+  @last_ticket += 1
+  ticket = if @by_key[key].holders.has(session) { -@last_ticket } else { @last_ticket }
+  _ = @by_key[key].queue.put(ticket, Waiter { session, mode })
+  @places[session] = Place { key, ticket }
+}
+
 test "a search from either end finds just the deadlocks, or else says nothing" (seed: u32) {
   var rng = random.new(seed), locks = Locks.new()
   for _ in 0..100 {
@@ -101,16 +109,20 @@ test "a search from either end finds just the deadlocks, or else says nothing" (
     if rng.below(10) == 0 { _ = locks.release_all(session) }
     if locks.is_waiting(session) { continue }
 
-    if locks.by_key.get(key) is some(lock) {
-      is_deadlock = lock.holders.has_any(locks.all_behind(session))
-      expect locks.would_deadlock(session, key) == is_deadlock
-      expect locks.search_ahead(session, key, 1000) == is_deadlock
-      expect locks.search_behind(session, key, 1000) == is_deadlock
-      expect locks.search_ahead(session, key, rng.below(9)) != some(not is_deadlock)
-      expect locks.search_behind(session, key, rng.below(9)) != some(not is_deadlock)
+    is_deadlock =
+      locks.by_key.get(key) is some(lock) and lock.holders.has_any(locks.all_behind(session))
+    mode: Mode = if rng.below(3) == 0 { :writing } else { :reading }
+    outcome = locks.acquire(session, key, mode)
+    if outcome is :granted { continue }
+    expect (outcome is :deadlock) == is_deadlock
+
+    if is_deadlock { locks.queue_anyway(session, key, mode) }
+    for direction in Direction.all {
+      expect locks.search(session, direction, 1000) == is_deadlock
+      expect locks.search(session, direction, rng.below(9)) != some(not is_deadlock)
     }
 
-    _ = locks.acquire(session, key, if rng.below(3) == 0 { :writing } else { :reading })
+    if is_deadlock { _ = locks.leave_queue(session) }
   }
 }
 
