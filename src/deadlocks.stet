@@ -1,7 +1,7 @@
 // Finds out whether the request that has just been queued closes a cycle of waits.
 //
 // Whoever is in a key's queue waits for the one before it, or else for all that that one waits for.
-// The first waits for the key's other holders.
+// The first waits for the key's other holders. Besides that, writers and scans wait for each other.
 part of locks
 
 type Direction = ahead | behind
@@ -56,34 +56,132 @@ fn Locks.visit(self, session: SessionId, direction: Direction, edit search: Sear
 // Reaches those that the session waits for.
 fn Locks.reach_ahead(self, session: SessionId, edit search: Search) {
   place = @places.get(session) else return
-  @reach_ahead_at_key(session, place.key, edit search)
+  match place.target {
+    :key(key) => {
+      @reach_ahead_at_key(session, key, place.ticket, edit search)
+      if place.mode is :writing {
+        @reach_scanners_ahead(session, key, place.ticket, edit search)
+      }
+    }
+    :range(range) => @write_index().keys.each_in(range, key => {
+      search.spend(1)
+      if not @covers(session, key) { @reach_writer_ahead(key, place.ticket, edit search) }
+    })
+  }
 }
 
-fn Locks.reach_ahead_at_key(self, session: SessionId, key: Str, edit search: Search) {
+fn Locks.reach_ahead_at_key(
+  self,
+  session: SessionId,
+  key: Str,
+  ticket: Ticket,
+  edit search: Search,
+) {
   lock = @by_key[key]
   first = lock.queue.first()?.value else panic("the session is in this queue")
-  if first.session != session { return search.reach(first.session) }
-
-  search.spend(lock.holders.size)
-  for holder in lock.holders {
-    if holder != session and @is_waiting(holder) { search.reach(holder) }
+  if first.session == session {
+    search.spend(lock.holders.size)
+    for holder in lock.holders {
+      if holder != session and @is_waiting(holder) { search.reach(holder) }
+    }
+  } else if @range_queues.any_at(key, (_, _) => true) {
+    // Those in between can't be skipped, since each may wait for different scans.
+    previous = lock.queue.iter().less_than(ticket).descending().first() else panic("it isn't first")
+    search.reach(previous.value.session)
+  } else {
+    search.reach(first.session)
   }
 }
 
-// Reaches those that wait for the session.
-fn Locks.reach_behind(self, session: SessionId, edit search: Search) {
-  if @places.get(session) is some(place) {
-    next = @by_key[place.key].queue.iter().greater_than(place.ticket).first()
-    if next is some(entry) { search.reach(entry.value.session) }
+fn Locks.reach_scanners_ahead(
+  self,
+  writer: SessionId,
+  key: Str,
+  ticket: Ticket,
+  edit search: Search,
+) {
+  @held_ranges.each_holder(key, holder => {
+    search.spend(1)
+    if holder != writer { search.reach(holder) }
+  })
+
+  @range_queues.each_at(key, (range, queue) => {
+    search.spend(1)
+    if @is_writing_in(writer, range) { return }
+    for entry in queue.iter().less_than(ticket) {
+      search.spend(1)
+      search.reach(entry.value)
+    }
+  })
+}
+
+// The key's last writer before this ticket leads to the others.
+fn Locks.reach_writer_ahead(self, key: Str, ticket: Ticket, edit search: Search) {
+  lock = @by_key[key]
+  for entry in lock.queue.iter().less_than(ticket).descending() {
+    search.spend(1)
+    if entry.value.mode is :writing { return search.reach(entry.value.session) }
   }
 
-  held = @held_keys.get(session) else return
-  search.spend(held.size)
-  for key in held { @reach_first_waiter(session, key, edit search) }
+  if lock.writer() is some(writer) { search.reach(writer) }
+}
+
+// Reaches those that wait for the session's request, or for its locks.
+fn Locks.reach_behind(self, session: SessionId, edit search: Search) {
+  place = @places[session]
+  match place.target {
+    :key(key) => {
+      next = @by_key[key].queue.iter().greater_than(place.ticket).first()
+      if next is some(entry) { search.reach(entry.value.session) }
+      if place.mode is :writing { @reach_scanners_behind(key, place.ticket, edit search) }
+    }
+    :range(range) => if place.ticket < @last_ticket {
+      @reach_writers_behind(range, place.ticket, edit search)
+    }
+  }
+
+  targets = @taken.get(session) else return
+  search.spend(targets.size)
+  for target in targets {
+    match target {
+      :key(key) => {
+        @reach_first_waiter(session, key, edit search)
+        if @by_key[key].mode is :writing { @reach_scanners_behind(key, 0, edit search) }
+      }
+      :range(range) => @write_index().keys.each_in(range, key => {
+        search.spend(1)
+        @reach_first_waiter(session, key, edit search)
+      })
+    }
+  }
 }
 
 fn Locks.reach_first_waiter(self, holder: SessionId, key: Str, edit search: Search) {
-  if @by_key[key].queue.first()?.value is some(first) and first.session != holder {
+  if @first_waiter(key) is some((_, first)) and first.session != holder {
     search.reach(first.session)
   }
+}
+
+// Every scan's ticket is above 0.
+fn Locks.reach_scanners_behind(self, key: Str, ticket: Ticket, edit search: Search) {
+  @range_queues.each_at(key, (_, queue) => {
+    search.spend(1)
+    for entry in queue.iter().greater_than(ticket) {
+      search.spend(1)
+      if not @covers(entry.value, key) { search.reach(entry.value) }
+    }
+  })
+}
+
+fn Locks.reach_writers_behind(self, range: KeyRange, ticket: Ticket, edit search: Search) {
+  @write_index().keys.each_in(range, key => {
+    search.spend(1)
+    for entry in @by_key[key].queue.iter().greater_than(ticket) {
+      search.spend(1)
+      waiter = entry.value
+      if waiter.mode is :writing and not @is_writing_in(waiter.session, range) {
+        return search.reach(waiter.session)
+      }
+    }
+  })
 }

@@ -16,15 +16,19 @@ pub fn HeldRanges.covers(self, session: SessionId, key: Str) -> Bool {
   @by_session.get(session) is some(own) and own.any_at(key, (_, _) => true)
 }
 
-// Any one of the sessions that match and hold a range with this key.
-pub fn HeldRanges.find_holder(self, key: Str, matches: fn(SessionId) -> Bool) -> SessionId? {
-  var found: SessionId? = none
-  _ = @holders.any_at(key, (_, sessions) => sessions.any(session => {
-    if matches(session) { found = session }
-    found is not none
+// Any other session that holds a range with this key.
+pub fn HeldRanges.other_holder(self, session: SessionId, key: Str) -> SessionId? {
+  var other: SessionId? = none
+  _ = @holders.any_at(key, (_, holders) => holders.any(holder => {
+    if holder != session { other = holder }
+    other is not none
   }))
 
-  found
+  other
+}
+
+pub fn HeldRanges.each_holder<E>(self, key: Str, visit: fn(SessionId) fails E) {
+  @holders.each_at(key, (_, holders) => for holder in holders { visit(holder) })
 }
 
 // The parts of the range that the session doesn't hold yet.

@@ -26,8 +26,11 @@ test "a session holds just the keys of its ranges, however they're merged" (move
     for session in 0..3 {
       for key in 0..10 {
         expect ranges.covers(session, "{key}") == held.has((session, key))
-        expect (ranges.find_holder("{key}", holder => holder == session) == session)
-          == held.has((session, key))
+        others = held.filter(pair => pair.0 != session and pair.1 == key).map(pair => pair.0)
+        match ranges.other_holder(session, "{key}") {
+          some(other) => expect others.has(other)
+          none => expect others.is_empty()
+        }
       }
     }
   }

@@ -11,7 +11,7 @@ pub fn KeyIndex.add(edit self, key: Str) { _ = @keys.put(key.bytes, ()) }
 pub fn KeyIndex.remove(edit self, key: Str) { _ = @keys.remove(key.bytes) }
 
 // The least key in the range that matches.
-pub fn KeyIndex.first_where(self, range: KeyRange, matches: fn(Str) -> Bool) -> Text? {
+pub fn KeyIndex.first_where<E>(self, range: KeyRange, matches: fn(Str) -> Bool fails E) -> Text? {
   for entry in @keys.iter().at_least(range.start) {
     if entry.key >= range.end { break }
     key = entry.key.utf8() else panic("only text is added")
@@ -22,3 +22,10 @@ pub fn KeyIndex.first_where(self, range: KeyRange, matches: fn(Str) -> Bool) -> 
 }
 
 pub fn KeyIndex.first_in(self, range: KeyRange) -> Text? { @first_where(range, _ => true) }
+
+pub fn KeyIndex.each_in<E>(self, range: KeyRange, visit: fn(Str) fails E) {
+  _ = @first_where(range, key => {
+    visit(key)
+    false
+  })
+}

@@ -43,3 +43,13 @@ pub KeyRange is Shown {
     }
   }
 }
+
+// What a request reads or writes.
+pub type Target = key(Text) | range(KeyRange)
+
+pub fn Target.to_range(self) -> KeyRange {
+  match self {
+    :key(key) => KeyRange.only(key)
+    :range(range) => range
+  }
+}

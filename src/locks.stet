@@ -1,7 +1,14 @@
-// Shared and exclusive locks on keys, granted in the order in which they were asked for.
+// Shared and exclusive locks on keys, and shared locks on ranges.
+//
+// A request waits for clashing locks, and for clashing requests with lower tickets. But it passes a
+// request that clashes with a lock of its own, since that one is waiting for it.
 part deadlocks
 
 import sorted { SortedMap }
+import ./held_ranges { HeldRanges }
+import ./key_index { KeyIndex }
+import ./key_range { KeyRange, Target }
+import ./range_map { RangeMap }
 
 pub type SessionId = Size
 pub type Mode = reading | writing
@@ -11,7 +18,8 @@ data Waiter { session: SessionId, mode: Mode }
 
 // A queue is sorted by ticket, so that a cascade can take many waiters out of the middle quickly.
 type Ticket = Int
-data Place { key: Text, ticket: Ticket }
+data Place { target: Target, mode: Mode, ticket: Ticket }
+data Freed { session: SessionId, place: Place }
 
 type Lock {
   mode: Mode = :reading,
@@ -24,6 +32,13 @@ type Lock {
 spec fn Lock.is_held_by(self, session: SessionId, mode: Mode) -> Bool {
   @holders.has(session) and (mode is :reading or @mode is :writing)
 }
+
+fn Lock.writer(self) -> SessionId? {
+  if @mode is :writing and not @holders.is_empty() { @holders.key_at(0) } else { none }
+}
+
+// Whether it's held or wanted for writing. A reader only ever waits behind a writer.
+fn Lock.may_block_scans(self) -> Bool { @writer() is not none or not @queue.is_empty() }
 
 // Makes the waiter a holder, unless another holder is in its way.
 fn Lock.try_grant(edit self, waiter: Waiter) -> Bool {
@@ -47,11 +62,28 @@ fn Lock.try_grant(edit self, waiter: Waiter) -> Bool {
   true
 }
 
+// The keys that `may_block_scans`, and the keys that each session holds for writing.
+data WriteIndex { keys: KeyIndex = KeyIndex.new(), by_writer: Map<SessionId, KeyIndex> = Map() }
+
+fn WriteIndex.update(edit self, key: Str, lock: Lock) {
+  if lock.may_block_scans() { @keys.add(key) } else { @keys.remove(key) }
+  if lock.writer() is some(writer) { @by_writer.get_or_insert(writer, KeyIndex.new()).add(key) }
+}
+
 pub type Locks {
   by_key: Map<Text, Lock> = Map(),
-  held_keys: Map<SessionId, Set<Text>> = Map(),
+  held_ranges: HeldRanges = HeldRanges.new(),
+  range_queues: RangeMap<SortedMap<Ticket, SessionId>> = RangeMap.new(),
+  taken: Map<SessionId, List<Target>> = Map(),  // In the order in which each session got them.
   places: Map<SessionId, Place> = Map(),
   last_ticket: Ticket = 0,
+
+  // Keeping keys in order takes time, so it only starts with the first scan.
+  writes: WriteIndex? = none,
+
+  // Where a range and a key clash, the waiter is noted under just one session that's in its way.
+  // That stays in its way until its transaction ends, and only then is the waiter tried again.
+  held_up_by: Map<SessionId, Set<SessionId>> = Map(),
 }
 
 pub fn Locks.new() -> Locks { Locks {} }
@@ -71,30 +103,125 @@ pub spec fn Locks.keeps(self, earlier: Locks, session: SessionId) -> Bool {
   }
 }
 
+// Whether the session has a lock on the key, or on a range with that key.
+fn Locks.covers(self, session: SessionId, key: Str) -> Bool {
+  (@by_key.get(key) is some(lock) and lock.holders.has(session))
+    or @held_ranges.covers(session, key)
+}
+
+fn Locks.write_index(self) -> read WriteIndex { @writes else panic("the first scan made it") }
+
+fn Locks.is_writing_in(self, session: SessionId, range: KeyRange) -> Bool {
+  @write_index().by_writer.get(session) is some(keys) and keys.first_in(range) is not none
+}
+
 // A session that's queued is granted the lock by a later `release_all`.
 pub fn Locks.acquire(edit self, session: SessionId, key: Str, mode: Mode) -> Outcome {
   require not @is_waiting(session)
   claim if result is :granted { @holds(session, key, mode) }
   claim every holder: SessionId { @keeps(old self, holder) }
 
-  waiter = Waiter { session, mode }
-  edit lock = @by_key.get_or_insert(key, Lock {})
-  is_holder = lock.holders.has(session)
-  if (is_holder or lock.queue.is_empty()) and lock.try_grant(waiter) {
-    @held_keys.get_or_insert(session, Set()).add(key)
-    return :granted
-  }
-
-  // The second reader to turn writer needs no search, however busy the key is.
-  if is_holder and lock.queue.first()?.value is some(first) and lock.holders.has(first.session) {
-    return :deadlock
-  }
-
-  // A reader that turns writer goes first, since the whole queue is already waiting for it.
+  // A reader that turns writer goes ahead of all waiters.
+  is_holder = @covers(session, key)
   @last_ticket += 1
   ticket = if is_holder { -@last_ticket } else { @last_ticket }
+
+  waiter = Waiter { session, mode }
+  first = @first_waiter(key)
+  if (is_holder or first is none) and @try_grant_key(waiter, key, ticket) { return :granted }
+
+  // The second reader to turn writer needs no search, however busy the key is.
+  if is_holder and first is some((_, other)) and @covers(other.session, key) { return :deadlock }
+
+  edit lock = @by_key.get_or_insert(key, Lock {})
   _ = lock.queue.put(ticket, waiter)
-  @wait(session, Place { key, ticket })
+  if edit @writes is some(index) { index.update(key, lock) }
+  @wait(session, Place { target: :key(key), mode, ticket })
+}
+
+// The same, for reading every key in the range.
+pub fn Locks.acquire_range(edit self, session: SessionId, range: KeyRange) -> Outcome {
+  require not @is_waiting(session)
+
+  if @writes is none {
+    var index = WriteIndex {}
+    for key, lock in @by_key { index.update(key, lock) }
+    @writes = index
+  }
+
+  @last_ticket += 1
+  ticket = @last_ticket
+  if @try_grant_range(session, range, ticket) { return :granted }
+
+  _ = @range_queues.get_or_insert(range, SortedMap()).put(ticket, session)
+  @wait(session, Place { target: :range(range), mode: :reading, ticket })
+}
+
+fn Locks.first_waiter(self, key: Str) -> (Ticket, Waiter)? {
+  lock = try @by_key.get(key)
+  first = try lock.queue.first()
+  (first.key, first.value)
+}
+
+// The waiter must have nobody ahead of it in the key's own queue.
+fn Locks.try_grant_key(edit self, waiter: Waiter, key: Str, ticket: Ticket) -> Bool {
+  if waiter.mode is :writing and @scanner_in_way(waiter.session, key, ticket) is some(scanner) {
+    @held_up_by.get_or_insert(scanner, Set()).add(waiter.session)
+    return false
+  }
+
+  edit lock = @by_key.get_or_insert(key, Lock {})
+  is_new = not lock.holders.has(waiter.session)
+  if not lock.try_grant(waiter) { return false }
+  if is_new { @taken.get_or_insert(waiter.session, []).push(:key(key)) }
+  if edit @writes is some(index) { index.update(key, lock) }
+  true
+}
+
+fn Locks.try_grant_range(edit self, session: SessionId, range: KeyRange, ticket: Ticket) -> Bool {
+  gaps = @held_ranges.gaps(session, range)
+  if gaps.is_empty() { return true }
+  for gap in gaps {
+    writer = @writer_in_way(session, gap, ticket) else continue
+    @held_up_by.get_or_insert(writer, Set()).add(session)
+    return false
+  }
+
+  @held_ranges.add(session, range)
+  @taken.get_or_insert(session, []).push(:range(range))
+  true
+}
+
+// A session that holds a range with this key, or whose request for one the writer may not pass.
+fn Locks.scanner_in_way(self, writer: SessionId, key: Str, ticket: Ticket) -> SessionId? {
+  if @held_ranges.other_holder(writer, key) is some(holder) { return holder }
+
+  var ahead: SessionId? = none
+  _ = @range_queues.any_at(key, (range, queue) => {
+    if queue.first() is some(first) and first.key < ticket and not @is_writing_in(writer, range) {
+      ahead = first.value
+    }
+
+    ahead is not none
+  })
+
+  ahead
+}
+
+// A session that's writing in a range of which the scanner has scanned nothing, or whose request to
+// write there the scanner may not pass.
+fn Locks.writer_in_way(self, scanner: SessionId, gap: KeyRange, ticket: Ticket) -> SessionId? {
+  blocked = try @write_index().keys
+    .first_where(gap, key => { @by_key[key].writer_in_way(scanner, ticket) is not none })
+
+  @by_key[blocked].writer_in_way(scanner, ticket)
+}
+
+fn Lock.writer_in_way(self, scanner: SessionId, ticket: Ticket) -> SessionId? {
+  if @holders.has(scanner) { return none }
+  if @writer() is some(writer) { return writer }
+  first = try @queue.first()
+  if first.key < ticket { first.value.session } else { none }
 }
 
 // The session has just joined a queue. It leaves again if it would wait there forever.
@@ -105,33 +232,94 @@ fn Locks.wait(edit self, session: SessionId, take place: Place) -> Outcome {
   :deadlock
 }
 
-// Returns what the session was waiting for.
-fn Locks.leave_queue(edit self, session: SessionId) -> Text? {
-  place = try @places.swap_remove(session)
-  _ = @by_key[place.key].queue.remove(place.ticket)
-  place.key
+fn Locks.leave_queue(edit self, session: SessionId) -> Place {
+  place = @places.swap_remove(session) else panic("only a waiter leaves a queue")
+  match place.target {
+    :key(key) => {
+      _ = @by_key[key].queue.remove(place.ticket)
+      @tidy(key)
+    }
+    :range(range) => {
+      edit queue = @range_queues.get(range) else panic("a waiter is in its queue")
+      _ = queue.remove(place.ticket)
+      if queue.is_empty() { @range_queues.remove(range) }
+    }
+  }
+
+  place
 }
 
-// Gives up the session's locks and its place in a queue. Returns the sessions that stop waiting.
+// Call this when a holder or a waiter has left the key.
+fn Locks.tidy(edit self, key: Str) {
+  lock = @by_key[key]
+  if edit @writes is some(index) and not lock.may_block_scans() { index.keys.remove(key) }
+  if lock.holders.is_empty() and lock.queue.is_empty() { @by_key.swap_remove(key) }
+}
+
+// Gives up the session's locks and its place in a queue. Returns the sessions that stop waiting, in
+// the order in which they should run.
 pub fn Locks.release_all(edit self, session: SessionId) -> List<SessionId> {
   claim every other: SessionId { other == session or @keeps(old self, other) }
 
-  var keys = @held_keys.swap_remove(session) else Set()
-  if @leave_queue(session) is some(key) { keys.add(key) }
+  var targets = @taken.swap_remove(session) else []
+  if @is_waiting(session) { targets.push(@leave_queue(session).target) }
+  @held_ranges.release_all(session)
+  if edit @writes is some(index) { index.by_writer.swap_remove(session) }
 
-  var granted = List<SessionId>()
-  for key in keys {
-    edit lock = @by_key[key]
+  var freed = List<Freed>()
+  for target in targets {
+    :key(key) = target else continue
+    edit lock = @by_key.get(key) else continue  // One that it only waited for may be gone.
     lock.holders.swap_remove(session)
-    while lock.queue.first()?.value is some(waiter) and lock.try_grant(waiter) {
-      _ = lock.queue.pop_first()
-      @places.swap_remove(waiter.session)
-      @held_keys.get_or_insert(waiter.session, Set()).add(key)
-      granted.push(waiter.session)
-    }
-
-    if lock.holders.is_empty() { @by_key.swap_remove(key) }
+    @tidy(key)
+    @advance_queue(key, edit freed)
   }
 
-  granted
+  if @held_up_by.swap_remove(session) is some(waiters) {
+    for waiter in waiters { @retry(waiter, edit freed) }
+  }
+
+  // Until there's a scan, going through the keys has put them in order.
+  if @writes is none or freed.size < 2 { return freed.map(one => one.session) }
+  in_running_order(freed, targets)
+}
+
+fn Locks.advance_queue(edit self, key: Str, edit freed: List<Freed>) {
+  while @first_waiter(key) is some((ticket, waiter)) and @try_grant_key(waiter, key, ticket) {
+    freed.push(Freed { session: waiter.session, place: @leave_queue(waiter.session) })
+  }
+}
+
+// A session that has been aborted since it was held up may be waiting for something else, or not at
+// all.
+fn Locks.retry(edit self, session: SessionId, edit freed: List<Freed>) {
+  place = @places.get(session) else return
+  match place.target {
+    :key(key) => @advance_queue(key, edit freed)
+    :range(range) => if @try_grant_range(session, range, place.ticket) {
+      freed.push(Freed { session, place: @leave_queue(session) })
+    }
+  }
+}
+
+// Each goes by the first of the targets that overlaps its request, and then by how long it waited.
+fn in_running_order(freed: [Freed], targets: [Target]) -> List<SessionId> {
+  var unplaced = RangeMap.new<List<(Ticket, SessionId)>>()
+  for one in freed {
+    unplaced.get_or_insert(one.place.target.to_range(), [])
+      .push((one.place.ticket.abs(), one.session))
+  }
+
+  var order = List<SessionId>()
+  for target in targets {
+    var tied = List<(Ticket, SessionId)>()
+    for range in unplaced.overlaps(target.to_range()) {
+      tied.extend(unplaced.get(range) else panic("it has just been found"))
+      unplaced.remove(range)
+    }
+
+    for (_, session) in tied.sorted() { order.push(session) }
+  }
+
+  order
 }

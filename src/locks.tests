@@ -77,7 +77,7 @@ test "grants never conflict, and nobody waits forever" (moves: List<Move>) {
     }
   }
 
-  expect locks.by_key.is_empty() and locks.held_keys.is_empty() and locks.places.is_empty()
+  expect locks.by_key.is_empty() and locks.taken.is_empty() and locks.places.is_empty()
 }
 
 // The slow way: who waits for the session, going over every wait until no more are found.
@@ -85,7 +85,8 @@ fn Locks.all_behind(self, session: SessionId) -> Set<SessionId> {
   var behind = Set<SessionId>()
   for _ in 0..@places.size {
     for waiter, place in @places {
-      holders = @by_key[place.key].holders
+      :key(key) = place.target else panic("this is only for keys")
+      holders = @by_key[key].holders
       if holders.has(session) or holders.has_any(behind) { behind.add(waiter) }
     }
   }
@@ -94,11 +95,18 @@ fn Locks.all_behind(self, session: SessionId) -> Set<SessionId> {
 }
 
 // Puts back the request that has just been refused, to try the searches on it.
-fn Locks.queue_anyway(edit self, session: SessionId, key: Str, mode: Mode) {
-  @last_ticket += 1
-  ticket = if @by_key[key].holders.has(session) { -@last_ticket } else { @last_ticket }
-  _ = @by_key[key].queue.put(ticket, Waiter { session, mode })
-  @places[session] = Place { key, ticket }
+fn Locks.queue_anyway(edit self, session: SessionId, target: Target, mode: Mode) {
+  ticket = if target is :key(key) and @covers(session, key) { -@last_ticket } else { @last_ticket }
+  match target {
+    :key(key) => {
+      edit lock = @by_key.get_or_insert(key, Lock {})
+      _ = lock.queue.put(ticket, Waiter { session, mode })
+      if edit @writes is some(index) { index.update(key, lock) }
+    }
+    :range(range) => _ = @range_queues.get_or_insert(range, SortedMap()).put(ticket, session)
+  }
+
+  @places[session] = Place { target, mode, ticket }
 }
 
 test "a search from either end finds just the deadlocks, or else says nothing" (seed: u32) {
@@ -116,7 +124,7 @@ test "a search from either end finds just the deadlocks, or else says nothing" (
     if outcome is :granted { continue }
     expect (outcome is :deadlock) == is_deadlock
 
-    if is_deadlock { locks.queue_anyway(session, key, mode) }
+    if is_deadlock { locks.queue_anyway(session, :key(key), mode) }
     for direction in Direction.all {
       expect locks.search(session, direction, 1000) == is_deadlock
       expect locks.search(session, direction, rng.below(9)) != some(not is_deadlock)
@@ -124,6 +132,112 @@ test "a search from either end finds just the deadlocks, or else says nothing" (
 
     if is_deadlock { _ = locks.leave_queue(session) }
   }
+}
+
+// A slow model of the rules for locks in NOTES.md. A request is for the digits from `start` up to
+// `end`.
+data Ask { session: SessionId, start: Int, end: Int, mode: Mode, time: Int }
+data Model { held: List<Ask> = [], line: List<Ask> = [] }
+
+fn Ask.overlaps(self, other: Ask) -> Bool { max(@start, other.start) < min(@end, other.end) }
+
+fn Ask.clashes(self, other: Ask) -> Bool {
+  @session != other.session and @overlaps(other) and (@mode is :writing or other.mode is :writing)
+}
+
+fn Model.blockers(self, at: Int) -> List<SessionId> {
+  ask = @line[at]
+  own = @held.filter(lock => lock.session == ask.session)
+  ahead = @line[..at].filter(other => not own.any(lock => lock.clashes(other)))
+  (@held + ahead).filter(other => other.clashes(ask)).map(other => other.session)
+}
+
+fn Model.acquire(edit self, ask: Ask) -> Outcome {
+  goes_first =
+    ask.mode is :writing and @held.any(lock => lock.session == ask.session and lock.overlaps(ask))
+  at = if goes_first { 0 } else { @line.size }
+  @line.insert(at, ask)
+  var reached = Set.of(@blockers(at)), visited = 0
+  while visited < reached.size {
+    if @line.find_where(other => other.session == reached.key_at(visited)) is some(next) {
+      reached.extend(@blockers(next))
+    }
+
+    visited += 1
+  }
+
+  if reached.is_empty() {
+    @held.push(@line.remove(at))
+    :granted
+  } else if reached.has(ask.session) {
+    _ = @line.remove(at)
+    :deadlock
+  } else {
+    :queued
+  }
+}
+
+fn Model.release_all(edit self, session: SessionId) -> List<SessionId> {
+  given_up = (@held + @line).filter(ask => ask.session == session)
+  @held.retain(ask => ask.session != session)
+  @line.retain(ask => ask.session != session)
+  var freed = List<Ask>(), at = 0
+  while at < @line.size {
+    if @blockers(at).is_empty() {
+      freed.push(@line[at])
+      @held.push(@line.remove(at))
+    } else {
+      at += 1
+    }
+  }
+
+  freed.sort_by(ask => {
+    (given_up.find_where(lock => lock.overlaps(ask)) else panic("one was in its way"), ask.time)
+  })
+
+  freed.map(ask => ask.session)
+}
+
+test "keys and ranges are granted, refused and handed on as the model says" (seed: u32) {
+  var rng = random.new(seed), locks = Locks.new(), model = Model {}
+  session_count = 3 + rng.below(10)
+  first_scan = rng.below(30)
+  for time in 0..300 {
+    session = rng.below(session_count)
+    if rng.below(7) == 0 {
+      expect locks.release_all(session) == model.release_all(session)
+    }
+
+    if locks.is_waiting(session) { continue }
+
+    is_scan = time >= first_scan and rng.below(3) == 0
+    start = rng.below(8)
+    end = start + 1 + if is_scan { rng.below(8 - start) } else { 0 }
+    mode: Mode = if is_scan or rng.below(3) == 0 { :reading } else { :writing }
+    target: Target = if is_scan {
+      :range(KeyRange.between("{start}", "{end}"))
+    } else {
+      :key("{start}")
+    }
+
+    outcome = match target {
+      :key(key) => locks.acquire(session, key, mode)
+      :range(range) => locks.acquire_range(session, range)
+    }
+
+    expect outcome == model.acquire(Ask { session, start, end, mode, time })
+    if outcome is :granted { continue }
+
+    is_deadlock = outcome is :deadlock
+    if is_deadlock { locks.queue_anyway(session, target, mode) }
+    for direction in Direction.all { expect locks.search(session, direction, 9999) == is_deadlock }
+    if is_deadlock { _ = locks.leave_queue(session) }
+  }
+
+  for session in 0..session_count { _ = locks.release_all(session) }
+  expect locks.by_key.is_empty() and locks.range_queues.is_empty() and locks.held_up_by.is_empty()
+  expect locks.write_index().keys.first_in(KeyRange.with_prefix("")) is none
+  expect locks.write_index().by_writer.is_empty()
 }
 
 // In these tests, a wait whose cost grew with the pile would run past the time limit.

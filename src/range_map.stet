@@ -42,7 +42,7 @@ fn join(take before: Tree, take after: Tree) -> Tree {
   }
 }
 
-fn Tree.any_overlap(self, wanted: KeyRange, matches: fn(KeyRange) -> Bool) -> Bool {
+fn Tree.any_overlap<E>(self, wanted: KeyRange, matches: fn(KeyRange) -> Bool fails E) -> Bool {
   :node(node) = self else return false
   if not node.hull.overlaps(wanted) { return false }
   (node.range.overlaps(wanted) and matches(node.range))
@@ -77,14 +77,16 @@ pub fn RangeMap.remove<V>(edit self, range: KeyRange) {
   @tree = join(before, after)
 }
 
-// Tries the entries that overlap the wanted range, in no particular order, until one matches.
-pub fn RangeMap.any_overlap<V>(self, wanted: KeyRange, matches: fn(KeyRange, V) -> Bool) -> Bool {
-  @tree.any_overlap(wanted, range => matches(range, @values[range]))
+// Tries the entries that have the key, in no particular order, until one matches.
+pub fn RangeMap.any_at<V, E>(self, key: Str, matches: fn(KeyRange, V) -> Bool fails E) -> Bool {
+  not @is_empty() and @tree.any_overlap(KeyRange.only(key), range => matches(range, @values[range]))
 }
 
-// The same, for the entries that have the key.
-pub fn RangeMap.any_at<V>(self, key: Str, matches: fn(KeyRange, V) -> Bool) -> Bool {
-  not @is_empty() and @any_overlap(KeyRange.only(key), matches)
+pub fn RangeMap.each_at<V, E>(self, key: Str, visit: fn(KeyRange, V) fails E) {
+  _ = @any_at(key, (range, value) => {
+    visit(range, value)
+    false
+  })
 }
 
 // The ranges that overlap the wanted one, in order.
