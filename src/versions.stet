@@ -3,13 +3,17 @@
 // Overwriting a version makes a commit depend on it. So in a key's history, oldest first, the
 // durable versions come first and the lost ones last.
 import ./durability { Horizon, Needs }
+import ./key_index { KeyIndex }
+import ./key_range { KeyRange }
 
 pub type Rows = Map<Text, Text>
 
 // A deletion is a version with no value, since a key's absence can be lost too.
 pub data Version { value: Text?, needs: Needs }
 
-pub type Versions { histories: Map<Text, Deque<Version>> }
+// `index` has every key that a scan could find or depend on, including those that open transactions
+// are adding. Keeping keys in order takes time, so it only starts with the first scan.
+pub type Versions { histories: Map<Text, Deque<Version>>, index: KeyIndex? = none }
 
 pub fn Versions.new(take durable_rows: Rows) -> Versions {
   var histories = Map<Text, Deque<Version>>()
@@ -33,6 +37,37 @@ pub fn Versions.install(edit self, key: Str, take version: Version, horizon: Hor
   edit history = @histories.get_or_insert(key, Deque())
   while history.size > 1 and horizon.fate(history[1].needs) is :durable { history.pop_front() }
   history.push_back(version)
+  @show_to_scans(key)
+}
+
+pub fn Versions.has_index(self) -> Bool { @index is not none }
+
+pub fn Versions.make_index(edit self) {
+  var index = KeyIndex.new()
+  for key, _ in @histories { index.add(key) }
+  @index = index
+}
+
+// The least key in the range that a scan has to look at.
+pub fn Versions.first_to_scan(self, range: KeyRange) -> Text? {
+  index = @index else panic("a scan makes the index first")
+  index.first_in(range)
+}
+
+pub fn Versions.show_to_scans(edit self, key: Str) {
+  if edit @index is some(index) { index.add(key) }
+}
+
+// Call this when a scan finds that a key is missing. Later scans pass it by, unless they would
+// depend on it.
+pub fn Versions.hide_if_durable(edit self, key: Str, horizon: Horizon) {
+  if @histories.get(key) is some(history)
+      and history.last() is some(version)
+      and horizon.fate(version.needs) is not :durable {
+    return
+  }
+
+  if edit @index is some(index) { index.remove(key) }
 }
 
 // Undoes the writes of every commit that's lost.

@@ -35,3 +35,19 @@ test "a write forgets the versions that are older than a durable one" {
   versions.install("x", Version { value: "4", needs }, horizon)
   expect versions.histories["x"].map(version => version.value) == [none, "4"]
 }
+
+test "scans look at a deleted key until that's durable, and again once it's written" {
+  var versions = three_writes(), horizon = Horizon.new()
+  range = KeyRange.between("a", "z")
+  versions.make_index()
+  for log in 0..3 {
+    versions.hide_if_durable("x", horizon)
+    expect versions.first_to_scan(range) == "x"
+    horizon.advance(log, log + 1)
+  }
+
+  versions.hide_if_durable("x", horizon)
+  expect versions.first_to_scan(range) is none
+  versions.install("x", Version { value: "4", needs: Needs.nothing() }, horizon)
+  expect versions.first_to_scan(range) == "x"
+}
