@@ -1,21 +1,35 @@
 // Runs sessions' requests under two-phase locking, and releases a transaction's locks as soon as
 // its commit is queued. It touches no file: its owner writes the queues out, and reports back.
 import ./durability { CommitNumber, Horizon, LogNumber, Needs }
+import ./key_range { KeyRange, Target }
 import ./locks { Locks, Mode, SessionId }
-import ./outbox { AbortReason, Answer, Outbox, Reply }
+import ./outbox { AbortReason, Answer, Outbox, Reply, Row }
 import ./transaction { Commit, Operation, Transaction }
 import ./versions { Rows, Version, Versions }
 
 pub type LogCount = Int where 1 <= it <= 1 << 56  // A Size, but not 0.
 
+pub type Limit = Int where it >= 1
+
 // A commit that names no log goes to the working one with the shortest queue.
-pub type Request = access(key: Text, Operation) | commit(LogNumber?) | abort
+pub type Request =
+  | access(key: Text, Operation)
+  | scan(KeyRange, Limit?)
+  | commit(LogNumber?)
+  | abort
+
+// Whether it's a part of a transaction, and not its end.
+fn Request.is_read_or_write(self) -> Bool {
+  claim result == not (self is :commit(_) | :abort)
+
+  self is :access(_, _) | :scan(_, _)
+}
 
 // Only a reply goes to a session. The rest is for whoever is watching, and holds no value.
 pub type Event =
   | reply(session: Text, Reply)
-  | held(session: Text, key: Text?, awaited: List<CommitNumber>)
-  | blocked(session: Text, key: Text)
+  | held(session: Text, Target?, awaited: List<CommitNumber>)
+  | blocked(session: Text, Target)
   | depends(session: Text, key: Text, Mode, writer: CommitNumber)
   | queued(session: Text, CommitNumber, LogNumber)
   | skipped(session: Text)
@@ -146,7 +160,7 @@ pub spec fn Engine.is_mid_transaction(self, name: Str) -> Bool {
 // Whether it's skipping a transaction whose commit or abort it hasn't sent yet.
 pub spec fn Engine.is_skipping(self, name: Str) -> Bool {
   session = @sessions.get(name) else return @interrupted.has(name)
-  session.activity is :skipping and every request in session.backlog { request is :access(_, _) }
+  session.activity is :skipping and every request in session.backlog { request.is_read_or_write() }
 }
 
 // Whether the same sessions are in mid-transaction, and none has stopped skipping.
@@ -173,7 +187,7 @@ pub fn Engine.submit(edit self, session: Str, take request: Request) {
   claim every name: Text {
     @is_mid_transaction(name)
       == if name == session {
-        old request is :access(_, _)
+        (old request).is_read_or_write()
       } else {
         (old self).is_mid_transaction(name)
       }
@@ -181,7 +195,7 @@ pub fn Engine.submit(edit self, session: Str, take request: Request) {
 
   // Only its own commit or abort ends a session's skipping.
   claim every name: Text {
-    if (old self).is_skipping(name) and (name != session or old request is :access(_, _)) {
+    if (old self).is_skipping(name) and (name != session or (old request).is_read_or_write()) {
       @is_skipping(name)
     }
   }
@@ -207,7 +221,7 @@ pub fn Engine.abandon_open_transactions(edit self) {
 // Whether it has sent a request since its last commit or abort, whatever became of any of them.
 fn Session.is_mid_transaction(self) -> Bool {
   match @backlog.last() {
-    some(request) => request is :access(_, _)
+    some(request) => request.is_read_or_write()
     none => @activity is not :idle
   }
 }
@@ -295,14 +309,15 @@ fn Engine.run(edit self, id: SessionId, request: Request) {
   claim every name: Text {
     @is_mid_transaction(name)
       == if name == (old self).name(id) and (old self).sessions.value_at(id).backlog.is_empty() {
-        request is :access(_, _)
+        request.is_read_or_write()
       } else {
         (old self).is_mid_transaction(name)
       }
   }
 
   claim every name: Text {
-    if (old self).is_skipping(name) and (name != (old self).name(id) or request is :access(_, _)) {
+    if (old self).is_skipping(name)
+        and (name != (old self).name(id) or request.is_read_or_write()) {
       @is_skipping(name)
     }
   }
@@ -310,7 +325,7 @@ fn Engine.run(edit self, id: SessionId, request: Request) {
   // A request that's skipped does nothing, and only a commit or an abort ends the skipping.
   claim if (old self).sessions.value_at(id).activity is :skipping {
     identical(self, Engine { ..old self, sessions: @sessions, events: @events })
-      and (@sessions.value_at(id).activity is :skipping) == (request is :access(_, _))
+      and (@sessions.value_at(id).activity is :skipping) == (request.is_read_or_write())
   }
 
   edit session = @sessions.value_at(id)
@@ -328,6 +343,7 @@ fn Engine.run(edit self, id: SessionId, request: Request) {
 
   match request {
     :access(key, operation) => @access(id, key, operation)
+    :scan(range, limit) => @scan(id, range, limit)
     :commit(log) => @commit(id, log)
     :abort => @abort(id, :requested, then: :idle)
   }
@@ -338,19 +354,65 @@ fn Engine.access(edit self, id: SessionId, key: Str, operation: Operation) {
   claim @is_in_step_with(old self)
 
   match @locks.acquire(id, key, operation.lock_mode()) {
-    :granted => @access_locked(id, key, operation)
+    :granted => {
+      value = @access_locked(id, key, operation) catch reason {
+        @abort(id, reason, then: :skipping)
+        return
+      }
+
+      if operation.has_reply() { @post_result(id, :value(key, value)) }
+    }
     :deadlock => @abort(id, :deadlock, then: :skipping)
     :queued => {
       @sessions.value_at(id).backlog.push_front(:access(key, operation))
-      @events.push(:blocked(@name(id), key))
+      @events.push(:blocked(@name(id), :key(key)))
     }
   }
 }
 
-fn Engine.access_locked(edit self, id: SessionId, key: Str, operation: Operation) {
+fn Engine.scan(edit self, id: SessionId, range: KeyRange, limit: Limit?) {
+  match @locks.acquire_range(id, range) {
+    :granted => @scan_locked(id, range, limit)
+    :deadlock => @abort(id, :deadlock, then: :skipping)
+    :queued => {
+      @sessions.value_at(id).backlog.push_front(:scan(range, limit))
+      @events.push(:blocked(@name(id), :range(range)))
+    }
+  }
+}
+
+// Gets each key that could matter. One that this transaction has deleted can be hidden from every
+// scan, since no other can include it until the transaction ends.
+fn Engine.scan_locked(edit self, id: SessionId, range: KeyRange, limit: Limit?) {
+  if not @versions.has_index() { @make_index() }
+
+  var rows = List<Row>(), rest = range
+  while rows.size != limit and @versions.first_to_scan(rest) is some(key) {
+    rest = rest.after(key)
+    found = @access_locked(id, key, :get) catch _ { panic("a get is never refused") }
+    match take found {
+      some(value) => rows.push(Row { key, value })
+      none => @versions.hide_if_durable(key, @horizon)
+    }
+  }
+
+  @post_result(id, :rows(range, rows))
+}
+
+fn Engine.make_index(edit self) {
+  @versions.make_index()
+  for _, session in @sessions {
+    :open(transaction) = session.activity else continue
+    transaction.each_written_key(key => @versions.show_to_scans(key))
+  }
+}
+
+// Returns the key's value after the operation.
+fn Engine.access_locked(edit self, id: SessionId, key: Str, operation: Operation) -> Text? {
   proved require @locks.holds(id, key, if operation is :get { :reading } else { :writing })
   claim @is_in_step_with(old self)
 
+  if operation is :put(_) | :add(_) { @versions.show_to_scans(key) }
   latest = @versions.latest(key)
   if latest is some(version) and @horizon.fate(version.needs) is not :durable {
     writer = version.needs.newest() else panic("a version that isn't durable needs a commit")
@@ -367,12 +429,7 @@ fn Engine.access_locked(edit self, id: SessionId, key: Str, operation: Operation
   )
 
   :open(transaction) = edit session.activity else panic("`run` has opened one")
-  value = transaction.run(key, operation, latest) catch reason {
-    @abort(id, reason, then: :skipping)
-    return
-  }
-
-  if operation.has_reply() { @post(id, :value(key, value), transaction.needs) }
+  transaction.run(key, operation, latest)
 }
 
 // Whether a log's queue ends with the transaction's whole record, and its writes are the latest
@@ -473,17 +530,31 @@ fn Engine.end_transaction(edit self, id: SessionId, take then: Activity) -> Tran
   :open(transaction) = replace(edit @sessions.value_at(id).activity, then)
     else panic("only an open transaction is ended")
   for granted in @locks.release_all(id) { @runnable.push_back(granted) }
+
+  // Its scans may have hidden the keys that it deleted.
+  transaction.each_written_key(key => @versions.show_to_scans(key))
   transaction
+}
+
+// Answers a request of an open transaction.
+fn Engine.post_result(edit self, id: SessionId, take answer: Answer) {
+  :open(transaction) = @sessions.value_at(id).activity else panic("`run` has opened one")
+  @post(id, answer, transaction.needs)
 }
 
 fn Engine.post(edit self, id: SessionId, take answer: Answer, needs: Needs) {
   proved require id < @sessions.size and needs.includes_all(@sessions.value_at(id).sources)
 
   @answer_sources = proof_only(@answer_sources + [@sessions.value_at(id).sources])
-  key: Text? = if answer is :value(named, _) { named } else { none }
+  target: Target? = match answer {
+    :value(key, _) => :key(key)
+    :rows(range, _) => :range(range)
+    else => none
+  }
+
   @events.push(match @outbox.post(id, answer, needs, @horizon) {
     some(reply) => :reply(@name(id), reply)
-    none => :held(@name(id), key, @horizon.missing(needs))
+    none => :held(@name(id), target, @horizon.missing(needs))
   })
 }
 

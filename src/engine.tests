@@ -104,7 +104,7 @@ test "a cascade reaches open transactions, whether they hold a lock or wait for 
 
   expect engine.replies() == [
     ("ann", first_is_lost),
-    ("bob", :withheld("x")),
+    ("bob", :withheld(:key("x"))),
     ("bob", first_is_lost),
     ("cat", :value("x", "10")),
   ]
@@ -132,4 +132,31 @@ test "a waiting session that's aborted by a cascade goes straight on to its next
 
   expect engine.replies()
     == [("ann", first_is_lost), ("bob", first_is_lost), ("bob", :value("x", none))]
+}
+
+const all_keys = KeyRange.between("a", "z")
+
+fn found(keys: [Str]) -> Answer { :rows(all_keys, keys.map(key => Row { key, value: "1" })) }
+
+test "a row that a transaction deleted and scanned past is found again if it doesn't commit" {
+  var engine = Engine.new(Map.of_pairs([("b", "1"), ("c", "1")]), 2)
+  engine.mark_failed(1)
+  engine.submit("ann", :access("b", :delete))
+  engine.submit("ann", :scan(all_keys, none))
+  expect engine.replies() == [("ann", found(["c"]))]
+
+  engine.submit("ann", each(Request.abort, Request.commit(0), Request.commit(1)))
+  engine.mark_failed(0)
+  engine.submit("bob", :scan(all_keys, none))
+  expect engine.replies().last() == ("bob", found(["b", "c"]))
+}
+
+test "each scan that passes a deletion is held until that's durable" {
+  var engine = Engine.new(Map.of_pairs([("b", "1"), ("c", "1")]), 1)
+  engine.write("ann", "b", :delete, 0)
+  for name in ["bob", "cat"] { engine.submit(name, :scan(all_keys, 1)) }
+  expect engine.replies() == []
+
+  engine.mark_flushed(0, 1)
+  expect engine.replies() == [("ann", :committed(1)), ("bob", found(["c"])), ("cat", found(["c"]))]
 }

@@ -4,23 +4,32 @@ import random
 import system { FakeDisk }
 import ./database { Cut, Database }
 import ./engine { Request }
-import ./outbox { AbortReason, Answer }
+import ./key_range { KeyRange, Target }
+import ./outbox { AbortReason, Answer, Row }
 import ./transaction { Operation }
 
 with Fs, Disk, FileInfo, FileControl = FakeDisk.new()
 
 const names: List<Text> = ["ann", "bob", "cat", "dan"]
 const keys: List<Text> = ["w", "x", "y", "z"]
+const bounds: List<Text> = ["w", "x", "y", "z", "~"]
 const log_counts: List<Int> = [1, 2, 3, 3, 4, 5, 9, 70]
+
+// What's locked, or asked for. In these runs, ranges only overlap if they share one of `keys`.
+data Lock { keys: List<Text>, is_write: Bool }
+
+fn Lock.overlaps(self, other: Lock) -> Bool { @keys.any(key => other.keys.has(key)) }
+
+fn Lock.clashes(self, other: Lock) -> Bool { @overlaps(other) and (@is_write or other.is_write) }
 
 data Work {
   sources: Set<Int> = Set(),       // The commits whose writes it read or overwrote.
   found: Map<Text, Int?> = Map(),  // The one that it found first at each key.
-  locks: Map<Text, Bool> = Map(),  // True for a key that it holds for writing.
+  locks: List<Lock> = [],
   writes: Map<Text, Text?> = Map(),
 }
 
-data Wait { name: Text, key: Text, is_write: Bool }
+data Wait { name: Text, lock: Lock, since: Int }
 type Place = queued | in_file | gone
 data Logged { log: Int, work: Work, place: Place = :queued }
 
@@ -38,10 +47,12 @@ data Model {
   failed_logs: Set<Int> = Set(),
   backlogs: Map<Text, List<Request>> = Map(),
   waits: List<Wait> = [],  // For all keys, first in line first.
+  clock: Int = 0,
   runnable: List<Text> = [],
-  blocked: List<(Text, Text)> = [],  // Who has had to wait for which key, since the last check.
-  skipped: List<Text> = [],          // Whose requests have been skipped since then.
-  unanswered: List<Text> = [],       // Who has been left with no answer by a `kill` since then.
+  blocked: List<(Text, Target)> = [],  // Who has had to wait for what, since the last check.
+  exposed: List<(Text, Text, Int)> = [],  // Who has used which key of an undurable commit.
+  skipped: List<Text> = [],  // Whose requests have been skipped since then.
+  unanswered: List<Text> = [],  // Who has been left with no answer by a `kill` since then.
 }
 
 fn Model.durable(self) -> Set<Int> {
@@ -73,13 +84,17 @@ fn Model.rows(self) -> Map<Text, Text> {
   rows
 }
 
-// The sessions that hold the key in a way that conflicts, or are ahead in the line for it.
+// The sessions that hold a clashing lock, or are ahead in the line for one.
 fn Model.blockers(self, at: Int) -> List<Text> {
   wait = @waits[at]
-  var blockers = @waits[..at].filter(ahead => ahead.key == wait.key).map(ahead => ahead.name)
+  var blockers = List<Text>()
+  for ahead in @waits[..at] {
+    is_passed = @open[wait.name].locks.any(own => own.clashes(ahead.lock))
+    if ahead.lock.clashes(wait.lock) and not is_passed { blockers.push(ahead.name) }
+  }
+
   for name, work in @open {
-    holds_for_writing = work.locks.get(wait.key) else continue
-    if name != wait.name and (holds_for_writing or wait.is_write) { blockers.push(name) }
+    if name != wait.name and work.locks.any(lock => lock.clashes(wait.lock)) { blockers.push(name) }
   }
 
   blockers
@@ -100,27 +115,34 @@ fn Model.waits_for_itself(self, name: Str) -> Bool {
 
 fn Model.grant(edit self, at: Int) {
   wait = @waits.remove(at)
-  edit holds_for_writing = @open[wait.name].locks.get_or_insert(wait.key, false)
-  if wait.is_write { holds_for_writing = true }
+  @open[wait.name].locks.push(wait.lock)
 }
 
 // Ends the transaction, and hands its keys on, whatever the disk has done.
 fn Model.unlock(edit self, name: Str) -> Work {
   work = @open.swap_remove(name) else panic("it's open")
-  var freed = work.locks.keys()
-  if @place_in_line(name) is some(at) { freed.push(@waits.remove(at).key) }
-  for key in freed {
-    while @waits.find_where(wait => wait.key == key) is some(at) and @blockers(at).is_empty() {
-      @runnable.push(@waits[at].name)
+  var given_up = copy work.locks, freed = List<Wait>()
+  if @place_in_line(name) is some(at) { given_up.push(@waits.remove(at).lock) }
+  for wait in copy @waits {
+    if @place_in_line(wait.name) is some(at) and @blockers(at).is_empty() {
+      freed.push(wait)
       @grant(at)
     }
+  }
+
+  for lock in given_up {
+    for wait in freed.sorted_by(each_wait => each_wait.since) {
+      if wait.lock.overlaps(lock) { @runnable.push(wait.name) }
+    }
+
+    freed.retain(wait => not wait.lock.overlaps(lock))
   }
 
   work
 }
 
 fn Model.submit(edit self, name: Str, request: Request) {
-  if request is :access(_, _) {
+  if request is :access(_, _) | :scan(_, _) {
     @mid_transaction.add(name)
   } else {
     @mid_transaction.swap_remove(name)
@@ -143,31 +165,50 @@ fn Model.run_sessions(edit self) {
 
 fn Model.run(edit self, name: Str, request: Request) {
   if @skipping.has(name) {
-    if request is not :access(_, _) { @skipping.swap_remove(name) }
+    if request is :commit(_) | :abort { @skipping.swap_remove(name) }
     @skipped.push(name)
     return
   }
 
   if not @open.has(name) { @open[name] = Work {} }
   match request {
-    :access(key, operation) => @lock_and_access(name, key, operation)
+    :access(key, operation) => if @lock(name, :key(key), is_write: operation != :get) {
+      @access(name, key, operation) catch reason { @abort_and_skip(name, reason) }
+    }
+    :scan(range, limit) => if @lock(name, :range(range), is_write: false) {
+      @scan(name, range, limit)
+    }
     :commit(log) => @commit(name, log)
     :abort => @abort(name, :requested)
   }
 }
 
-fn Model.lock_and_access(edit self, name: Str, key: Str, operation: Operation) {
-  at = if @open[name].locks.has(key) { 0 } else { @waits.size }
-  @waits.insert(at, Wait { name, key, is_write: operation != :get })
+fn keys_of(target: Target) -> List<Text> {
+  match target {
+    :key(key) => [key]
+    :range(range) => keys.filter(key => range.has(key))
+  }
+}
+
+// Returns whether it was granted.
+fn Model.lock(edit self, name: Str, target: Target, is_write: Bool) -> Bool {
+  lock = Lock { keys: keys_of(target), is_write }
+  at = if is_write and @open[name].locks.any(own => own.overlaps(lock)) { 0 } else { @waits.size }
+  @clock += 1
+  @waits.insert(at, Wait { name, lock, since: @clock })
   if @blockers(at).is_empty() {
     @grant(at)
-    @access(name, key, operation) catch reason { @abort_and_skip(name, reason) }
-  } else if @waits_for_itself(name) {
+    return true
+  }
+
+  if @waits_for_itself(name) {
     _ = @waits.remove(at)
     @abort_and_skip(name, :deadlock)
   } else {
-    @blocked.push((name, key))
+    @blocked.push((name, target))
   }
+
+  false
 }
 
 // The newest commit that wrote the key and isn't lost.
@@ -180,8 +221,10 @@ fn Model.last_writer(self, key: Str) -> Int? {
   none
 }
 
-fn Model.access(edit self, name: Str, key: Str, operation: Operation) {
+// Returns the value that the transaction sees, and makes it depend on that.
+fn Model.look(edit self, name: Str, key: Str) -> Text? {
   source = @last_writer(key)
+  if source is some(number) and not @durable().has(number) { @exposed.push((name, key, number)) }
   var value: Text? = if source is some(number) {
     @commits[number - 1].work.writes[key]
   } else {
@@ -192,6 +235,22 @@ fn Model.access(edit self, name: Str, key: Str, operation: Operation) {
   if not work.found.has(key) { work.found[key] = source }
   if source is some(number) { work.sources.add(number) }
   if work.writes.get(key) is some(own) { value = own }
+  value
+}
+
+fn Model.scan(edit self, name: Str, range: KeyRange, limit: Int?) {
+  var rows = List<Row>()
+  for key in keys_of(:range(range)) {
+    if @look(name, key) is some(value) { rows.push(Row { key, value }) }
+    if rows.size == limit { break }
+  }
+
+  @owe(name, :rows(range, rows), @open[name].sources)
+}
+
+fn Model.access(edit self, name: Str, key: Str, operation: Operation) {
+  var value = @look(name, key)
+  edit work = @open[name]
   match operation {
     :get => {}
     :put(text) => work.writes[key] = text
@@ -279,7 +338,11 @@ fn Model.flush_all(edit self, has_bad_sync: Bool) {
 // The end of a script.
 fn Model.settle(edit self) {
   unfinished = @backlogs.keys().filter(name => {
-    if @backlogs[name].last() is some(request) { request is :access(_, _) } else { @open.has(name) }
+    if @backlogs[name].last() is some(request) {
+      request is :access(_, _) | :scan(_, _)
+    } else {
+      @open.has(name)
+    }
   })
 
   for name in unfinished { @submit(name, :abort) }
@@ -341,7 +404,9 @@ fn Model.expect_replies(edit self, name: Str, answers: [Answer]) {
     if durable.has_all(owed[at].sources) {
       expect answer == owed[at].answer
     } else if owed[at].answer is some(:value(key, _)) {
-      expect answer == :withheld(key)
+      expect answer == :withheld(:key(key))
+    } else if owed[at].answer is some(:rows(range, _)) {
+      expect answer == :withheld(:range(range))
     } else {
       expect answer is :aborted(:lost(cause))
         and @ancestors(owed[at].sources).has(cause.commit)
@@ -353,9 +418,15 @@ fn Model.expect_replies(edit self, name: Str, answers: [Answer]) {
   @owed[name].remove_range(0, answers.size)
 }
 
-fn random_request(edit rng: random.Rng, log: Int) -> Request {
+fn random_range(edit rng: random.Rng) -> KeyRange {
+  start = rng.below(keys.size)
+  if rng.below(4) == 0 { return KeyRange.with_prefix(keys[start]) }
+  KeyRange.between(keys[start], bounds[start + 1 + rng.below(keys.size - start)])
+}
+
+fn random_request(edit rng: random.Rng, log: Int, has_scans: Bool) -> Request {
   key = keys[rng.below(keys.size)]
-  match rng.below(32) {
+  match rng.below(if has_scans { 38 } else { 32 }) {
     0..=7 => :access(key, :get)
     8..=12 => :access(key, :add(1))
     13..=15 => :access(key, :put("{rng.below(99)}"))
@@ -364,6 +435,8 @@ fn random_request(edit rng: random.Rng, log: Int) -> Request {
     18..=19 => :access(key, :delete)
     20 => :abort
     21..=22 => :commit(none)
+    32..=34 => :scan(random_range(edit rng), none)
+    35..=37 => :scan(random_range(edit rng), 1 + rng.below(2))
     else => :commit(log)
   }
 }
@@ -373,13 +446,14 @@ fn take_step(
   edit rng: random.Rng,
   edit model: Model,
   edit database: Database,
+  has_scans: Bool,
 ) -> List<(Int, Bool)> {
   // Of many logs, only the last few are used, or hardly a commit would be flushed.
   log = model.log_count - 1 - rng.below(min(model.log_count, 5))
   match rng.below(100) {
     0..=82 => {
       name = names[rng.below(names.size)]
-      request = random_request(edit rng, log)
+      request = random_request(edit rng, log, has_scans)
       model.submit(name, request)
       database.submit(name, request)
     }
@@ -416,10 +490,11 @@ fn take_step(
 fn expect_agreement(edit model: Model, edit database: Database, expected_verdicts: [(Int, Bool)]) {
   var replies = List<(Text, Answer)>()
   var verdicts = List<(Int, Bool)>()
-  var blocked = List<(Text, Text)>()
+  var blocked = List<(Text, Target)>(), exposed = List<(Text, Text, Int)>()
   var skipped = List<Text>(), unanswered = List<Text>()
   for notice in database.take_notices() {
-    if notice is :engine(:blocked(name, key)) { blocked.push((name, key)) }
+    if notice is :engine(:blocked(name, target)) { blocked.push((name, target)) }
+    if notice is :engine(:depends(name, key, _, writer)) { exposed.push((name, key, writer)) }
     if notice is :engine(:skipped(name)) { skipped.push(name) }
     if notice is :killed(sessions) { unanswered.extend(sessions) }
     if notice is :engine(:reply(name, reply)) { replies.push((name, reply.answer)) }
@@ -433,6 +508,7 @@ fn expect_agreement(edit model: Model, edit database: Database, expected_verdict
   }
 
   expect blocked == replace(edit model.blocked, [])
+  expect exposed == replace(edit model.exposed, [])
   expect skipped == replace(edit model.skipped, [])
   expect unanswered == replace(edit model.unanswered, [])
   expect verdicts == expected_verdicts
@@ -448,8 +524,11 @@ test "every reply comes when the model says, and recovery keeps what it says" (s
     model.log_count = log_counts[rng.below(log_counts.size)]
     var database = Database.open("db", model.log_count)
     expect_agreement(edit model, edit database, recovered)
-    for _ in 0..step_count {
-      verdicts = take_step(edit rng, edit model, edit database)
+
+    // The engine only keeps keys in order from its first scan, so that may come late, or never.
+    first_scan = if rng.below(2) == 0 { 0 } else { rng.below(160) }
+    for step in 0..step_count {
+      verdicts = take_step(edit rng, edit model, edit database, has_scans: step >= first_scan)
       expect_agreement(edit model, edit database, verdicts)
     }
 

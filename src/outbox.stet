@@ -1,10 +1,14 @@
 // Holds each reply until all that it depends on is durable. A session gets its replies in order.
 import ./durability { CommitNumber, Dependency, Horizon, LogNumber, Needs }
+import ./key_range { KeyRange, Target }
 import ./locks { SessionId }
+
+pub data Row { key: Text, value: Text }
 
 pub type Answer =
   | value(key: Text, value: Text?)
-  | withheld(key: Text)       // The value that was read depended on a lost commit.
+  | rows(KeyRange, List<Row>)
+  | withheld(Target)          // What was read depended on a lost commit.
   | committed(CommitNumber?)  // A transaction that wrote nothing has no number.
   | aborted(AbortReason)
 
@@ -52,10 +56,10 @@ fn release(draft: Draft, horizon: Horizon) -> Decision {
   answer: Answer = match horizon.fate(draft.needs) {
     :waiting(cause) => return :wait_for(cause.commit)
     :durable => draft.answer
-    :lost(cause) => if draft.answer is :value(key, _) {
-      :withheld(key)
-    } else {
-      :aborted(:lost(cause))
+    :lost(cause) => match draft.answer {
+      :value(key, _) => :withheld(:key(key))
+      :rows(range, _) => :withheld(:range(range))
+      else => :aborted(:lost(cause))
     }
   }
 

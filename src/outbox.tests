@@ -41,7 +41,7 @@ test "a failure takes back only the replies that depended on it" {
 
   horizon.end(0)
   expect answers(outbox.after_failure(horizon))
-    == [:withheld("x"), :aborted(:lost(Dependency { log: 0, commit: 1 }))]
+    == [:withheld(:key("x")), :aborted(:lost(Dependency { log: 0, commit: 1 }))]
 
   horizon.advance(1, 2)
   expect answers(outbox.after_flush([2], horizon)) == [:committed(2)]

@@ -36,6 +36,10 @@ pub fn Transaction.new() -> Transaction { Transaction { needs: Needs.nothing(), 
 
 pub fn Transaction.is_read_only(self) -> Bool { @writes.is_empty() }
 
+pub fn Transaction.each_written_key(self, visit: fn(Str)) {
+  for key, _ in @writes { visit(key) }
+}
+
 // Returns the key's value after the operation. `latest` is its newest committed version, if any.
 pub fn Transaction.run(edit self, key: Str, operation: Operation, latest: read Version?) -> Text? {
   // Reading and overwriting both make a dependency. So does a refusal, which reveals the value.

@@ -33,12 +33,18 @@ pub fn add_rows(edit out: Text, rows: Rows) {
 fn add_event(edit out: Text, event: Event) {
   out.add(match event {
     :reply(session, reply) => "{session} <- {answer_text(reply.answer)}\n"
-    :held(session, key, awaited) => {
-      subject = if key is some(named) { "value of {named}" } else { "outcome" }
+    :held(session, target, awaited) => {
+      subject = match target {
+        some(:key(key)) => "value of {key}"
+        some(:range(range)) => "scan {range}"
+        none => "outcome"
+      }
+
       cause = if awaited.is_empty() { "behind an earlier reply" } else { "for {numbers(awaited)}" }
       "  {session}'s {subject} is held {cause}\n"
     }
-    :blocked(session, key) => "  {session} waits for the lock on {key}\n"
+    :blocked(session, :key(key)) => "  {session} waits for the lock on {key}\n"
+    :blocked(session, :range(range)) => "  {session} waits for the lock on {range}\n"
     :depends(session, key, mode, writer) => {
       verb = match mode {
         :reading => "reads"
@@ -52,13 +58,19 @@ fn add_event(edit out: Text, event: Event) {
     :flushed(log, commits) => "  log {log} flushes {numbers(commits)}\n"
     :failed(log, lost) => "  log {log} fails, and loses {numbers(lost)}\n"
   })
+
+  if event is :reply(session, reply) and reply.answer is :rows(_, rows) {
+    for row in rows { out.add("{session} <- {row.key} = {row.value}\n") }
+  }
 }
 
 fn answer_text(answer: Answer) -> Text {
   match answer {
     :value(key, some(value)) => "{key} = {value}"
     :value(key, none) => "{key} is missing"
-    :withheld(key) => "{key} is withheld"
+    :rows(range, rows) => "scan {range} found {rows.size}"
+    :withheld(:key(key)) => "{key} is withheld"
+    :withheld(:range(range)) => "scan {range} is withheld"
     :committed(some(commit)) => "committed #{commit}"
     :committed(none) => "committed, read-only"
     :aborted(reason) => "aborted: {reason_text(reason)}"
