@@ -1,7 +1,8 @@
 // Reads a script, which has one step on each line. README.md lists the steps.
 import ./database { Cut }
 import ./durability { LogNumber }
-import ./engine { LogCount, Request }
+import ./engine { Limit, LogCount, Request }
+import ./key_range { KeyRange }
 
 pub type Step =
   | request(session: Text, Request)
@@ -15,8 +16,10 @@ pub table Problem   | message: Str {
   not_utf8          | "the line isn't UTF-8"
   control_character | "the line has a control character"
   unknown_step      | "expected `SESSION: REQUEST`, `flush [LOG [COUNT]]`, `fail LOG`, `kill [LOG:COUNT[+]]...` or `dump`"
-  unknown_request   | "expected `get KEY`, `put KEY VALUE`, `add KEY NUMBER`, `delete KEY`, `commit [LOG]` or `abort`"
+  unknown_request   | "expected `get KEY`, `put KEY VALUE`, `add KEY NUMBER`, `delete KEY`, `scan PREFIX`, `scan FROM TO [LIMIT]`, `commit [LOG]` or `abort`"
   bad_amount        | "the amount must be a whole number that fits in 64 bits"
+  bad_range         | "FROM must come before TO"
+  bad_limit         | "LIMIT must be a whole number, from 1 to 9223372036854775807"
   bad_count         | "the count must be a whole number, from 0"
   bad_cut           | "expected LOG:COUNT or LOG:COUNT+, at most once for each log"
   no_such_log       | "there's no such log (they're numbered from 0, and --logs says how many)"
@@ -73,11 +76,24 @@ fn parse_request(words: [Str], log_count: LogCount) -> Request {
     ["put", key, value] => :access(key, :put(value))
     ["add", key, amount] => :access(key, :add(amount.to_int() else fail Problem.bad_amount))
     ["delete", key] => :access(key, :delete)
+    ["scan", prefix] => :scan(KeyRange.with_prefix(prefix), none)
+    ["scan", start, end] => :scan(parse_range(start, end), none)
+    ["scan", start, end, limit] => :scan(parse_range(start, end), parse_limit(limit))
     ["commit"] => :commit(none)
     ["commit", log] => :commit(parse_log(log, log_count))
     ["abort"] => :abort
     else => fail Problem.unknown_request
   }
+}
+
+fn parse_range(start: Str, end: Str) -> KeyRange {
+  if start >= end { fail Problem.bad_range }
+  KeyRange.between(start, end)
+}
+
+fn parse_limit(word: Str) -> Limit {
+  limit = word.parse_digits(10) else fail Problem.bad_limit
+  Limit.of(limit) else fail Problem.bad_limit
 }
 
 fn parse_cuts(words: [Str], log_count: LogCount) -> Map<LogNumber, Cut> {

@@ -16,6 +16,19 @@ test "each kind of step is read" {
     == [:flush_all, :flush(1, none), :flush(0, 3), :fail_log(1), :dump]
 }
 
+test "a scan takes a prefix, or a range and perhaps a limit" {
+  expect parse("a: scan x*\na: scan 10 9\na: scan B a 007\na: scan a b 9223372036854775807", 1) == [
+    :request("a", :scan(KeyRange.with_prefix("x*"), none)),
+    :request("a", :scan(KeyRange.between("10", "9"), none)),
+    :request("a", :scan(KeyRange.between("B", "a"), 7)),
+    :request("a", :scan(KeyRange.between("a", "b"), Int.max_value())),
+  ]
+  expect problem_in(each("a: scan", "a: scan a b 1 2")) == :unknown_request
+  expect problem_in(each("a: scan a a", "a: scan b a 1")) == :bad_range
+  expect problem_in("a: scan a b {each("0", "-1", "+1", "1.0", "9223372036854775808")}")
+    == :bad_limit
+}
+
 test "a kill says how far each log gets" {
   cuts: Map<LogNumber, Cut> =
     Map.of_pairs([(1, Cut { whole_commits: 2 }), (0, Cut { whole_commits: 0, tears_next: true })])
