@@ -53,3 +53,49 @@ expect_lines 500000 'skips a request' '
   for (i = 0; i < 500000; i++) print "s" i ": put k" i " 1"
   for (i = 0; i < 1000; i++) print "kill"
   for (i = 0; i < 500000; i++) print "s" i ": commit"'
+
+# Scans of ten rows among 500,000, with new keys committed between them.
+expect_lines 100000 'found 10$' '
+  for (i = 0; i < 500000; i++) printf "z: put k%06d 1\n", i * 7919 % 500000
+  print "z: commit\nflush"
+  for (i = 0; i < 100000; i++) {
+    printf "s: scan k%06d l 10\ns: commit\n", i * 4999 % 499000
+    printf "w: put k%06d+ 1\nw: commit\n", i * 7919 % 500000
+    if (i % 1000 == 0) print "flush"
+  }'
+
+# A queue that's emptied one job at a time. The flushes are few, since a real disk has to sync them.
+expect_lines 200000 'found 1$' '
+  for (i = 0; i < 200000; i++) printf "z: put job/%06d 1\n", i
+  print "z: commit\nflush"
+  for (i = 0; i < 200000; i++) {
+    printf "s: scan job/ job0 1\ns: delete job/%06d\ns: commit 0\n", i
+    if (i % 50 == 49) print "flush"
+  }'
+
+# A queue that's filled and emptied inside one transaction, by scans whose range keeps growing.
+expect_lines 200000 'found 1$' '
+  for (i = 0; i < 200000; i++) printf "s: put job/%06d 1\n", i
+  for (i = 0; i < 200000; i++) printf "s: scan job/ job/%06d 1\ns: delete job/%06d\n", i + 1, i'
+
+# A crowd that each hold a range, while another session writes between those.
+expect_lines 100000 'w <- committed' '
+  for (i = 0; i < 50000; i++) print "s" i ": scan k" i "/"
+  for (i = 0; i < 100000; i++) print "w: put k" i " 1\nw: commit"'
+
+# A crowd that holds one range and leaves one by one, with a crowd of writers waiting inside it.
+expect_lines 50000 '<- committed #' '
+  for (i = 0; i < 50000; i++) print "s" i ": scan k"
+  for (i = 0; i < 50000; i++) print "w" i ": put k" i " 1\nw" i ": commit"
+  for (i = 0; i < 50000; i++) print "s" i ": commit"'
+
+# A crowd of scans behind a writer that keeps writing, while readers come and go.
+expect_lines 50000 'found 1$' '
+  print "w: put k 1"
+  for (i = 0; i < 50000; i++) print "s" i ": scan k l 1\nw: put k" i " 1\nr: get kk\nr: commit"
+  print "w: commit"'
+
+# A crowd that scans a range and then adds to it, so that all but one deadlock.
+expect_lines 99999 '<- aborted: deadlock' '
+  for (i = 0; i < 100000; i++) print "s" i ": scan seat/"
+  for (i = 0; i < 100000; i++) print "s" i ": put seat/" i " 1\ns" i ": commit"'
