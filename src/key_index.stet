@@ -10,10 +10,15 @@ pub fn KeyIndex.add(edit self, key: Str) { _ = @keys.put(key.bytes, ()) }
 
 pub fn KeyIndex.remove(edit self, key: Str) { _ = @keys.remove(key.bytes) }
 
-// The least key in the range that matches.
-pub fn KeyIndex.first_where<E>(self, range: KeyRange, matches: fn(Str) -> Bool fails E) -> Text? {
-  for entry in @keys.iter().at_least(range.start) {
-    if entry.key >= range.end { break }
+pub fn KeyIndex.first_in(self, range: KeyRange) -> Text? {
+  entry = try @keys.iter().at_least(range.start).first()
+  if entry.key >= range.end { return none }
+  entry.key.utf8() else panic("only text is added")
+}
+
+// The greatest key in the range that matches.
+pub fn KeyIndex.last_where<E>(self, range: KeyRange, matches: fn(Str) -> Bool fails E) -> Text? {
+  for entry in @keys.iter().at_least(range.start).less_than(range.end).descending() {
     key = entry.key.utf8() else panic("only text is added")
     if matches(key) { return key }
   }
@@ -21,10 +26,8 @@ pub fn KeyIndex.first_where<E>(self, range: KeyRange, matches: fn(Str) -> Bool f
   none
 }
 
-pub fn KeyIndex.first_in(self, range: KeyRange) -> Text? { @first_where(range, _ => true) }
-
 pub fn KeyIndex.each_in<E>(self, range: KeyRange, visit: fn(Str) fails E) {
-  _ = @first_where(range, key => {
+  _ = @last_where(range, key => {
     visit(key)
     false
   })

@@ -40,6 +40,13 @@ fn Lock.writer(self) -> SessionId? {
 // Whether it's held or wanted for writing. A reader only ever waits behind a writer.
 fn Lock.may_block_scans(self) -> Bool { @writer() is not none or not @queue.is_empty() }
 
+// A writer that holds it, or else is waiting with an earlier ticket.
+fn Lock.writer_before(self, ticket: Ticket) -> SessionId? {
+  if @writer() is some(writer) { return writer }
+  first = try @queue.first()
+  if first.key < ticket { first.value.session } else { none }
+}
+
 // Makes the waiter a holder, unless another holder is in its way.
 fn Lock.try_grant(edit self, waiter: Waiter) -> Bool {
   claim if result { @is_held_by(waiter.session, waiter.mode) }
@@ -81,9 +88,10 @@ pub type Locks {
   // Keeping keys in order takes time, so it only starts with the first scan.
   writes: WriteIndex? = none,
 
-  // Where a range and a key clash, the waiter is noted under just one session that's in its way.
-  // That stays in its way until its transaction ends, and only then is the waiter tried again.
-  held_up_by: Map<SessionId, Set<SessionId>> = Map(),
+  // Where a range and a key clash, the waiter and that key are noted under just one session that's
+  // in the way. That stays in the way until its transaction ends, and only then is the waiter
+  // retried.
+  held_up_by: Map<SessionId, Map<SessionId, Text>> = Map(),
 }
 
 pub fn Locks.new() -> Locks { Locks {} }
@@ -166,7 +174,7 @@ fn Locks.first_waiter(self, key: Str) -> (Ticket, Waiter)? {
 // The waiter must have nobody ahead of it in the key's own queue.
 fn Locks.try_grant_key(edit self, waiter: Waiter, key: Str, ticket: Ticket) -> Bool {
   if waiter.mode is :writing and @scanner_in_way(waiter.session, key, ticket) is some(scanner) {
-    @held_up_by.get_or_insert(scanner, Set()).add(waiter.session)
+    @held_up_by.get_or_insert(scanner, Map()).put(waiter.session, key)
     return false
   }
 
@@ -182,9 +190,7 @@ fn Locks.try_grant_range(edit self, session: SessionId, range: KeyRange, ticket:
   gaps = @held_ranges.gaps(session, range)
   if gaps.is_empty() { return true }
   for gap in gaps {
-    writer = @writer_in_way(session, gap, ticket) else continue
-    @held_up_by.get_or_insert(writer, Set()).add(session)
-    return false
+    if @hold_up_scan(session, gap, ticket) { return false }
   }
 
   @held_ranges.add(session, range)
@@ -208,20 +214,18 @@ fn Locks.scanner_in_way(self, writer: SessionId, key: Str, ticket: Ticket) -> Se
   ahead
 }
 
-// A session that's writing in a range of which the scanner has scanned nothing, or whose request to
-// write there the scanner may not pass.
-fn Locks.writer_in_way(self, scanner: SessionId, gap: KeyRange, ticket: Ticket) -> SessionId? {
-  blocked = try @write_index().keys
-    .first_where(gap, key => { @by_key[key].writer_in_way(scanner, ticket) is not none })
+// Returns whether a writer is in the scanner's way in this part of its range, and notes one that
+// is. That's the one with the greatest key, since keys tend to grow, and so it's likely to end
+// last.
+fn Locks.hold_up_scan(edit self, scanner: SessionId, range: KeyRange, ticket: Ticket) -> Bool {
+  found = @write_index().keys.last_where(range, key => {
+    @by_key[key].writer_before(ticket) is not none and not @covers(scanner, key)
+  })
 
-  @by_key[blocked].writer_in_way(scanner, ticket)
-}
-
-fn Lock.writer_in_way(self, scanner: SessionId, ticket: Ticket) -> SessionId? {
-  if @holders.has(scanner) { return none }
-  if @writer() is some(writer) { return writer }
-  first = try @queue.first()
-  if first.key < ticket { first.value.session } else { none }
+  key = found else return false
+  writer = @by_key[key].writer_before(ticket) else panic("it has just been found")
+  @held_up_by.get_or_insert(writer, Map()).put(scanner, key)
+  true
 }
 
 // The session has just joined a queue. It leaves again if it would wait there forever.
@@ -276,7 +280,7 @@ pub fn Locks.release_all(edit self, session: SessionId) -> List<SessionId> {
   }
 
   if @held_up_by.swap_remove(session) is some(waiters) {
-    for waiter in waiters { @retry(waiter, edit freed) }
+    for waiter, key in waiters { @retry(waiter, key, edit freed) }
   }
 
   // Until there's a scan, going through the keys has put them in order.
@@ -292,12 +296,18 @@ fn Locks.advance_queue(edit self, key: Str, edit freed: List<Freed>) {
 
 // A session that has been aborted since it was held up may be waiting for something else, or not at
 // all.
-fn Locks.retry(edit self, session: SessionId, edit freed: List<Freed>) {
+fn Locks.retry(edit self, session: SessionId, held_up_at: Str, edit freed: List<Freed>) {
   place = @places.get(session) else return
   match place.target {
     :key(key) => @advance_queue(key, edit freed)
-    :range(range) => if @try_grant_range(session, range, place.ticket) {
-      freed.push(Freed { session, place: @leave_queue(session) })
+    :range(range) => {
+      // Going on from where it was held up saves looking at the same keys for each writer that
+      // ends.
+      rest = KeyRange { start: range.start, end: held_up_at.bytes }
+      if range.has(held_up_at) and @hold_up_scan(session, rest, place.ticket) { return }
+      if @try_grant_range(session, range, place.ticket) {
+        freed.push(Freed { session, place: @leave_queue(session) })
+      }
     }
   }
 }

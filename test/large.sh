@@ -99,3 +99,12 @@ expect_lines 50000 'found 1$' '
 expect_lines 99999 '<- aborted: deadlock' '
   for (i = 0; i < 100000; i++) print "s" i ": scan seat/"
   for (i = 0; i < 100000; i++) print "s" i ": put seat/" i " 1\ns" i ": commit"'
+
+# Scans that wait for a crowd of writers, which leave in either order, with as many queued behind.
+for leaver in 'i' '99999 - i'; do
+  expect_lines 200000 '<- committed #' '
+    for (i = 0; i < 100000; i++) printf "a%d: put k%06d 1\n", i, i
+    print "s: scan k l 1\ns: commit\nt: scan k l 1\nt: commit"
+    for (i = 0; i < 100000; i++) printf "b%d: put k%06d 2\nb%d: commit\n", i, i, i
+    for (i = 0; i < 100000; i++) printf "a%d: commit\n", '"$leaver"
+done
