@@ -7,7 +7,8 @@ import ./main
 const counters: List<Text> = ["a", "b", "c"]
 
 // Each session runs one transaction. A reader gets every counter. A writer adds 1 to two of them,
-// and puts a row under its own name, which shows whether it was kept.
+// and puts a row under its own name, which shows whether it was kept. A scanner lists every row
+// twice.
 data Client { name: Text, adds_to: List<Text>, lines: List<Text> }
 
 fn new_client(edit rng: random.Rng, name: Str, log_count: Int) -> Client {
@@ -17,8 +18,14 @@ fn new_client(edit rng: random.Rng, name: Str, log_count: Int) -> Client {
     return Client { name, adds_to: [], lines: order.map(key => "get {key}") + ["commit"] }
   }
 
+  if rng.below(5) == 0 {
+    return Client { name, adds_to: [], lines: ["scan a z", "scan a z", "commit"] }
+  }
+
+  // If it reads first, its lock has to be upgraded.
   var lines = List<Text>()
-  if rng.below(3) == 0 { lines.push("get {order[0]}") }  // Its lock then has to be upgraded.
+  if rng.below(3) == 0 { lines.push("get {order[0]}") }
+  if rng.below(6) == 0 { lines.push("scan a d 1") }
   lines.append(["add {order[0]} 1", "add {order[1]} 1", "put {name} kept"])
   lines.push("commit {rng.below(log_count)}")
   Client { name, adds_to: copy order[..2], lines }
@@ -77,11 +84,22 @@ fn check_promises(clients: [Client], output: Str) {
     if is_committed and not client.adds_to.is_empty() { expect rows.has(client.name) }
     if replies.any(reply => reply.starts_with("aborted")) { expect not rows.has(client.name) }
 
+    // A writer's row is only ever listed if it survives.
+    seen = replies.filter_map(reply => parse_row(reply))
+    writers_seen = seen.filter(row => not counters.has(row.0))
+    for (name, _) in writers_seen { expect rows.has(name) }
+
     // Counters only grow, so a value above the final one was read from work that vanished.
-    values = replies.filter_map(reply => parse_row(reply)).map(((key, text)) => (key, number(text)))
+    values = seen.filter(row => counters.has(row.0)).map(((key, text)) => (key, number(text)))
     for (key, value) in values {
       own_unkept_add = client.adds_to.has(key) and not rows.has(client.name)
       expect value <= number(rows.get(key) else "0") + Int(own_unkept_add)
+    }
+
+    // A scanner finds the same rows both times, with a writer's row for each two that were added.
+    if is_committed and client.lines[0] == "scan a z" {
+      expect seen[..seen.size / 2] == seen[seen.size / 2..]
+      expect values.sum(value => value.1) == 2 * writers_seen.size
     }
 
     // No reader sees half of a writer's work, and no two writers build on the same value.
