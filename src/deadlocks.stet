@@ -84,7 +84,7 @@ fn Locks.reach_ahead_at_key(
     for holder in lock.holders {
       if holder != session and @is_waiting(holder) { search.reach(holder) }
     }
-  } else if @range_queues.any_at(key, (_, _) => true) {
+  } else if @range_queues.at(key).first() is not none {
     // Those in between can't be skipped, since each may wait for different scans.
     previous = lock.queue.iter().less_than(ticket).descending().first() else panic("it isn't first")
     search.reach(previous.value.session)
@@ -105,14 +105,14 @@ fn Locks.reach_scanners_ahead(
     if holder != writer { search.reach(holder) }
   })
 
-  @range_queues.each_at(key, (range, queue) => {
+  for queue in @range_queues.at(key) {
     search.spend(1)
-    if @is_writing_in(writer, range) { return }
-    for entry in queue.iter().less_than(ticket) {
+    if @is_writing_in(writer, queue.range) { continue }
+    for entry in queue.value.iter().less_than(ticket) {
       search.spend(1)
       search.reach(entry.value)
     }
-  })
+  }
 }
 
 // The key's last writer before this ticket leads to the others.
@@ -164,13 +164,13 @@ fn Locks.reach_first_waiter(self, holder: SessionId, key: Str, edit search: Sear
 
 // Every scan's ticket is above 0.
 fn Locks.reach_scanners_behind(self, key: Str, ticket: Ticket, edit search: Search) {
-  @range_queues.each_at(key, (_, queue) => {
+  for queue in @range_queues.at(key) {
     search.spend(1)
-    for entry in queue.iter().greater_than(ticket) {
+    for entry in queue.value.iter().greater_than(ticket) {
       search.spend(1)
       if not @covers(entry.value, key) { search.reach(entry.value) }
     }
-  })
+  }
 }
 
 fn Locks.reach_writers_behind(self, range: KeyRange, ticket: Ticket, edit search: Search) {

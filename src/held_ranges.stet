@@ -13,22 +13,24 @@ pub type HeldRanges {
 pub fn HeldRanges.new() -> HeldRanges { HeldRanges {} }
 
 pub fn HeldRanges.covers(self, session: SessionId, key: Str) -> Bool {
-  @by_session.get(session) is some(own) and own.any_at(key, (_, _) => true)
+  @by_session.get(session) is some(own) and own.at(key).first() is not none
 }
 
 // Any other session that holds a range with this key.
 pub fn HeldRanges.other_holder(self, session: SessionId, key: Str) -> SessionId? {
-  var other: SessionId? = none
-  _ = @holders.any_at(key, (_, holders) => holders.any(holder => {
-    if holder != session { other = holder }
-    other is not none
-  }))
+  for entry in @holders.at(key) {
+    for holder in entry.value {
+      if holder != session { return holder }
+    }
+  }
 
-  other
+  none
 }
 
 pub fn HeldRanges.each_holder<E>(self, key: Str, visit: fn(SessionId) fails E) {
-  @holders.each_at(key, (_, holders) => for holder in holders { visit(holder) })
+  for entry in @holders.at(key) {
+    for holder in entry.value { visit(holder) }
+  }
 }
 
 // The parts of the range that the session doesn't hold yet.

@@ -202,16 +202,12 @@ fn Locks.try_grant_range(edit self, session: SessionId, range: KeyRange, ticket:
 fn Locks.scanner_in_way(self, writer: SessionId, key: Str, ticket: Ticket) -> SessionId? {
   if @held_ranges.other_holder(writer, key) is some(holder) { return holder }
 
-  var ahead: SessionId? = none
-  _ = @range_queues.any_at(key, (range, queue) => {
-    if queue.first() is some(first) and first.key < ticket and not @is_writing_in(writer, range) {
-      ahead = first.value
-    }
+  for queue in @range_queues.at(key) {
+    first = queue.value.first() else panic("an empty queue is removed")
+    if first.key < ticket and not @is_writing_in(writer, queue.range) { return first.value }
+  }
 
-    ahead is not none
-  })
-
-  ahead
+  none
 }
 
 // Returns whether a writer is in the scanner's way in this part of its range, and notes one that

@@ -42,14 +42,6 @@ fn join(take before: Tree, take after: Tree) -> Tree {
   }
 }
 
-fn Tree.any_overlap<E>(self, wanted: KeyRange, matches: fn(KeyRange) -> Bool fails E) -> Bool {
-  :node(node) = self else return false
-  if not node.hull.overlaps(wanted) { return false }
-  (node.range.overlaps(wanted) and matches(node.range))
-    or node.left.any_overlap(wanted, matches)
-    or node.right.any_overlap(wanted, matches)
-}
-
 pub type RangeMap<V> { values: Map<KeyRange, V>, tree: Tree = :empty, seed: u64 = 0 }
 
 pub fn RangeMap.new<V>() -> RangeMap<V> { RangeMap { values: Map() } }
@@ -77,26 +69,47 @@ pub fn RangeMap.remove<V>(edit self, range: KeyRange) {
   @tree = join(before, after)
 }
 
-// Tries the entries that have the key, in no particular order, until one matches.
-pub fn RangeMap.any_at<V, E>(self, key: Str, matches: fn(KeyRange, V) -> Bool fails E) -> Bool {
-  not @is_empty() and @tree.any_overlap(KeyRange.only(key), range => matches(range, @values[range]))
+// The entries that overlap the wanted range, in no particular order.
+pub fn RangeMap.search<V>(self, take wanted: KeyRange) -> Search<V> {
+  Search { map: self, wanted, pending: [@tree] }
 }
 
-pub fn RangeMap.each_at<V, E>(self, key: Str, visit: fn(KeyRange, V) fails E) {
-  _ = @any_at(key, (range, value) => {
-    visit(range, value)
-    false
-  })
+// The entries that have the key. An empty map answers without allocating.
+pub fn RangeMap.at<V>(self, key: Str) -> Search<V> {
+  from self
+
+  if @is_empty() {
+    return Search { map: self, wanted: KeyRange { start: [], end: [] }, pending: [] }
+  }
+
+  @search(KeyRange.only(key))
 }
 
 // The ranges that overlap the wanted one, in order.
 pub fn RangeMap.overlaps<V>(self, wanted: KeyRange) -> List<KeyRange> {
   var ranges = List<KeyRange>()
-  _ = @tree.any_overlap(wanted, range => {
-    ranges.push(range)
-    false
-  })
+  for entry in @search(wanted) { ranges.push(entry.range) }
 
   ranges.sort()
   ranges
+}
+
+pub data Entry<V> { range: read KeyRange, value: read V }
+
+pub type Search<V> { map: read RangeMap<V>, wanted: KeyRange, pending: List<read Tree> }
+
+pub Search<V> is Iterator {
+  fn next(edit self) -> Entry<V>? {
+    while @pending.pop() is some(tree) {
+      :node(node) = tree else continue
+      if not node.hull.overlaps(@wanted) { continue }
+      @pending.push(node.left)
+      @pending.push(node.right)
+      if node.range.overlaps(@wanted) {
+        return Entry { range: node.range, value: @map.values[node.range] }
+      }
+    }
+
+    none
+  }
 }

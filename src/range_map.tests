@@ -23,7 +23,7 @@ test "a search finds just the entries that overlap, whatever was added and remov
     wanted = random_range(edit rng)
     expect map.overlaps(wanted) == model.keys().filter(other => other.overlaps(wanted)).sorted()
     key = "{100 + rng.below(50)}"
-    expect map.any_at(key, (_, value) => value % 7 == 0)
+    expect map.at(key).any(entry => entry.value % 7 == 0)
       == model.any((other, value) => other.has(key) and value % 7 == 0)
   }
 }
