@@ -51,6 +51,7 @@ type Session {
   // and then those of its own commit.
   sources: ProofOnly<List<Needs>> = proof_only([]),
   key_uses: ProofOnly<List<KeyUse>> = proof_only([]),
+  scanned: ProofOnly<List<KeyRange>> = proof_only([]),
 }
   claim if @activity is :open(transaction) { transaction.needs.includes_all(@sources) }
 
@@ -84,6 +85,13 @@ pub type Engine {
       every used in @sessions.value_at(id).key_uses { @locks.holds(id, used.key, used.mode) }
     }
   }
+  // The same goes for the whole of each range that it has scanned.
+  claim every id in 0..@sessions.size {
+    if @sessions.value_at(id).activity is :open(_) {
+      every range in @sessions.value_at(id).scanned { @locks.holds_range(id, range) }
+    }
+  }
+  claim @versions.hides_only_durable(@horizon)
   // A commit never counts as durable while it's still in a queue.
   claim every log: LogNumber { @horizon.flushed_to(log) <= @last_commit }
   claim every log, queue in @queues {
@@ -325,7 +333,7 @@ fn Engine.run(edit self, id: SessionId, request: Request) {
   // A request that's skipped does nothing, and only a commit or an abort ends the skipping.
   claim if (old self).sessions.value_at(id).activity is :skipping {
     identical(self, Engine { ..old self, sessions: @sessions, events: @events })
-      and (@sessions.value_at(id).activity is :skipping) == (request.is_read_or_write())
+      and (@sessions.value_at(id).activity is :skipping) == request.is_read_or_write()
   }
 
   edit session = @sessions.value_at(id)
@@ -338,6 +346,7 @@ fn Engine.run(edit self, id: SessionId, request: Request) {
   if session.activity is :idle {
     session.sources = proof_only([])
     session.key_uses = proof_only([])
+    session.scanned = proof_only([])
     session.activity = :open(Transaction.new())
   }
 
@@ -371,6 +380,9 @@ fn Engine.access(edit self, id: SessionId, key: Str, operation: Operation) {
 }
 
 fn Engine.scan(edit self, id: SessionId, range: KeyRange, limit: Limit?) {
+  proved require id < @sessions.size and @sessions.value_at(id).activity is :open(_)
+  claim @is_in_step_with(old self)
+
   match @locks.acquire_range(id, range) {
     :granted => @scan_locked(id, range, limit)
     :deadlock => @abort(id, :deadlock, then: :skipping)
@@ -381,13 +393,50 @@ fn Engine.scan(edit self, id: SessionId, range: KeyRange, limit: Limit?) {
   }
 }
 
+// Whether the key's latest version is durable, or else the session's answers will wait for it.
+spec fn Engine.accounts_for(self, id: SessionId, key: Str) -> Bool {
+  version = @versions.latest(key) else return true
+  @horizon.covers(version.needs)
+    or (id < @sessions.size and @sessions.value_at(id).sources.has(version.needs))
+}
+
 // Gets each key that could matter. One that this transaction has deleted can be hidden from every
 // scan, since no other can include it until the transaction ends.
 fn Engine.scan_locked(edit self, id: SessionId, range: KeyRange, limit: Limit?) {
+  proved require id < @sessions.size and @locks.holds_range(id, range)
+  claim @is_in_step_with(old self)
+
+  // The answer waits for every key in the range, whether or not it's listed, apart from those after
+  // the row that reached the limit.
+  claim @outbox.history.last() is some(draft)
+    and draft.session == id
+    and draft.answer is :rows(_, listed)
+    and every key: Text {
+      if range.has(key) and @versions.latest(key) is some(version) {
+        @horizon.covers(version.needs)
+          or draft.needs.includes(version.needs)
+          or (listed.size == limit and listed.last() is some(row) and row.key < key)
+      }
+    }
+
   if not @versions.has_index() { @make_index() }
+  @sessions.value_at(id).scanned = proof_only(@sessions.value_at(id).scanned + [range])
 
   var rows = List<Row>(), rest = range
   while rows.size != limit and @versions.first_to_scan(rest) is some(key) {
+    invariant @is_in_step_with(old self)
+    invariant every other: Text {
+      if rest.has(other) { range.has(other) }
+    }
+
+    invariant every other: Text {
+      if range.has(other) { rest.has(other) or @accounts_for(id, other) }
+    }
+
+    invariant every other: Text {
+      if rest.has(other) and rows.last() is some(row) { row.key < other }
+    }
+
     rest = rest.after(key)
     found = @access_locked(id, key, :get) catch _ { panic("a get is never refused") }
     match take found {
@@ -411,6 +460,9 @@ fn Engine.make_index(edit self) {
 fn Engine.access_locked(edit self, id: SessionId, key: Str, operation: Operation) -> Text? {
   proved require @locks.holds(id, key, if operation is :get { :reading } else { :writing })
   claim @is_in_step_with(old self)
+  claim every other: Text {
+    if other == key or (old self).accounts_for(id, other) { @accounts_for(id, other) }
+  }
 
   if operation is :put(_) | :add(_) { @versions.show_to_scans(key) }
   latest = @versions.latest(key)
@@ -461,7 +513,7 @@ fn Engine.commit(edit self, id: SessionId, wanted_log: LogNumber?) {
     and match draft.answer {
       :committed(some(number)) => @has_queued(transaction, number, draft.needs)
       :committed(none) => transaction.is_read_only()
-      else => identical(@queues, old @queues) and identical(@versions, old @versions)
+      else => identical(@queues, old @queues) and @versions.are_same_as(old @versions)
     }
 
   transaction = @end_transaction(id, then: :idle)
@@ -580,6 +632,27 @@ pub proof fn open_transactions_never_conflict(
     every one in first.key_uses {
       every other in second.key_uses {
         if one.key == other.key { one.mode is :reading }
+      }
+    }
+  }
+}
+
+// While a transaction is open, no other open one has written a key in a range that it has scanned.
+pub proof fn scanned_ranges_are_left_alone(
+  engine: Engine,
+  scanner_id: SessionId,
+  writer_id: SessionId,
+) {
+  require scanner_id < engine.sessions.size,
+    writer_id < engine.sessions.size,
+    scanner_id != writer_id
+
+  spec scanner = engine.sessions.value_at(scanner_id)
+  spec writer = engine.sessions.value_at(writer_id)
+  claim if scanner.activity is :open(_) and writer.activity is :open(_) {
+    every range in scanner.scanned {
+      every used in writer.key_uses {
+        if range.has(used.key) { used.mode is :reading }
       }
     }
   }

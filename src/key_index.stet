@@ -3,14 +3,30 @@ import sorted { SortedMap }
 import ./key_range { KeyRange }
 
 pub type KeyIndex { keys: SortedMap<List<u8>, ()> = SortedMap() }
+  claim @keys.is_valid()
+
+pub spec fn KeyIndex.has(self, key: Str) -> Bool { @keys.has(key.bytes) }
 
 pub fn KeyIndex.new() -> KeyIndex { KeyIndex {} }
 
-pub fn KeyIndex.add(edit self, key: Str) { _ = @keys.put(key.bytes, ()) }
+pub fn KeyIndex.add(edit self, key: Str) {
+  claim every other: Text { @has(other) == (other == key or (old self).has(other)) }
 
-pub fn KeyIndex.remove(edit self, key: Str) { _ = @keys.remove(key.bytes) }
+  _ = @keys.put(key.bytes, ())
+}
+
+pub fn KeyIndex.remove(edit self, key: Str) {
+  claim every other: Text { @has(other) == (other != key and (old self).has(other)) }
+
+  _ = @keys.remove(key.bytes)
+}
 
 pub fn KeyIndex.first_in(self, range: KeyRange) -> Text? {
+  claim if result is some(first) { range.has(first) }
+  claim every key: Text {
+    if @has(key) and range.has(key) { result is some(first) and first <= key }
+  }
+
   entry = try @keys.iter().at_least(range.start).first()
   if entry.key >= range.end { return none }
   entry.key.utf8() else panic("only text is added")
@@ -18,6 +34,12 @@ pub fn KeyIndex.first_in(self, range: KeyRange) -> Text? {
 
 // The greatest key in the range that matches.
 pub fn KeyIndex.last_where<E>(self, range: KeyRange, matches: fn(Str) -> Bool fails E) -> Text? {
+  claim if succeeds and result is none {
+    every key: Text {
+      if @has(key) and range.has(key) { not matches(key) }
+    }
+  }
+
   for entry in @keys.iter().at_least(range.start).less_than(range.end).descending() {
     key = entry.key.utf8() else panic("only text is added")
     if matches(key) { return key }

@@ -9,6 +9,8 @@ pub KeyRange is Ordered
 const past_all_text: u8 = 0xFF
 
 pub fn KeyRange.between(start: Str, end: Str) -> KeyRange {
+  claim every key: Text { result.has(key) == (start <= key and key < end) }
+
   KeyRange { start: start.bytes, end: end.bytes }
 }
 
@@ -16,7 +18,36 @@ pub fn KeyRange.with_prefix(prefix: Str) -> KeyRange {
   KeyRange { start: prefix.bytes, end: prefix.bytes + [past_all_text] }
 }
 
-pub fn KeyRange.only(key: Str) -> KeyRange { KeyRange { start: key.bytes, end: key.bytes + [0] } }
+fn just_after(key: Str) -> List<u8> {
+  claim key.bytes < result
+  claim every bound: List<u8> { bound <= key.bytes or result <= bound } by {
+    nothing_comes_between(key.bytes, bound)
+  }
+
+  key.bytes + [0]
+}
+
+proof fn nothing_comes_between(key: [u8], bound: [u8]) {
+  claim not (key.less(bound) and bound.less(key + [0]))
+
+  spec common = min(key.size, bound.size)
+  prove (key + [0])[..common] == key[..common]
+  if key[..common] == bound[..common] {
+    less_past(key, bound, common)
+    less_past(bound, key + [0], common)
+    if common < bound.size and bound[common] == 0 { less_past(bound, key + [0], common + 1) }
+  } else {
+    less_before(key, bound, common)
+    less_before(bound, key + [0], common)
+  }
+}
+
+pub fn KeyRange.only(key: Str) -> KeyRange {
+  claim result.start == key.bytes and result.has(key)
+  claim every bound: List<u8> { bound <= key.bytes or result.end <= bound }
+
+  KeyRange { start: key.bytes, end: just_after(key) }
+}
 
 pub fn KeyRange.has(self, key: Str) -> Bool { @start <= key.bytes and key.bytes < @end }
 
@@ -24,14 +55,24 @@ pub fn KeyRange.overlaps(self, other: KeyRange) -> Bool {
   @start < other.end and other.start < @end
 }
 
+pub spec fn KeyRange.includes(self, other: KeyRange) -> Bool {
+  @start <= other.start and other.end <= @end
+}
+
 pub fn KeyRange.widen_to(edit self, other: KeyRange) {
+  claim @includes(old self) and @includes(other)
+
   if other.start < @start { @start = other.start }
   if other.end > @end { @end = other.end }
 }
 
 // What's left of the range after one of its keys.
 pub fn KeyRange.after(take self, key: Str) -> KeyRange {
-  KeyRange { start: key.bytes + [0], end: @end }
+  claim if (old self).has(key) {
+    every other: Text { result.has(other) == ((old self).has(other) and other > key) }
+  }
+
+  KeyRange { start: just_after(key), end: @end }
 }
 
 pub KeyRange is Shown {

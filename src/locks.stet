@@ -93,13 +93,36 @@ pub type Locks {
   // retried.
   held_up_by: Map<SessionId, Map<SessionId, Text>> = Map(),
 }
+  // A writer never shares its key with another's range.
+  claim every key: Text {
+    every writer: SessionId {
+      every scanner: SessionId {
+        if @holds_key(writer, key, :writing) and @held_ranges.holds(scanner, key) {
+          writer == scanner
+        }
+      }
+    }
+  }
+  claim if @writes is some(index) {
+    every key, lock in @by_key { lock.writer() is none or index.keys.has(key) }
+  }
 
 pub fn Locks.new() -> Locks { Locks {} }
 
 pub fn Locks.is_waiting(self, session: SessionId) -> Bool { @places.has(session) }
 
 pub spec fn Locks.holds(self, session: SessionId, key: Str, mode: Mode) -> Bool {
+  @holds_key(session, key, mode) or (mode is :reading and @held_ranges.holds(session, key))
+}
+
+spec fn Locks.holds_key(self, session: SessionId, key: Str, mode: Mode) -> Bool {
   @by_key.get(key) is some(lock) and lock.is_held_by(session, mode)
+}
+
+pub spec fn Locks.holds_range(self, session: SessionId, range: KeyRange) -> Bool {
+  every key: Text {
+    if range.has(key) { @holds(session, key, :reading) }
+  }
 }
 
 // Whether the session still holds every lock that it held earlier.
@@ -150,6 +173,8 @@ pub fn Locks.acquire(edit self, session: SessionId, key: Str, mode: Mode) -> Out
 // The same, for reading every key in the range.
 pub fn Locks.acquire_range(edit self, session: SessionId, range: KeyRange) -> Outcome {
   require not @is_waiting(session)
+  claim if result is :granted { @holds_range(session, range) }
+  claim every holder: SessionId { @keeps(old self, holder) }
 
   if @writes is none {
     var index = WriteIndex {}
@@ -173,6 +198,9 @@ fn Locks.first_waiter(self, key: Str) -> (Ticket, Waiter)? {
 
 // The waiter must have nobody ahead of it in the key's own queue.
 fn Locks.try_grant_key(edit self, waiter: Waiter, key: Str, ticket: Ticket) -> Bool {
+  claim if result { @holds(waiter.session, key, waiter.mode) }
+  claim every holder: SessionId { @keeps(old self, holder) }
+
   if waiter.mode is :writing and @scanner_in_way(waiter.session, key, ticket) is some(scanner) {
     @held_up_by.get_or_insert(scanner, Map()).put(waiter.session, key)
     return false
@@ -186,13 +214,28 @@ fn Locks.try_grant_key(edit self, waiter: Waiter, key: Str, ticket: Ticket) -> B
   true
 }
 
+spec fn Locks.has_no_other_writer(self, session: SessionId, range: KeyRange) -> Bool {
+  every key: Text {
+    every writer: SessionId {
+      if range.has(key) and @holds_key(writer, key, :writing) { writer == session }
+    }
+  }
+}
+
 fn Locks.try_grant_range(edit self, session: SessionId, range: KeyRange, ticket: Ticket) -> Bool {
+  claim if result { @holds_range(session, range) }
+  claim every holder: SessionId { @keeps(old self, holder) }
+
   gaps = @held_ranges.gaps(session, range)
   if gaps.is_empty() { return true }
-  for gap in gaps {
+  for at, gap in gaps {
+    invariant identical(@by_key, old @by_key) and identical(@held_ranges, old @held_ranges)
+    invariant every done in gaps[..at] { @has_no_other_writer(session, done) }
+
     if @hold_up_scan(session, gap, ticket) { return false }
   }
 
+  prove @has_no_other_writer(session, range)
   @held_ranges.add(session, range)
   @taken.get_or_insert(session, []).push(:range(range))
   true
@@ -214,6 +257,9 @@ fn Locks.scanner_in_way(self, writer: SessionId, key: Str, ticket: Ticket) -> Se
 // is. That's the one with the greatest key, since keys tend to grow, and so it's likely to end
 // last.
 fn Locks.hold_up_scan(edit self, scanner: SessionId, range: KeyRange, ticket: Ticket) -> Bool {
+  claim if not result { @has_no_other_writer(scanner, range) }
+  claim identical(self, Locks { ..old self, held_up_by: @held_up_by })
+
   found = @write_index().keys.last_where(range, key => {
     @by_key[key].writer_before(ticket) is not none and not @covers(scanner, key)
   })
@@ -233,6 +279,8 @@ fn Locks.wait(edit self, session: SessionId, take place: Place) -> Outcome {
 }
 
 fn Locks.leave_queue(edit self, session: SessionId) -> Place {
+  claim every holder: SessionId { @keeps(old self, holder) }
+
   place = @places.swap_remove(session) else panic("only a waiter leaves a queue")
   match place.target {
     :key(key) => {
@@ -285,6 +333,8 @@ pub fn Locks.release_all(edit self, session: SessionId) -> List<SessionId> {
 }
 
 fn Locks.advance_queue(edit self, key: Str, edit freed: List<Freed>) {
+  claim every holder: SessionId { @keeps(old self, holder) }
+
   while @first_waiter(key) is some((ticket, waiter)) and @try_grant_key(waiter, key, ticket) {
     freed.push(Freed { session: waiter.session, place: @leave_queue(waiter.session) })
   }
@@ -293,6 +343,8 @@ fn Locks.advance_queue(edit self, key: Str, edit freed: List<Freed>) {
 // A session that has been aborted since it was held up may be waiting for something else, or not at
 // all.
 fn Locks.retry(edit self, session: SessionId, held_up_at: Str, edit freed: List<Freed>) {
+  claim every holder: SessionId { @keeps(old self, holder) }
+
   place = @places.get(session) else return
   match place.target {
     :key(key) => @advance_queue(key, edit freed)

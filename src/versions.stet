@@ -30,9 +30,32 @@ pub fn Versions.latest(self, key: Str) -> read Version? {
   history.last()
 }
 
+// Whether every key has the same versions, whatever is in the index.
+pub spec fn Versions.are_same_as(self, other: Versions) -> Bool {
+  identical(@histories, other.histories)
+}
+
+pub spec fn Versions.is_hidden(self, key: Str) -> Bool {
+  @index is some(index) and not index.has(key)
+}
+
+pub spec fn Versions.is_durable(self, key: Str, horizon: Horizon) -> Bool {
+  if @latest(key) is some(version) { horizon.covers(version.needs) } else { true }
+}
+
+// Whether scans look at every key whose latest version could still vanish.
+pub spec fn Versions.hides_only_durable(self, horizon: Horizon) -> Bool {
+  every key: Text {
+    if @is_hidden(key) { @is_durable(key, horizon) }
+  }
+}
+
 pub fn Versions.install(edit self, key: Str, take version: Version, horizon: Horizon) {
   claim @latest(key) == old version
   claim every other: Text { other == key or @latest(other) == (old self).latest(other) }
+  claim every other: Text {
+    @is_hidden(other) == (other != key and (old self).is_hidden(other))
+  }
 
   edit history = @histories.get_or_insert(key, Deque())
   while history.size > 1 and horizon.fate(history[1].needs) is :durable { history.pop_front() }
@@ -43,6 +66,11 @@ pub fn Versions.install(edit self, key: Str, take version: Version, horizon: Hor
 pub fn Versions.has_index(self) -> Bool { @index is not none }
 
 pub fn Versions.make_index(edit self) {
+  claim identical(@histories, old @histories)
+  claim every key: Text {
+    if @is_hidden(key) { @latest(key) is none }
+  }
+
   var index = KeyIndex.new()
   for key, _ in @histories { index.add(key) }
   @index = index
@@ -61,6 +89,8 @@ pub fn Versions.show_to_scans(edit self, key: Str) {
 // Call this when a scan finds that a key is missing. Later scans pass it by, unless they would
 // depend on it.
 pub fn Versions.hide_if_durable(edit self, key: Str, horizon: Horizon) {
+  claim if (old self).hides_only_durable(horizon) { @hides_only_durable(horizon) }
+
   if @histories.get(key) is some(history)
       and history.last() is some(version)
       and horizon.fate(version.needs) is not :durable {
@@ -72,6 +102,8 @@ pub fn Versions.hide_if_durable(edit self, key: Str, horizon: Horizon) {
 
 // Undoes the writes of every commit that's lost.
 pub fn Versions.roll_back(edit self, horizon: Horizon) {
+  claim if (old self).hides_only_durable(horizon) { @hides_only_durable(horizon) }
+
   for _, edit history in @histories {
     while history.last() is some(version) and horizon.fate(version.needs) is :lost(_) {
       history.pop_back()
