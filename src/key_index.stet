@@ -29,28 +29,22 @@ pub fn KeyIndex.first_in(self, range: KeyRange) -> Text? {
 
   entry = try @keys.iter().at_least(range.start).first()
   if entry.key >= range.end { return none }
-  entry.key.utf8() else panic("only text is added")
+  as_text(entry.key)
 }
 
-// The greatest key in the range that matches.
-pub fn KeyIndex.last_where<E>(self, range: KeyRange, matches: fn(Str) -> Bool fails E) -> Text? {
-  claim if succeeds and result is none {
-    every key: Text {
-      if @has(key) and range.has(key) { not matches(key) }
-    }
+pub fn KeyIndex.last_in(self, range: KeyRange) -> Text? {
+  claim if result is some(last) { range.has(last) }
+  claim every key: Text {
+    if @has(key) and range.has(key) { result is some(last) and key <= last }
   }
 
-  for entry in @keys.iter().at_least(range.start).less_than(range.end).descending() {
-    key = entry.key.utf8() else panic("only text is added")
-    if matches(key) { return key }
-  }
-
-  none
+  entry = try @keys.iter().less_than(range.end).descending().first()
+  if entry.key < range.start { return none }
+  as_text(entry.key)
 }
 
 pub fn KeyIndex.each_in<E>(self, range: KeyRange, visit: fn(Str) fails E) {
-  _ = @last_where(range, key => {
-    visit(key)
-    false
-  })
+  for entry in @keys.iter().at_least(range.start).less_than(range.end) { visit(as_text(entry.key)) }
 }
+
+fn as_text(key: [u8]) -> Str { key.utf8() else panic("only text is added") }

@@ -66,6 +66,11 @@ pub fn KeyRange.widen_to(edit self, other: KeyRange) {
   if other.end > @end { @end = other.end }
 }
 
+// The part of the range that comes before one of its keys.
+pub fn KeyRange.before(take self, key: Str) -> KeyRange {
+  KeyRange { start: @start, end: key.bytes }
+}
+
 // What's left of the range after one of its keys.
 pub fn KeyRange.after(take self, key: Str) -> KeyRange {
   claim if (old self).has(key) {

@@ -89,8 +89,7 @@ pub type Locks {
   writes: WriteIndex? = none,
 
   // Where a range and a key clash, the waiter and that key are noted under just one session that's
-  // in the way. That stays in the way until its transaction ends, and only then is the waiter
-  // retried.
+  // in the way. That lasts until its transaction ends, so only then is the waiter tried again.
   held_up_by: Map<SessionId, Map<SessionId, Text>> = Map(),
 }
   // A writer never shares its key with another's range.
@@ -253,21 +252,32 @@ fn Locks.scanner_in_way(self, writer: SessionId, key: Str, ticket: Ticket) -> Se
   none
 }
 
-// Returns whether a writer is in the scanner's way in this part of its range, and notes one that
-// is. That's the one with the greatest key, since keys tend to grow, and so it's likely to end
-// last.
+// Returns whether a writer is in the scanner's way in this part of its range. It notes the one with
+// the greatest key, which is likely to end last, since keys tend to grow.
 fn Locks.hold_up_scan(edit self, scanner: SessionId, range: KeyRange, ticket: Ticket) -> Bool {
   claim if not result { @has_no_other_writer(scanner, range) }
   claim identical(self, Locks { ..old self, held_up_by: @held_up_by })
 
-  found = @write_index().keys.last_where(range, key => {
-    @by_key[key].writer_before(ticket) is not none and not @covers(scanner, key)
-  })
+  var rest = range
+  while @write_index().keys.last_in(rest) is some(key) {
+    invariant identical(self, old self)
+    invariant every other: Text {
+      every writer: SessionId {
+        if range.has(other) and @holds_key(writer, other, :writing) {
+          writer == scanner or rest.has(other)
+        }
+      }
+    }
 
-  key = found else return false
-  writer = @by_key[key].writer_before(ticket) else panic("it has just been found")
-  @held_up_by.get_or_insert(writer, Map()).put(scanner, key)
-  true
+    if @by_key[key].writer_before(ticket) is some(writer) and not @covers(scanner, key) {
+      @held_up_by.get_or_insert(writer, Map()).put(scanner, key)
+      return true
+    }
+
+    rest = rest.before(key)
+  }
+
+  false
 }
 
 // The session has just joined a queue. It leaves again if it would wait there forever.
@@ -349,10 +359,11 @@ fn Locks.retry(edit self, session: SessionId, held_up_at: Str, edit freed: List<
   match place.target {
     :key(key) => @advance_queue(key, edit freed)
     :range(range) => {
-      // Going on from where it was held up saves looking at the same keys for each writer that
-      // ends.
-      rest = KeyRange { start: range.start, end: held_up_at.bytes }
-      if range.has(held_up_at) and @hold_up_scan(session, rest, place.ticket) { return }
+      // It goes on from where it was held up, or each writer's end would repeat the same search.
+      if range.has(held_up_at) and @hold_up_scan(session, range.before(held_up_at), place.ticket) {
+        return
+      }
+
       if @try_grant_range(session, range, place.ticket) {
         freed.push(Freed { session, place: @leave_queue(session) })
       }
