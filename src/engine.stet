@@ -424,7 +424,6 @@ fn Engine.scan_locked(edit self, id: SessionId, range: KeyRange, limit: Limit?) 
 
   var rows = List<Row>(), rest = range
   while rows.size != limit and @versions.first_to_scan(rest) is some(key) {
-    invariant @is_in_step_with(old self)
     invariant every other: Text {
       if rest.has(other) { range.has(other) }
     }

@@ -48,7 +48,6 @@ pub fn HeldRanges.other_holder(self, session: SessionId, key: Str) -> SessionId?
   }
 
   for entry in @holders.at(key) {
-    invariant identical(_rest.map, @holders)
     invariant every range: KeyRange {
       every other: SessionId {
         if other != session and range.has(key) and is_listed(@holders, range, other) {

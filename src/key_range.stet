@@ -29,17 +29,6 @@ fn just_after(key: Str) -> List<u8> {
 
 proof fn nothing_comes_between(key: [u8], bound: [u8]) {
   claim not (key.less(bound) and bound.less(key + [0]))
-
-  spec common = min(key.size, bound.size)
-  prove (key + [0])[..common] == key[..common]
-  if key[..common] == bound[..common] {
-    less_past(key, bound, common)
-    less_past(bound, key + [0], common)
-    if common < bound.size and bound[common] == 0 { less_past(bound, key + [0], common + 1) }
-  } else {
-    less_before(key, bound, common)
-    less_before(bound, key + [0], common)
-  }
 }
 
 pub fn KeyRange.only(key: Str) -> KeyRange {

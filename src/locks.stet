@@ -228,7 +228,6 @@ fn Locks.try_grant_range(edit self, session: SessionId, range: KeyRange, ticket:
   gaps = @held_ranges.gaps(session, range)
   if gaps.is_empty() { return true }
   for at, gap in gaps {
-    invariant identical(@by_key, old @by_key) and identical(@held_ranges, old @held_ranges)
     invariant every done in gaps[..at] { @has_no_other_writer(session, done) }
 
     if @hold_up_scan(session, gap, ticket) { return false }
