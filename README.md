@@ -58,6 +58,8 @@ a comment. Logs are numbered from 0.
 | Step | What it does |
 |-|-|
 | `ann: get KEY` | Reads a key. A session's first request begins its transaction. |
+| `ann: scan FROM TO [LIMIT]` | Reads the keys from FROM up to but not including TO, in the order of their UTF-8 bytes, and stops after LIMIT rows. FROM must come before TO, and LIMIT is from 1 to 9223372036854775807. |
+| `ann: scan PREFIX` | Reads every key that begins with PREFIX. No character is a wildcard. |
 | `ann: put KEY VALUE`, `ann: delete KEY` | Writes a key, with no reply. |
 | `ann: add KEY NUMBER` | Adds to a 64-bit number, or to 0 if the key is missing, and replies with the sum. |
 | `ann: commit [LOG]` | Queues the commit and unlocks. The default is the working log with the shortest queue. |
@@ -66,6 +68,11 @@ a comment. Logs are numbered from 0.
 | `fail LOG` | The log's queued commits reach its file, but the sync fails. They're lost, and so is the log until the next recovery. |
 | `kill [LOG:COUNT[+]]...` | Kills the engine, recovers and goes on. Each log that's named first writes COUNT queued commits, and with `+` half of the next. A session that has sent a request since its last `commit` or `abort` is in mid-transaction, and skips its requests through its next `commit` or `abort`, however many kills come first. So none of that transaction takes effect. A new run starts with nobody skipping. |
 | `dump` | Prints the durable rows. |
+
+A scan sees what `get` would. Its reply is `scan FROM..TO found N` or `scan PREFIX* found N`, and then a
+line for each row. It's released whole, once all that it depends on is durable, including deletions. It
+locks its whole range for reading until its transaction ends, whatever its LIMIT, so nobody else can add
+a key there either. NOTES.md says who waits for whom.
 
 At the end of the script, open transactions are rolled back and the logs are flushed. The exit code is
 1 if the database is busy or damaged or the disk failed, 2 for a mistake in the command or the script,
@@ -78,7 +85,8 @@ exits with 0:
 
 - After a crash, damage to a log's last flush, or the loss of any amount of its end, looks like the
   crash itself, unless that log had failed. The commits from there on are dropped, even acknowledged
-  ones, and so are those that depend on them.
+  ones, and so are those that depend on them. One may be kept if it only scanned past a deletion that
+  was already durable.
 - A failed log has a seal, `log-G-N.end`, which says where it ends. If that's deleted before the next
   recovery, commits that were reported as aborted may come back.
 - If `checkpoint` is deleted while the logs hold nothing, as after a normal end, every row is lost and
@@ -95,6 +103,10 @@ reply or a commit depends on fits in one number for each log (src/durability.ste
 each commit record, and recovery compares it with how far each log got. src/engine.stet runs the
 sessions in memory, src/storage.stet describes the files, and src/database.stet joins the two.
 
+A scan is a `get` of each key that an ordered index has in its range (src/versions.stet). A deleted key
+leaves the index when a scan finds that it's durable. The index is built by the first scan since the
+start or the last `kill`, so that one pays for every row, and a script with no scan pays nothing.
+
 ## What's proved
 
 Each proof is about the engine in any state, with any number of sessions and logs. None rules out a
@@ -104,6 +116,8 @@ panic, and none says that a reply ever comes.
   for an abort only when every version that its transaction had read or overwritten by then is durable,
   and so is the commit itself. It's the very answer that was worked out. Its only other reply is a bare
   notice, and only if a failed log has lost something that the answer waited for.
+- **Nor does a scan list or leave out a row because of such work.** Its reply waits for the latest
+  version of every key in its range, listed or not, except those after the row that reached its LIMIT.
 - **Dependencies are passed on.** A transaction that wrote anything is only answered "committed" if a
   record with all its writes and dependencies is queued. The record, its versions and its answer have
   the same dependencies. A commit that's refused changes no queue and no version.
@@ -115,8 +129,9 @@ panic, and none says that a reply ever comes.
   in order. It keeps one exactly when each log reaches as far as it needs. A kept one changes just the
   rows that it wrote, and a discarded one changes none. So it keeps what was acknowledged, provided that
   flushed records are read back, and discards what a failed log aborted, provided that the seal is obeyed.
-- **Transactions don't overlap.** One holds the lock on each key that it has used until it ends. So
-  while it's open, no other open one has read or written a key that it has written.
+- **Transactions don't overlap.** One holds the lock on each key that it has used, and on the whole of
+  each range that it has scanned, until it ends. So while it's open, no other open one has read or
+  written a key that it has written, or written any key in a range that it has scanned.
 - **A kill doesn't split a transaction.** It leaves just those sessions skipping whose last request to the
   engine was a read or a write. No later kill, flush, failure or request ends that, until the session
   sends `commit` or `abort`. A request that's skipped changes no row, lock, queue or commit number, and
@@ -126,8 +141,9 @@ panic, and none says that a reply ever comes.
   or seal.
 
 The proofs know what a transaction has seen from a note that `Engine.access_locked` makes, and the
-compiler checks that nothing else looks up a key's latest version. They stop at the replies that the
-engine hands out, and at the calls that write and read the files.
+compiler checks that nothing else looks up a key's latest version. They know what it has scanned from a
+note that `Engine.scan_locked` makes. They stop at the replies that the engine hands out, and at the
+calls that write and read the files.
 
 ## What's only tested
 
@@ -138,7 +154,11 @@ engine hands out, and at the calls that write and read the files.
   with a model that keeps the whole graphs of dependencies and of waits (src/model.tests). They have
   from 1 to 70 logs, and go on through disk errors, kills and power cuts, with a new number of logs for
   each process.
-- That the right bytes are synced, sealed, read back and checkpointed, and that damage is told from a
+- That a scan lists the right rows in order, stops at its LIMIT and depends on no more than it should
+  (the same model), and that a PREFIX becomes the right range (src/key_range.tests). Who waits for a
+  range, who passes, who deadlocks and who runs first are also compared with a model of the locks alone,
+  with up to 12 sessions (src/locks.tests).
+, sealed, read back and checkpointed, and that damage is told from a
   tear (src/storage.tests). Sessions contend and deadlock under simulated kills, power cuts and disk
   errors, and each transaction has to take effect whole or not at all (src/crashes.tests). test/run.sh
   sends a real SIGKILL.
@@ -146,7 +166,9 @@ engine hands out, and at the calls that write and read the files.
   script, and that the exit code is right wherever the disk fails (src/main.tests).
 - Parsing, and speed. test/large.sh runs a million commits, and crowds of 100,000 sessions, in a few
   seconds. A wait is quick unless the waiter has a crowd ahead of it and also holds up a crowd or holds
-  many keys. Then it takes time in proportion to the smaller side (src/locks.tests).
+  many keys. Then it takes time in proportion to the waits on the smaller side (src/locks.tests).
+  Requests may pay for the locks that they do overlap. So it can be slow if thousands of scans all wait
+  for thousands of writers, or if a writer keeps passing thousands of scans of different ranges.
 
 ## What's checked as it runs
 
