@@ -167,8 +167,9 @@ calls that write and read the files.
 - Parsing, and speed. test/large.sh runs a million commits, and crowds of 100,000 sessions, in a few
   seconds. A wait is quick unless the waiter has a crowd ahead of it and also holds up a crowd or holds
   many keys. Then it takes time in proportion to the waits on the smaller side (src/locks.tests).
-  Requests may pay for the locks that they do overlap. So it can be slow if thousands of scans all wait
-  for thousands of writers, or if a writer keeps passing thousands of scans of different ranges.
+  A request may pay for the locks and requests that it overlaps. So it takes about ten seconds to work
+  through 10,000 scans that are queued in one range with 10,000 writers of different keys, and that
+  grows with the product of the two.
 
 ## What's checked as it runs
 

@@ -40,11 +40,15 @@ fn Lock.writer(self) -> SessionId? {
 // Whether it's held or wanted for writing. A reader only ever waits behind a writer.
 fn Lock.may_block_scans(self) -> Bool { @writer() is not none or not @queue.is_empty() }
 
-// A writer that holds it, or else is waiting with an earlier ticket.
+// A writer that holds it, or is waiting with an earlier ticket. The nearest is likely to end last.
 fn Lock.writer_before(self, ticket: Ticket) -> SessionId? {
-  if @writer() is some(writer) { return writer }
-  first = try @queue.first()
-  if first.key < ticket { first.value.session } else { none }
+  ahead = @queue.iter().less_than(ticket)
+  nearest = ahead.descending().first()?.value else return @writer()
+  if nearest.mode is :writing {
+    nearest.session
+  } else {
+    @writer() else ahead.first()?.value.session
+  }
 }
 
 // Makes the waiter a holder, unless another holder is in its way.
@@ -239,16 +243,15 @@ fn Locks.try_grant_range(edit self, session: SessionId, range: KeyRange, ticket:
   true
 }
 
-// A session that holds a range with this key, or whose request for one the writer may not pass.
+// A session whose request for a range with this key the writer may not pass, or that holds one. The
+// nearest in a queue is likely to end last.
 fn Locks.scanner_in_way(self, writer: SessionId, key: Str, ticket: Ticket) -> SessionId? {
-  if @held_ranges.other_holder(writer, key) is some(holder) { return holder }
-
   for queue in @range_queues.at(key) {
-    first = queue.value.first() else panic("an empty queue is removed")
-    if first.key < ticket and not @is_writing_in(writer, queue.range) { return first.value }
+    nearest = queue.value.iter().less_than(ticket).descending().first() else continue
+    if not @is_writing_in(writer, queue.range) { return nearest.value }
   }
 
-  none
+  @held_ranges.other_holder(writer, key)
 }
 
 // Returns whether a writer is in the scanner's way in this part of its range. It notes the one with

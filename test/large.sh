@@ -108,3 +108,9 @@ for leaver in 'i' '99999 - i'; do
     for (i = 0; i < 100000; i++) printf "b%d: put k%06d 2\nb%d: commit\n", i, i, i
     for (i = 0; i < 100000; i++) printf "a%d: commit\n", '"$leaver"
 done
+
+# Scans and writers of one key, which have queued up by turns.
+expect_lines 100000 'found 1$' '
+  print "w: put k 1"
+  for (i = 0; i < 100000; i++) print "s" i ": scan k\ns" i ": commit\nw" i ": put k 1\nw" i ": commit"
+  print "w: commit"'
