@@ -18,6 +18,8 @@ None.
 8. A scan never shows me a row, or leaves one out, because of work that could still vanish.
 9. While my transaction is open, nobody else adds, changes or removes a key in a range that I've
    scanned.
+10. A repair never aborts or interrupts anybody's transaction.
+11. I can use a repaired log just as I would one that never failed.
 
 ## Other rules
 - The whole script is read first, and one with a mistake does nothing. A word can't hold a control
@@ -55,11 +57,17 @@ None.
   session that has only skipped since the last one, and the end of the script prints nothing for it.
 - A failed log ends at its last good flush. The engine records that, and only then reports the aborts.
   If it can't record that, it stops.
+- A repaired log goes on from its last good flush, with an empty queue. A repair flushes nothing, sends
+  no reply and changes no transaction, lock, wait, skipping or other queue. Commit numbers carry on.
+- A repair brings nothing back. Whatever depended on a commit that the log lost stays lost, however far
+  the log gets afterwards: its replies are withheld or aborted, even those still held behind an earlier
+  one, and recovery discards its commits.
 - A commit that a cascade aborted stays in its own log's queue, and counts toward a COUNT. A COUNT
   that's larger than the queue means all of it.
 - Recovery may keep a commit that was never acknowledged. Only a new process may reuse the number of a
   commit, and only of one that left no whole record before its log's seal or tear.
-- A real disk error in a flush fails that log as `fail` does, and the script goes on, but exits with 1.
+- A real disk error in a flush fails that log as `fail` does, and the script goes on, but exits with 1,
+  even if the log is repaired. A disk error in a repair stops the script, which exits with 1.
 - A commit needn't survive harm that's done to the files afterwards. A damaged checkpoint, seal or log,
   or a missing log, is refused and left as it is, apart from the cases under "Limits" in README.md. The
   disk is trusted not to spoil synced bytes while it appends to the same sector.
