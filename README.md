@@ -158,7 +158,7 @@ calls that write and read the files.
   (the same model), and that a PREFIX becomes the right range (src/key_range.tests). Who waits for a
   range, who passes, who deadlocks and who runs first are also compared with a model of the locks alone,
   with up to 12 sessions (src/locks.tests).
-, sealed, read back and checkpointed, and that damage is told from a
+- That the right bytes are synced, sealed, read back and checkpointed, and that damage is told from a
   tear (src/storage.tests). Sessions contend and deadlock under simulated kills, power cuts and disk
   errors, and each transaction has to take effect whole or not at all (src/crashes.tests). test/run.sh
   sends a real SIGKILL.
