@@ -55,6 +55,24 @@ pub fn Needs.add_all(edit self, other: Needs) {
   for log, commit in other.newest_by_log { @add(log, commit) }
 }
 
+pub spec fn Needs.is_met_by(self, commits_by_log: [Set<CommitNumber>]) -> Bool {
+  every log: LogNumber {
+    @newest_in(log) == 0 or (log < commits_by_log.size and commits_by_log[log].has(@newest_in(log)))
+  }
+}
+
+// If several are missing, this is the one from the lowest log.
+pub fn Needs.first_missing_from(self, commits_by_log: [Set<CommitNumber>]) -> CommitNumber? {
+  claim (result is none) == @is_met_by(commits_by_log)
+
+  for log, commit in @newest_by_log {
+    if commit == 0 { continue }
+    if log >= commits_by_log.size or not commits_by_log[log].has(commit) { return commit }
+  }
+
+  none
+}
+
 pub data Dependency { log: LogNumber, commit: CommitNumber }
 
 pub type Fate = durable | waiting(Dependency) | lost(Dependency)

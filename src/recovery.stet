@@ -8,8 +8,8 @@ pub data Verdict { number: CommitNumber, session: Text, missing: CommitNumber? }
 
 // Each of `logs` has the commits that were found whole in that log, oldest first.
 pub fn replay(edit rows: Rows, take logs: List<List<Commit>>) -> List<Verdict> {
-  // Every commit in every log is judged, and it's kept exactly if each log reaches as far as it
-  // needs.
+  // Every commit in every log is judged, and it's kept exactly if each log has the newest commit
+  // that it needs from there.
   claim every log in old logs {
     every commit in log {
       any verdict in result {
@@ -21,7 +21,7 @@ pub fn replay(edit rows: Rows, take logs: List<List<Commit>>) -> List<Verdict> {
 
   claim every at in 1..result.size { result[at - 1].number <= result[at].number }
 
-  found = horizon_of(logs)
+  found = numbers_by_log(logs)
   commits = in_commit_order(logs)
   verdicts = commits.map(commit => Verdict {
     number: commit.number,
@@ -52,23 +52,19 @@ fn in_commit_order(take logs: List<List<Commit>>) -> List<Commit> {
   commits
 }
 
-spec fn last_found(logs: [List<Commit>], log: LogNumber) -> Int {
-  if log < logs.size and logs[log].last() is some(commit) { commit.number } else { 0 }
+spec fn is_in(logs: [List<Commit>], log: LogNumber, number: CommitNumber) -> Bool {
+  log < logs.size and any commit in logs[log] { commit.number == number }
 }
 
 spec fn is_within(needs: Needs, logs: [List<Commit>]) -> Bool {
-  every log: LogNumber { needs.newest_in(log) <= last_found(logs, log) }
+  every log: LogNumber {
+    needs.newest_in(log) == 0 or is_in(logs, log, needs.newest_in(log))
+  }
 }
 
-fn horizon_of(logs: [List<Commit>]) -> Horizon {
-  claim every log: LogNumber { result.flushed_to(log) == last_found(logs, log) }
-
-  var horizon = Horizon.new()
-  for log, commits in logs {
-    if commits.last() is some(commit) { horizon.advance(log, commit.number) }
-  }
-
-  horizon
+// How far a log reaches isn't enough to go by, since a repaired one goes on past what it lost.
+fn numbers_by_log(logs: [List<Commit>]) -> List<Set<CommitNumber>> {
+  logs.map(commits => Set.of(commits.map(commit => commit.number)))
 }
 
 // Whether each key has the value of its last write, and every other key is as it was.
@@ -82,12 +78,12 @@ spec fn has_applied(rows: Rows, earlier: Rows, writes: [Write]) -> Bool {
     }
 }
 
-fn apply_if_kept(edit rows: Rows, commit: Commit, found: Horizon) -> CommitNumber? {
-  claim (result is none) == found.covers(commit.needs)
+fn apply_if_kept(edit rows: Rows, commit: Commit, found: [Set<CommitNumber>]) -> CommitNumber? {
+  claim (result is none) == commit.needs.is_met_by(found)
   claim if result is not none { identical(rows, old rows) }
   claim if result is none { has_applied(rows, old rows, commit.writes) }
 
-  if found.fate(commit.needs) is :waiting(cause) | :lost(cause) { return cause.commit }
+  if commit.needs.first_missing_from(found) is some(missing) { return missing }
   for at, write in commit.writes {
     invariant has_applied(rows, old rows, commit.writes[..at])
 
@@ -99,15 +95,22 @@ fn apply_if_kept(edit rows: Rows, commit: Commit, found: Horizon) -> CommitNumbe
 
 // If the files hold all that the engine took for flushed, whatever it acknowledged is kept.
 pub proof fn acknowledged_work_is_kept(running: Horizon, logs: [List<Commit>], needs: Needs) {
-  require every log: LogNumber { last_found(logs, log) >= running.flushed_to(log) }
-  claim if running.fate(needs) is :durable { horizon_of(logs).covers(needs) }
+  require every log: LogNumber {
+    if 0 < needs.newest_in(log) <= running.flushed_to(log) {
+      is_in(logs, log, needs.newest_in(log))
+    }
+  }
+
+  claim if running.fate(needs) is :durable { is_within(needs, logs) }
 }
 
 // If a failed log is read no further than its last good flush, whatever was aborted is discarded.
 pub proof fn aborted_work_is_discarded(running: Horizon, logs: [List<Commit>], needs: Needs) {
-  require every log: LogNumber {
-    if running.has_ended(log) { last_found(logs, log) <= running.flushed_to(log) }
+  require every log, commits in logs {
+    if running.has_ended(log) {
+      every commit in commits { commit.number <= running.flushed_to(log) }
+    }
   }
 
-  claim if running.fate(needs) is :lost(_) { not horizon_of(logs).covers(needs) }
+  claim if running.fate(needs) is :lost(_) { not is_within(needs, logs) }
 }
