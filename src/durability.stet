@@ -3,6 +3,9 @@
 // Commits are numbered in the order in which they're queued. A log writes its commits in that
 // order, and can only lose its newest ones. So one number for each log, that of the newest commit
 // needed from it, stands for every dependency, whether it's direct or not.
+//
+// A repaired log goes on past the commits that it lost. One number is still enough, since the
+// failure has aborted or undone all work that needed those, so none of it can add a later commit.
 import bytes { Bytes }
 
 // Commits count from 1, and 0 stands for none.
@@ -77,8 +80,16 @@ pub data Dependency { log: LogNumber, commit: CommitNumber }
 
 pub type Fate = durable | waiting(Dependency) | lost(Dependency)
 
-// How far each log is durable, and which logs have ended and will never get any further.
-pub type Horizon { flushed: Needs = Needs {}, ended: Set<LogNumber> = Set() }
+// The numbers that a log passed over when it was repaired. Any commit of its own there was lost.
+data Gap { after: CommitNumber, through: CommitNumber }
+
+// How far each log is durable, apart from its gaps, and which logs have ended and will get no
+// further unless they're resumed.
+pub type Horizon {
+  flushed: Needs = Needs {},
+  ended: Set<LogNumber> = Set(),
+  gaps_by_log: List<List<Gap>> = [],  // Oldest first.
+}
 
 pub fn Horizon.new() -> Horizon {
   claim every log: LogNumber { result.flushed_to(log) == 0 and not result.has_ended(log) }
@@ -90,12 +101,25 @@ pub fn Horizon.flushed_to(self, log: LogNumber) -> CommitNumber { @flushed.newes
 
 pub fn Horizon.has_ended(self, log: LogNumber) -> Bool { @ended.has(log) }
 
+fn Horizon.is_in_gap(self, log: LogNumber, commit: CommitNumber) -> Bool {
+  gaps = @gaps_by_log.get(log) else return false
+  gaps.get(gaps.partition_point(gap => gap.through < commit)) is some(next) and next.after < commit
+}
+
+pub spec fn Horizon.has_kept(self, log: LogNumber, commit: CommitNumber) -> Bool {
+  commit <= @flushed_to(log) and not @is_in_gap(log, commit)
+}
+
+pub spec fn Horizon.has_lost(self, log: LogNumber, commit: CommitNumber) -> Bool {
+  (@has_ended(log) and commit > @flushed_to(log)) or @is_in_gap(log, commit)
+}
+
 pub spec fn Horizon.covers(self, needs: Needs) -> Bool {
-  every log: LogNumber { needs.newest_in(log) <= @flushed_to(log) }
+  every log: LogNumber { @has_kept(log, needs.newest_in(log)) }
 }
 
 pub spec fn Horizon.rules_out(self, needs: Needs) -> Bool {
-  any log: LogNumber { @has_ended(log) and needs.newest_in(log) > @flushed_to(log) }
+  any log: LogNumber { @has_lost(log, needs.newest_in(log)) }
 }
 
 pub fn Horizon.advance(edit self, log: LogNumber, commit: CommitNumber) {
@@ -120,6 +144,15 @@ pub fn Horizon.end(edit self, log: LogNumber) {
   @ended.add(log)
 }
 
+// Lets a log that has ended take the commits after `last_commit`.
+pub fn Horizon.resume(edit self, log: LogNumber, last_commit: CommitNumber) {
+  require @has_ended(log)
+
+  @gaps_by_log.grow_to(log + 1, [])
+  @gaps_by_log[log].push(Gap { after: @flushed_to(log), through: last_commit })
+  @ended.swap_remove(log)
+}
+
 // Work that's not durable comes with one commit that's to blame.
 pub fn Horizon.fate(self, needs: Needs) -> Fate {
   claim (result is :durable) == @covers(needs)
@@ -130,6 +163,7 @@ pub fn Horizon.fate(self, needs: Needs) -> Fate {
 
   var fate = Fate.durable
   for log, commit in needs.newest_by_log {
+    if @is_in_gap(log, commit) { return :lost(Dependency { log, commit }) }
     if commit <= @flushed_to(log) { continue }
     if @has_ended(log) { return :lost(Dependency { log, commit }) }
     if fate is :durable { fate = :waiting(Dependency { log, commit }) }

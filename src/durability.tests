@@ -32,3 +32,22 @@ test "joined needs keep the newest commit of each log" {
   needs.add_all(needing([(0, 1), (1, 4), (3, 3)]))
   expect needs == needing([(0, 5), (1, 4), (3, 3)])
 }
+
+test "what a log has lost stays lost, however often it's resumed" (are_lost: List<Bool>) {
+  var horizon = Horizon.new()
+  for at, is_lost in are_lost {
+    if is_lost {
+      horizon.end(1)
+      horizon.resume(1, at + 1)
+    } else {
+      horizon.advance(1, at + 1)
+    }
+  }
+
+  for at, is_lost in are_lost {
+    expect horizon.fate(needing([(1, at + 1)]))
+      == if is_lost { :lost(Dependency { log: 1, commit: at + 1 }) } else { :durable }
+  }
+
+  expect horizon.fate(needing([(1, are_lost.size + 1)])) is :waiting(_)
+}

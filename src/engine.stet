@@ -35,6 +35,7 @@ pub type Event =
   | skipped(session: Text)
   | flushed(LogNumber, List<CommitNumber>)
   | failed(LogNumber, lost: List<CommitNumber>)
+  | repaired(LogNumber)
 
 // After a kill, or an abort that it didn't ask for, a session skips the rest of that transaction.
 type Activity = idle | open(Transaction) | skipping
@@ -297,6 +298,13 @@ pub fn Engine.mark_failed(edit self, log: LogNumber) {
   }
 
   @run_sessions()
+}
+
+// Call this only once recovery is sure to read what the failed log flushes next, and still not what
+// it lost.
+pub fn Engine.mark_repaired(edit self, log: LogNumber) {
+  @horizon.resume(log, @last_commit)
+  @events.push(:repaired(log))
 }
 
 fn Engine.run_sessions(edit self) {

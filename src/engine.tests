@@ -134,6 +134,37 @@ test "a waiting session that's aborted by a cascade goes straight on to its next
     == [("ann", first_is_lost), ("bob", first_is_lost), ("bob", :value("x", none))]
 }
 
+test "a lost reply that's held behind an earlier one is still lost after a repair" {
+  var engine = Engine.new(Rows(), 2)
+  engine.write("ann", "x", :put("1"), 0)
+  engine.write("bob", "y", :put("2"), 1)
+  engine.write("bob", "x", :add(1), 1)
+  engine.mark_failed(0)
+  engine.mark_repaired(0)
+  engine.write("cat", "z", :put("3"), 0)
+  engine.mark_flushed(0, 1)
+  expect engine.replies() == [("ann", first_is_lost), ("cat", :committed(4))]
+
+  engine.mark_flushed(1, 2)
+  expect engine.replies()
+    == [("bob", :committed(2)), ("bob", :withheld(:key("x"))), ("bob", first_is_lost)]
+  expect engine.durable_rows() == Map.of_pairs([("y", "2"), ("z", "3")])
+}
+
+test "transactions that are open or waiting across a repair can commit to that log" {
+  var engine = Engine.new(Rows(), 1)
+  engine.submit("ann", :access("x", :put("1")))
+  engine.write("bob", "x", :add(1), none)
+  engine.mark_failed(0)
+  engine.mark_repaired(0)
+  expect engine.replies() == []
+
+  engine.submit("ann", :commit(0))
+  engine.mark_flushed(0, 2)
+  expect engine.replies()
+    == [("ann", :committed(1)), ("bob", :value("x", "2")), ("bob", :committed(2))]
+}
+
 const all_keys = KeyRange.between("a", "z")
 
 fn found(keys: [Str]) -> Answer { :rows(all_keys, keys.map(key => Row { key, value: "1" })) }

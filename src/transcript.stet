@@ -57,6 +57,7 @@ fn add_event(edit out: Text, event: Event) {
     :skipped(session) => "  {session} skips a request of its aborted transaction\n"
     :flushed(log, commits) => "  log {log} flushes {numbers(commits)}\n"
     :failed(log, lost) => "  log {log} fails, and loses {numbers(lost)}\n"
+    :repaired(log) => "  log {log} is repaired\n"
   })
 
   if event is :reply(session, reply) and reply.answer is :rows(_, rows) {
