@@ -41,12 +41,14 @@ claim never uses files except [
   io.Folder.save,
   io.Folder.remove,
   io.Folder.open_to_write,
+  io.File.size,
   io.File.write_at,
+  io.File.resize,
   io.File.sync,
 ]
 
-// Only one function removes files, and its claim says which.
-claim never uses io.Folder.remove except [storage.begin_generation]
+// Only two functions remove files, and their claims say which.
+claim never uses io.Folder.remove except [storage.begin_generation, storage.LogFile.repair]
 
 const output_buffer_size = 64 * 1024
 

@@ -2,7 +2,7 @@
 //
 //   checkpoint     the rows as they stood when generation G began
 //   log-G-N        log N of generation G, with a frame for each commit
-//   log-G-N.end    a failed log's seal, which says how much of it counts
+//   log-G-N.end    a failed log's seal, which says how much of it counts until it's repaired
 //
 // Each start begins a new generation with empty logs. So a discarded commit is never judged twice,
 // and nothing is built on bytes that recovery could read but that were never synced.
@@ -186,4 +186,19 @@ pub fn LogFile.seal(self, folder: io.Folder) {
   claim if succeeds { io.Folder.save(durable: true) returned _ }
 
   save_record(folder, "{@name}{seal_suffix}", Seal { size: @synced_size })
+}
+
+// Cuts a sealed log back to its last good flush, and only then unseals it. So wherever this stops,
+// recovery reads the same commits.
+pub fn LogFile.repair(edit self, folder: io.Folder) {
+  @file = folder.open_to_write(@name, create: false)  // A failed sync spoils the old handle.
+  lost_size = Size.of(@file.size() - @synced_size) else fail @file.error(:changed)
+
+  // A block that's freed can reappear when a later sync fails, so it mustn't hold a lost commit.
+  @write_without_sync(List.filled(lost_size, u8(0)))
+  @file.sync()
+
+  @file.resize(@synced_size)
+  @file.sync()
+  folder.remove("{@name}{seal_suffix}")
 }

@@ -104,3 +104,61 @@ test "a missing checkpoint or log isn't taken for an empty one" {
     expect recover(db()) fails io.Error { reason: :missing, .. }
   }
 }
+
+// Commits 3 and 4 are in the file, but their sync has failed, and may or may not have saved them.
+fn failed_log() -> LogFile {
+  var log = log_with_two_flushes()
+  Disk.failing_syncs = 1
+  Disk.false_sync_failures = each(0, 1)
+  expect log.flush([commit(3), commit(4)]) fails io.Error { .. }
+  Disk.lose_added_bytes()
+  log.seal(db())
+  log
+}
+
+fn recovered_numbers() -> List<CommitNumber> {
+  recover(db()).1.verdicts.map(verdict => verdict.number)
+}
+
+test "a repaired log goes on from its last good flush, with no trace of what it lost" {
+  var log = failed_log()
+  log.repair(db())
+  log.flush([commit(5)])
+  Disk.restart(each(0..10))
+  expect recovered_numbers() == [1, 2, 5] and recover(db()).1.torn_logs.is_empty()
+  expect io.list_names("db") == ["checkpoint", "log-1-0"]
+}
+
+test "a repair that's stopped at any point loses no commit, and brings none back" {
+  var log = failed_log()
+  delay = each(0..=10)
+  if each(true, false) { Disk.power_loss_after = delay } else { Disk.failing_changes = [delay] }
+  log.repair(db()) catch _ { expect delay < 10 }
+  Disk.failing_changes = []
+  Disk.restart(each(0..10))
+  expect recovered_numbers() == [1, 2] and recover(db()).1.torn_logs.is_empty()
+}
+
+test "a lost commit doesn't come back with a block that its repair freed" {
+  var log = log_with_two_flushes(), filler = commit(3)
+  while log.synced_size + log.encode([filler]).size < 4096 { filler.session.push('n') }
+  log.flush([filler])
+  log.write_without_sync(log.encode([commit(4)]))
+  log.file.sync()  // The system may write it out at any time.
+  log.seal(db())
+
+  Disk.shows_freed_blocks = true
+  log.repair(db())
+  Disk.failing_syncs = 1
+  expect log.flush([commit(5)]) fails io.Error { .. }
+  Disk.restart(each(0..10))
+  expect not recovered_numbers().has(4)
+}
+
+test "a repair doesn't hide that a failed log has been cut short" {
+  var log = log_with_two_flushes()
+  log.seal(db())
+  Fs.files["db/log-1-0"].pop()
+  expect log.repair(db()) fails io.Error { reason: :changed, .. }
+  expect recover(db()) fails Damaged { file_name: "log-1-0" }
+}
