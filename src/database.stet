@@ -11,6 +11,7 @@ pub type Notice =
   | recovered(Report)
   | disk_error(LogNumber, io.Error)
   | already_failed(LogNumber)
+  | needs_no_repair(LogNumber)
   | cut_off(LogNumber, written: List<CommitNumber>, unwritten: List<CommitNumber>)
   | killed(unanswered_sessions: List<Text>)
 
@@ -136,6 +137,17 @@ fn Database.give_up(edit self, log: LogNumber) {
 
   @run.logs[log].seal(@folder)
   @run.engine.mark_failed(log)
+}
+
+// Puts a failed log back in service. If the disk fails here, drop the database.
+pub fn Database.repair_log(edit self, log: LogNumber) {
+  if not @run.engine.horizon.has_ended(log) {
+    @note(:needs_no_repair(log))
+    return
+  }
+
+  @run.logs[log].repair(@folder)
+  @run.engine.mark_repaired(log)
 }
 
 // Acts out a kill in the middle of the logs' writes, and then recovers the rows from the files

@@ -73,6 +73,34 @@ test "a flush of every log comes back for a commit that a failure let through" {
   expect database.answers() == [lost, lost, :committed(2)]
 }
 
+test "a log can fail and be repaired again and again, with no more files" {
+  var database = Database.open("db", 2), kept = Rows()
+  open_files = Disk.open_count()
+  for round in 0..20 {
+    database.put("x", "lost", 0)
+    database.put("x", "aborted with it", 1)
+    if round % 2 == 0 {
+      database.fail_log(0)
+    } else {
+      Disk.failing_syncs = 1
+      database.flush(0)
+    }
+
+    database.repair_log(0)
+    database.put("k{round}", "kept", 0)
+    database.flush_all()
+    kept["k{round}"] = "kept"
+    lost: Answer = :aborted(:lost(Dependency { log: 0, commit: 3 * round + 1 }))
+    expect database.answers() == [lost, lost, :committed(3 * round + 3)]
+  }
+
+  expect Disk.open_count() == open_files
+  expect io.list_names("db") == ["checkpoint", "log-1-0", "log-1-1"]
+  _ = take database
+  Disk.restart(each(0..10))
+  expect reopened_rows() == kept
+}
+
 test "only one opener has a database at a time" {
   _first = Database.open("db", 1)
   expect Database.open("db", 1) fails io.Error { reason: :busy, .. }

@@ -447,10 +447,11 @@ fn take_step(
   edit model: Model,
   edit database: Database,
   has_scans: Bool,
+  has_repairs: Bool,
 ) -> List<(Int, Bool)> {
   // Of many logs, only the last few are used, or hardly a commit would be flushed.
   log = model.log_count - 1 - rng.below(min(model.log_count, 5))
-  match rng.below(100) {
+  match rng.below(if has_repairs { 110 } else { 100 }) {
     0..=82 => {
       name = names[rng.below(names.size)]
       request = random_request(edit rng, log, has_scans)
@@ -469,9 +470,14 @@ fn take_step(
       database.flush_all()
       Disk.failing_syncs = 0
     }
-    95..=97 => {
+    95..=97 | 100..=102 => {
       model.fail_log(log)
       database.fail_log(log)
+    }
+    103..=109 => {
+      repaired = rng.choice(model.failed_logs.keys()) else log
+      model.failed_logs.swap_remove(repaired)
+      database.repair_log(repaired)
     }
     else => {
       var cuts = Map<Size, Cut>()
@@ -527,8 +533,10 @@ test "every reply comes when the model says, and recovery keeps what it says" (s
 
     // The engine only keeps keys in order from its first scan, so that may come late, or never.
     first_scan = if rng.below(2) == 0 { 0 } else { rng.below(160) }
+    has_repairs = rng.below(2) == 0
     for step in 0..step_count {
-      verdicts = take_step(edit rng, edit model, edit database, has_scans: step >= first_scan)
+      has_scans = step >= first_scan
+      verdicts = take_step(edit rng, edit model, edit database, has_scans, has_repairs)
       expect_agreement(edit model, edit database, verdicts)
     }
 

@@ -12,6 +12,7 @@ pub fn add_notice(edit out: Text, notice: Notice) {
     :recovered(report) => add_report(edit out, report)
     :disk_error(log, error) => out.add("  log {log} can't be flushed: {error}\n")
     :already_failed(log) => out.add("  log {log} has already failed\n")
+    :needs_no_repair(log) => out.add("  log {log} needs no repair\n")
     :cut_off(log, written, unwritten) => {
       out.add("  log {log} is cut off, having written {numbers(written)}")
       out.add(if unwritten.is_empty() { "\n" } else { " and lost {numbers(unwritten)}\n" })
