@@ -31,9 +31,15 @@ fn new_client(edit rng: random.Rng, name: Str, log_count: Int) -> Client {
   Client { name, adds_to: copy order[..2], lines }
 }
 
-// Interleaves three clients at a time with flushes, failures and perhaps kills. Each client sends
-// its whole transaction, whatever happens in the middle of it.
-fn new_script(edit rng: random.Rng, clients: [Client], log_count: Int, has_kills: Bool) -> Text {
+// Interleaves three clients at a time with flushes, failures and perhaps kills and repairs. Each
+// client sends its whole transaction, whatever happens in the middle of it.
+fn new_script(
+  edit rng: random.Rng,
+  clients: [Client],
+  log_count: Int,
+  has_kills: Bool,
+  has_repairs: Bool,
+) -> Text {
   var script = "", unsent = copy clients
   while not unsent.is_empty() {
     at = rng.below(min(unsent.size, 3))
@@ -48,6 +54,8 @@ fn new_script(edit rng: random.Rng, clients: [Client], log_count: Int, has_kills
         for log in 1..log_count { script.add(" {log}:{rng.below(3)}") }
         script.add("\n")
       }
+      10..=12 if has_repairs => script.add("fail {rng.below(log_count)}\n")
+      13..=32 if has_repairs => script.add("repair {rng.below(log_count)}\n")
       else => {}
     }
   }
@@ -112,19 +120,27 @@ fn check_promises(clients: [Client], output: Str) {
 
 data Run { arguments: Text, clients: List<Client>, script: Text }
 
-fn new_run(edit rng: random.Rng, prefix: Str, size: Size, log_count: Int, has_kills: Bool) -> Run {
+fn new_run(
+  edit rng: random.Rng,
+  prefix: Str,
+  size: Size,
+  log_count: Int,
+  has_kills: Bool,
+  has_repairs: Bool,
+) -> Run {
   clients = List.filled_by(size, at => new_client(edit rng, "{prefix}{at}", log_count))
-  script = new_script(edit rng, clients, log_count, has_kills)
+  script = new_script(edit rng, clients, log_count, has_kills, has_repairs)
   Run { arguments: "db --logs {log_count}", clients, script }
 }
 
 test "sessions that contend, deadlock and lose logs are told only the truth" (
   seed: u32,
   has_kills: Bool,
+  has_repairs: Bool,
 ) with scenarios {
   var rng = random.new(seed)
   log_count = 1 + rng.below(6)
-  Run { arguments, clients, script } = new_run(edit rng, "s", 20, log_count, has_kills)
+  Run { arguments, clients, script } = new_run(edit rng, "s", 20, log_count, has_kills, has_repairs)
   scenarios.run(main.main, autostart: false, () => {
     result = run_command(arguments, input: script)
     expect result.exit_code == 0
@@ -141,9 +157,10 @@ test "sessions that contend, deadlock and lose logs are told only the truth" (
 // Two runs, so that a fault can also land in the recovery from an earlier one.
 test "real kills, power cuts and disk errors break no promise" with scenarios {
   (seed, first_logs, second_logs) = each((0, 3, 3), (1, 5, 2), (2, 1, 4), (3, 4, 3))
+  has_repairs = each(false, true)
   var rng = random.new(seed)
-  first = new_run(edit rng, "s", 8, first_logs, has_kills: true)
-  second = new_run(edit rng, "t", 4, second_logs, has_kills: true)
+  first = new_run(edit rng, "s", 8, first_logs, has_kills: true, has_repairs: has_repairs)
+  second = new_run(edit rng, "t", 4, second_logs, has_kills: true, has_repairs: has_repairs)
   scenarios.run(main.main, autostart: false, () => {
     var output = ""
     simulate(

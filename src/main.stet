@@ -87,6 +87,7 @@ fn run_steps(edit database: Database, take steps: List<Step>, edit out: Text) {
       :flush_all => database.flush_all()
       :flush(log, limit) => database.flush(log, limit)
       :fail_log(log) => database.fail_log(log)
+      :repair_log(log) => database.repair_log(log)
       :kill(cuts) => database.kill(cuts)
       :dump => transcript.add_rows(edit out, database.durable_rows())
     }

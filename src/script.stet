@@ -9,13 +9,14 @@ pub type Step =
   | flush_all
   | flush(LogNumber, limit: Size?)
   | fail_log(LogNumber)
+  | repair_log(LogNumber)
   | kill(Map<LogNumber, Cut>)
   | dump
 
 pub table Problem   | message: Str {
   not_utf8          | "the line isn't UTF-8"
   control_character | "the line has a control character"
-  unknown_step      | "expected `SESSION: REQUEST`, `flush [LOG [COUNT]]`, `fail LOG`, `kill [LOG:COUNT[+]]...` or `dump`"
+  unknown_step      | "expected `SESSION: REQUEST`, `flush [LOG [COUNT]]`, `fail LOG`, `repair LOG`, `kill [LOG:COUNT[+]]...` or `dump`"
   unknown_request   | "expected `get KEY`, `put KEY VALUE`, `add KEY NUMBER`, `delete KEY`, `scan PREFIX`, `scan FROM TO [LIMIT]`, `commit [LOG]` or `abort`"
   bad_amount        | "the amount must be a whole number that fits in 64 bits"
   bad_range         | "FROM must come before TO"
@@ -64,6 +65,7 @@ fn parse_line(line: [u8], log_count: LogCount) -> Step? {
     ["flush", log] => :flush(parse_log(log, log_count), none)
     ["flush", log, count] => :flush(parse_log(log, log_count), parse_count(count))
     ["fail", log] => :fail_log(parse_log(log, log_count))
+    ["repair", log] => :repair_log(parse_log(log, log_count))
     ["kill", ..] => :kill(parse_cuts(words[1..], log_count))
     ["dump"] => :dump
     else => fail Problem.unknown_step

@@ -29,6 +29,12 @@ test "a scan takes a prefix, or a range and perhaps a limit" {
     == :bad_limit
 }
 
+test "a repair takes just one log" {
+  expect parse("repair 1", 2) == [:repair_log(1)]
+  expect problem_in(each("repair", "repair 0 1")) == :unknown_step
+  expect problem_in(each("repair 2", "repair -1", "repair all")) == :no_such_log
+}
+
 test "a kill says how far each log gets" {
   cuts: Map<LogNumber, Cut> =
     Map.of_pairs([(1, Cut { whole_commits: 2 }), (0, Cut { whole_commits: 0, tears_next: true })])

@@ -114,3 +114,13 @@ expect_lines 100000 'found 1$' '
   print "w: put k 1"
   for (i = 0; i < 100000; i++) print "s" i ": scan k\ns" i ": commit\nw" i ": put k 1\nw" i ": commit"
   print "w: commit"'
+
+# A log that's repaired again and again, while a crowd of its lost replies waits behind another log.
+# Each time 199 sums are withheld, as the first after the flush only reads what's durable.
+expect_lines 99500 '<- x is withheld$' '
+  print "s: put y 1\ns: commit 1"
+  for (i = 0; i < 200000; i++) {
+    print "s: add x 1\ns: commit 0"
+    if (i % 400 == 199) print "flush 0"
+    if (i % 400 == 399) print "fail 0\nrepair 0"
+  }'
