@@ -20,6 +20,7 @@ pub data Cut { whole_commits: Size, tears_next: Bool = false }
 
 // All that a kill replaces.
 type Run { generation: Size, engine: Engine, logs: List<LogFile> }
+  claim not @engine.is_cascading
 
 pub type Database {
   folder: io.Folder,
@@ -141,6 +142,12 @@ fn Database.give_up(edit self, log: LogNumber) {
 
 // Puts a failed log back in service. If the disk fails here, drop the database.
 pub fn Database.repair_log(edit self, log: LogNumber) {
+  claim before Engine.mark_repaired(_, repaired_log) {
+    last LogFile.repair(file, _) returned _ and file.name == (old self).run.logs[repaired_log].name
+  }
+
+  claim if succeeds { not @run.engine.horizon.has_ended(log) }
+
   if not @run.engine.horizon.has_ended(log) {
     @note(:needs_no_repair(log))
     return

@@ -78,6 +78,12 @@ pub fn Needs.first_missing_from(self, commits_by_log: [Set<CommitNumber>]) -> Co
 
 pub data Dependency { log: LogNumber, commit: CommitNumber }
 
+pub spec fn Needs.names_only(self, commits: [Dependency]) -> Bool {
+  every log: LogNumber {
+    @newest_in(log) == 0 or commits.has(Dependency { log, commit: @newest_in(log) })
+  }
+}
+
 pub type Fate = durable | waiting(Dependency) | lost(Dependency)
 
 // The numbers that a log passed over when it was repaired. Any commit of its own there was lost.
@@ -88,11 +94,22 @@ data Gap { after: CommitNumber, through: CommitNumber }
 pub type Horizon {
   flushed: Needs = Needs {},
   ended: Set<LogNumber> = Set(),
-  gaps_by_log: List<List<Gap>> = [],  // Oldest first.
+  gaps_by_log: List<List<Gap>> = [],
 }
+  claim every log, gaps in @gaps_by_log {
+    every gap in gaps { gap.after <= @flushed.newest_in(log) }
+  }
+  claim every gaps in @gaps_by_log {
+    every later in 0..gaps.size {
+      every earlier in 0..later {
+        gaps[earlier].after <= gaps[later].after and gaps[earlier].through <= gaps[later].through
+      }
+    }
+  }
 
 pub fn Horizon.new() -> Horizon {
   claim every log: LogNumber { result.flushed_to(log) == 0 and not result.has_ended(log) }
+  claim result.has_no_gap_after(0)
 
   Horizon {}
 }
@@ -101,17 +118,29 @@ pub fn Horizon.flushed_to(self, log: LogNumber) -> CommitNumber { @flushed.newes
 
 pub fn Horizon.has_ended(self, log: LogNumber) -> Bool { @ended.has(log) }
 
+pub spec fn Horizon.has_no_gap_after(self, last_commit: CommitNumber) -> Bool {
+  every gaps in @gaps_by_log {
+    every gap in gaps { gap.through <= last_commit }
+  }
+}
+
+spec fn Horizon.has_passed_over(self, log: LogNumber, commit: CommitNumber) -> Bool {
+  log < @gaps_by_log.size and any gap in @gaps_by_log[log] { gap.after < commit <= gap.through }
+}
+
 fn Horizon.is_in_gap(self, log: LogNumber, commit: CommitNumber) -> Bool {
+  claim result == @has_passed_over(log, commit)
+
   gaps = @gaps_by_log.get(log) else return false
   gaps.get(gaps.partition_point(gap => gap.through < commit)) is some(next) and next.after < commit
 }
 
 pub spec fn Horizon.has_kept(self, log: LogNumber, commit: CommitNumber) -> Bool {
-  commit <= @flushed_to(log) and not @is_in_gap(log, commit)
+  commit <= @flushed_to(log) and not @has_passed_over(log, commit)
 }
 
 pub spec fn Horizon.has_lost(self, log: LogNumber, commit: CommitNumber) -> Bool {
-  (@has_ended(log) and commit > @flushed_to(log)) or @is_in_gap(log, commit)
+  (@has_ended(log) and commit > @flushed_to(log)) or @has_passed_over(log, commit)
 }
 
 pub spec fn Horizon.covers(self, needs: Needs) -> Bool {
@@ -122,6 +151,19 @@ pub spec fn Horizon.rules_out(self, needs: Needs) -> Bool {
   any log: LogNumber { @has_lost(log, needs.newest_in(log)) }
 }
 
+pub spec fn Horizon.has_gap_under(self, needs: Needs) -> Bool {
+  any log: LogNumber { @has_passed_over(log, needs.newest_in(log)) }
+}
+
+// Whether this depends on all that `source` does, and no later commit hides a lost one.
+pub spec fn Needs.stands_for(self, source: Needs, horizon: Horizon) -> Bool {
+  @includes(source) and every log: LogNumber {
+    if horizon.has_passed_over(log, source.newest_in(log)) {
+      horizon.has_passed_over(log, @newest_in(log))
+    }
+  }
+}
+
 pub fn Horizon.advance(edit self, log: LogNumber, commit: CommitNumber) {
   require not @has_ended(log), commit >= @flushed_to(log)
   claim @flushed_to(log) == commit
@@ -130,6 +172,11 @@ pub fn Horizon.advance(edit self, log: LogNumber, commit: CommitNumber) {
   }
 
   claim every each: LogNumber { @has_ended(each) == (old self).has_ended(each) }
+
+  // A flush loses nothing, and brings nothing back.
+  claim every each: LogNumber {
+    every number: CommitNumber { @has_lost(each, number) == (old self).has_lost(each, number) }
+  }
 
   @flushed.add(log, commit)
 }
@@ -147,6 +194,20 @@ pub fn Horizon.end(edit self, log: LogNumber) {
 // Lets a log that has ended take the commits after `last_commit`.
 pub fn Horizon.resume(edit self, log: LogNumber, last_commit: CommitNumber) {
   require @has_ended(log)
+  proved require @has_no_gap_after(last_commit)
+  claim @has_no_gap_after(last_commit)
+  claim every each: LogNumber {
+    @has_ended(each) == (each != log and (old self).has_ended(each))
+      and @flushed_to(each) == (old self).flushed_to(each)
+  }
+
+  claim every each: LogNumber {
+    every commit: CommitNumber {
+      @has_passed_over(each, commit)
+        == ((old self).has_passed_over(each, commit)
+          or (each == log and @flushed_to(log) < commit <= last_commit))
+    }
+  }
 
   @gaps_by_log.grow_to(log + 1, [])
   @gaps_by_log[log].push(Gap { after: @flushed_to(log), through: last_commit })
@@ -158,7 +219,7 @@ pub fn Horizon.fate(self, needs: Needs) -> Fate {
   claim (result is :durable) == @covers(needs)
   claim (result is :lost(_)) == @rules_out(needs)
   claim if result is :waiting(cause) | :lost(cause) {
-    cause.commit == needs.newest_in(cause.log) and cause.commit > @flushed_to(cause.log)
+    cause.commit == needs.newest_in(cause.log) and not @has_kept(cause.log, cause.commit)
   }
 
   var fate = Fate.durable
@@ -184,7 +245,7 @@ pub fn Horizon.missing(self, needs: Needs) -> List<CommitNumber> {
 
 // Work is never durable before what it depends on, and never outlives it.
 pub proof fn shares_the_fate_of_its_source(horizon: Horizon, work: Needs, source: Needs) {
-  require work.includes(source)
+  require work.stands_for(source, horizon)
   claim if horizon.fate(work) is :durable { horizon.fate(source) is :durable }
   claim if horizon.fate(source) is :lost(_) { horizon.fate(work) is :lost(_) }
 }

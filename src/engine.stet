@@ -1,6 +1,6 @@
 // Runs sessions' requests under two-phase locking, and releases a transaction's locks as soon as
 // its commit is queued. It touches no file: its owner writes the queues out, and reports back.
-import ./durability { CommitNumber, Horizon, LogNumber, Needs }
+import ./durability { CommitNumber, Dependency, Horizon, LogNumber, Needs }
 import ./key_range { KeyRange, Target }
 import ./locks { Locks, Mode, SessionId }
 import ./outbox { AbortReason, Answer, Outbox, Reply, Row }
@@ -72,11 +72,17 @@ pub type Engine {
 
   // For each answer that has been posted, its session's sources at that moment.
   answer_sources: ProofOnly<List<List<Needs>>> = proof_only([]),
+
+  // Every commit that has been queued, and whether `mark_failed` has yet to finish its aborts.
+  logged: ProofOnly<List<Dependency>> = proof_only([]),
+  pub readonly is_cascading: ProofOnly<Bool> = proof_only(false),
 }
   claim every name in @interrupted { not @sessions.has(name) }
   // An answer waits for all its sources, and each reply settles an answer that was posted.
   claim @answer_sources.size == @outbox.history.size
-  claim every at, draft in @outbox.history { draft.needs.includes_all(@answer_sources[at]) }
+  claim every at, draft in @outbox.history {
+    every source in @answer_sources[at] { draft.needs.stands_for(source, @horizon) }
+  }
   claim every event in @events {
     if event is :reply(_, reply) { reply.settles_one_of(@outbox.history, @horizon) }
   }
@@ -93,6 +99,27 @@ pub type Engine {
     }
   }
   claim @versions.hides_only_durable(@horizon)
+  // Nothing is built on lost work, so a commit in a repaired log never stands in for a lost one.
+  claim @versions.show_nothing_lost(@horizon)
+  claim every id in 0..@sessions.size {
+    if @sessions.value_at(id).activity is :open(transaction) {
+      (@is_cascading or not @horizon.rules_out(transaction.needs))
+        and every source in @sessions.value_at(id).sources { not @horizon.has_gap_under(source) }
+    }
+  }
+  // Work only needs commits that were really queued, and the next one won't fall in a gap.
+  claim @versions.name_only(@logged)
+  claim every draft in @outbox.history { draft.needs.names_only(@logged) }
+  claim every id in 0..@sessions.size {
+    if @sessions.value_at(id).activity is :open(transaction) {
+      transaction.needs.names_only(@logged)
+    }
+  }
+  claim every entry in @logged { entry.commit <= @last_commit }
+  claim @horizon.has_no_gap_after(@last_commit)
+  claim every log, queue in @queues {
+    if @horizon.has_ended(log) { queue.is_empty() }
+  }
   // A commit never counts as durable while it's still in a queue.
   claim every log: LogNumber { @horizon.flushed_to(log) <= @last_commit }
   claim every log, queue in @queues {
@@ -193,6 +220,7 @@ pub fn Engine.take_interrupted(edit self) -> Set<Text> {
 }
 
 pub fn Engine.submit(edit self, session: Str, take request: Request) {
+  proved require not @is_cascading
   claim every name: Text {
     @is_mid_transaction(name)
       == if name == session {
@@ -219,6 +247,8 @@ pub fn Engine.submit(edit self, session: Str, take request: Request) {
 // Aborts each transaction that has been sent no commit or abort. After this, nobody waits for a
 // lock.
 pub fn Engine.abandon_open_transactions(edit self) {
+  proved require not @is_cascading
+
   var abandoned = List<Text>()
   for name, session in @sessions {
     if session.is_mid_transaction() and session.activity is not :skipping { abandoned.push(name) }
@@ -283,7 +313,9 @@ fn Engine.mark_oldest_flushed(edit self, log: LogNumber) -> CommitNumber {
 // another log that depended on it stays queued there, and recovery will discard it.
 pub fn Engine.mark_failed(edit self, log: LogNumber) {
   claim @is_in_step_with(old self)
+  claim not @is_cascading
 
+  @is_cascading = proof_only(true)
   @events.push(:failed(log, @queues[log].map(commit => commit.number)))
   @queues[log].clear()
   @horizon.end(log)
@@ -291,23 +323,48 @@ pub fn Engine.mark_failed(edit self, log: LogNumber) {
   @deliver(@outbox.after_failure(@horizon))
 
   for id in 0..@sessions.size {
+    invariant every done in 0..id {
+      if @sessions.value_at(done).activity is :open(spared) { not @horizon.rules_out(spared.needs) }
+    }
+
     :open(transaction) = @sessions.value_at(id).activity else continue
     :lost(cause) = @horizon.fate(transaction.needs) else continue
     @abort(id, :lost(cause), then: :skipping)
     @runnable.push_back(id)
   }
 
+  @is_cascading = proof_only(false)
   @run_sessions()
 }
 
 // Call this only once recovery is sure to read what the failed log flushes next, and still not what
 // it lost.
 pub fn Engine.mark_repaired(edit self, log: LogNumber) {
+  proved require not @is_cascading
+
+  // No transaction, lock, wait, held reply, row, queue or commit number changes, and nobody is
+  // told.
+  claim identical(self, Engine { ..old self, horizon: @horizon, events: @events })
+  claim @events == old @events + [:repaired(log)]
+
+  // The log works, with an empty queue, and can take any later commit.
+  claim not @horizon.has_ended(log) and if log < @queues.size { @queues[log].is_empty() }
+  claim every number: CommitNumber {
+    if number > @last_commit { not @horizon.has_lost(log, number) }
+  }
+
+  // No answer that was durable, waiting or lost becomes anything else.
+  claim every draft in @outbox.history {
+    @horizon.covers(draft.needs) == (old @horizon).covers(draft.needs)
+      and @horizon.rules_out(draft.needs) == (old @horizon).rules_out(draft.needs)
+  }
+
   @horizon.resume(log, @last_commit)
   @events.push(:repaired(log))
 }
 
 fn Engine.run_sessions(edit self) {
+  proved require not @is_cascading
   claim @is_in_step_with(old self)
 
   while @runnable.pop_front() is some(id) {
@@ -321,6 +378,8 @@ fn Engine.run_sessions(edit self) {
 }
 
 fn Engine.run(edit self, id: SessionId, request: Request) {
+  proved require not @is_cascading
+
   // `request` was the first in the backlog, so it's the last that was sent if that's now empty.
   claim every name: Text {
     @is_mid_transaction(name)
@@ -422,7 +481,7 @@ fn Engine.scan_locked(edit self, id: SessionId, range: KeyRange, limit: Limit?) 
     and every key: Text {
       if range.has(key) and @versions.latest(key) is some(version) {
         @horizon.covers(version.needs)
-          or draft.needs.includes(version.needs)
+          or draft.needs.stands_for(version.needs, @horizon)
           or (listed.size == limit and listed.last() is some(row) and row.key < key)
       }
     }
@@ -511,6 +570,8 @@ spec fn Engine.has_queued(
 }
 
 fn Engine.commit(edit self, id: SessionId, wanted_log: LogNumber?) {
+  proved require not @is_cascading
+
   // It gets one answer. That's only "committed" if all that it wrote is queued, and any other
   // answer leaves no trace of it.
   claim @outbox.history.size == old @outbox.history.size + 1
@@ -535,6 +596,7 @@ fn Engine.commit(edit self, id: SessionId, wanted_log: LogNumber?) {
   }
 
   @last_commit += 1
+  @logged = proof_only(@logged + [Dependency { log, commit: @last_commit }])
   commit = transaction.to_commit(@name(id), log, @last_commit)
   edit session = @sessions.value_at(id)
   session.sources = proof_only(session.sources + [commit.needs])
@@ -575,6 +637,13 @@ fn Engine.shortest_working_log(self) -> LogNumber? {
 fn Engine.abort(edit self, id: SessionId, take reason: AbortReason, take then: Activity) {
   proved require then is not :open(_)
   claim if old then is :skipping { @is_in_step_with(old self) }
+  claim every other in 0..@sessions.size {
+    if @sessions.value_at(other).activity is :open(spared) {
+      other != id
+        and (old self).sessions.value_at(other).activity is :open(earlier)
+        and spared.needs == earlier.needs
+    }
+  }
 
   transaction = @end_transaction(id, then)
   @post(id, :aborted(reason), transaction.needs)
@@ -584,7 +653,7 @@ fn Engine.abort(edit self, id: SessionId, take reason: AbortReason, take then: A
 // writes.
 fn Engine.end_transaction(edit self, id: SessionId, take then: Activity) -> Transaction {
   proved require then is not :open(_)
-  claim id < @sessions.size and result.needs.includes_all(@sessions.value_at(id).sources)
+  claim @can_answer_with(id, result.needs)
 
   :open(transaction) = replace(edit @sessions.value_at(id).activity, then)
     else panic("only an open transaction is ended")
@@ -601,8 +670,15 @@ fn Engine.post_result(edit self, id: SessionId, take answer: Answer) {
   @post(id, answer, transaction.needs)
 }
 
+// Whether these needs are real, and stand for all that the session's latest transaction has seen.
+spec fn Engine.can_answer_with(self, id: SessionId, needs: Needs) -> Bool {
+  id < @sessions.size
+    and needs.names_only(@logged)
+    and every source in @sessions.value_at(id).sources { needs.stands_for(source, @horizon) }
+}
+
 fn Engine.post(edit self, id: SessionId, take answer: Answer, needs: Needs) {
-  proved require id < @sessions.size and needs.includes_all(@sessions.value_at(id).sources)
+  proved require @can_answer_with(id, needs)
 
   @answer_sources = proof_only(@answer_sources + [@sessions.value_at(id).sources])
   target: Target? = match answer {

@@ -21,9 +21,15 @@ claim before engine.Engine.mark_failed(_, _) inside Database.give_up {
   storage.LogFile.seal returned _ and io.Folder.save returned _
 }
 
+// It only uses a failed log again once its seal is gone for good.
+claim before engine.Engine.mark_repaired(_, _) inside Database.repair_log {
+  storage.LogFile.repair returned _ and io.Folder.remove(durable: true) returned _
+}
+
 // Nothing else makes the running engine take a commit for durable, or for lost.
 claim never uses durability.Horizon.advance except [engine.Engine.mark_flushed, recovery.replay]
 claim never uses durability.Horizon.end except [engine.Engine.mark_failed]
+claim never uses durability.Horizon.resume except [engine.Engine.mark_repaired]
 claim never uses engine.Engine.new except [database.start]
 
 // A transaction sees committed work in just one place, which notes it among the session's sources.

@@ -1,5 +1,5 @@
 // Decides which of the commits found in the logs to keep, and replays those.
-import ./durability { CommitNumber, Horizon, LogNumber, Needs }
+import ./durability { CommitNumber, Dependency, Horizon, LogNumber, Needs }
 import ./transaction { Commit, Write }
 import ./versions { Rows }
 
@@ -64,6 +64,11 @@ spec fn is_within(needs: Needs, logs: [List<Commit>]) -> Bool {
 
 // How far a log reaches isn't enough to go by, since a repaired one goes on past what it lost.
 fn numbers_by_log(logs: [List<Commit>]) -> List<Set<CommitNumber>> {
+  claim result.size == logs.size
+  claim every log, numbers in result {
+    every number: CommitNumber { numbers.has(number) == is_in(logs, log, number) }
+  }
+
   logs.map(commits => Set.of(commits.map(commit => commit.number)))
 }
 
@@ -94,21 +99,26 @@ fn apply_if_kept(edit rows: Rows, commit: Commit, found: [Set<CommitNumber>]) ->
 }
 
 // If the files hold all that the engine took for flushed, whatever it acknowledged is kept.
-pub proof fn acknowledged_work_is_kept(running: Horizon, logs: [List<Commit>], needs: Needs) {
-  require every log: LogNumber {
-    if 0 < needs.newest_in(log) <= running.flushed_to(log) {
-      is_in(logs, log, needs.newest_in(log))
-    }
+// `logged` has every commit that it queued.
+pub proof fn acknowledged_work_is_kept(
+  running: Horizon,
+  logged: [Dependency],
+  logs: [List<Commit>],
+  needs: Needs,
+) {
+  require needs.names_only(logged)
+  require every entry in logged {
+    if running.has_kept(entry.log, entry.commit) { is_in(logs, entry.log, entry.commit) }
   }
 
   claim if running.fate(needs) is :durable { is_within(needs, logs) }
 }
 
-// If a failed log is read no further than its last good flush, whatever was aborted is discarded.
+// If no commit that a log lost is read back, whatever was aborted is discarded.
 pub proof fn aborted_work_is_discarded(running: Horizon, logs: [List<Commit>], needs: Needs) {
-  require every log, commits in logs {
-    if running.has_ended(log) {
-      every commit in commits { commit.number <= running.flushed_to(log) }
+  require every log: LogNumber {
+    every number: CommitNumber {
+      if running.has_lost(log, number) { not is_in(logs, log, number) }
     }
   }
 

@@ -191,6 +191,14 @@ pub fn LogFile.seal(self, folder: io.Folder) {
 // Cuts a sealed log back to its last good flush, and only then unseals it. So wherever this stops,
 // recovery reads the same commits.
 pub fn LogFile.repair(edit self, folder: io.Folder) {
+  claim before io.Folder.remove(_, name, _) {
+    name == "{(old self).name}{seal_suffix}"
+      and io.File.resize(size: (old self).synced_size) returned _
+      and after io.File.resize(_, _) returned _ { io.File.sync returned _ }
+  }
+
+  claim if succeeds { io.Folder.remove(durable: true) returned _ }
+
   @file = folder.open_to_write(@name, create: false)  // A failed sync spoils the old handle.
   lost_size = Size.of(@file.size() - @synced_size) else fail @file.error(:changed)
 

@@ -2,7 +2,7 @@
 //
 // Overwriting a version makes a commit depend on it. So in a key's history, oldest first, the
 // durable versions come first and the lost ones last.
-import ./durability { Horizon, Needs }
+import ./durability { Dependency, Horizon, Needs }
 import ./key_index { KeyIndex }
 import ./key_range { KeyRange }
 
@@ -47,6 +47,18 @@ pub spec fn Versions.is_durable(self, key: Str, horizon: Horizon) -> Bool {
 pub spec fn Versions.hides_only_durable(self, horizon: Horizon) -> Bool {
   every key: Text {
     if @is_hidden(key) { @is_durable(key, horizon) }
+  }
+}
+
+pub spec fn Versions.name_only(self, commits: [Dependency]) -> Bool {
+  every _, history in @histories {
+    every version in history { version.needs.names_only(commits) }
+  }
+}
+
+pub spec fn Versions.show_nothing_lost(self, horizon: Horizon) -> Bool {
+  every key: Text {
+    if @latest(key) is some(version) { not horizon.rules_out(version.needs) }
   }
 }
 
@@ -102,6 +114,7 @@ pub fn Versions.hide_if_durable(edit self, key: Str, horizon: Horizon) {
 
 // Undoes the writes of every commit that's lost.
 pub fn Versions.roll_back(edit self, horizon: Horizon) {
+  claim @show_nothing_lost(horizon)
   claim if (old self).hides_only_durable(horizon) { @hides_only_durable(horizon) }
 
   for _, edit history in @histories {
