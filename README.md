@@ -2,7 +2,7 @@
 
 A key-value storage engine that releases a transaction's locks as soon as its commit is queued in one
 of several logs. Whoever then reads or overwrites that work depends on it, and hears nothing until it's
-durable. A script says when each log flushes, fails or is cut off by a kill.
+durable. A script says when each log flushes, fails, is repaired or is cut off by a kill.
 
 Build it with `stet release -o out/unlock`, and run it as
 
@@ -65,7 +65,8 @@ a comment. Logs are numbered from 0.
 | `ann: commit [LOG]` | Queues the commit and unlocks. The default is the working log with the shortest queue. |
 | `ann: abort` | Rolls back. |
 | `flush [LOG [COUNT]]` | Writes and syncs every log, one log, or that log's oldest COUNT queued commits. |
-| `fail LOG` | The log's queued commits reach its file, but the sync fails. They're lost, and so is the log until the next recovery. |
+| `fail LOG` | The log's queued commits reach its file, but the sync fails. They're lost, and so is the log until a `repair` or the next recovery. |
+| `repair LOG` | Puts a failed log back in service, with an empty queue, and prints `log N is repaired`. It flushes nothing and disturbs no transaction. What was lost stays lost, and so does all that depended on it. On a working log it only prints `log N needs no repair`. |
 | `kill [LOG:COUNT[+]]...` | Kills the engine, recovers and goes on. Each log that's named first writes COUNT queued commits, and with `+` half of the next. A session that has sent a request since its last `commit` or `abort` is in mid-transaction, and skips its requests through its next `commit` or `abort`, however many kills come first. So none of that transaction takes effect. A new run starts with nobody skipping. |
 | `dump` | Prints the durable rows. |
 
@@ -76,7 +77,8 @@ a key there either. NOTES.md says who waits for whom.
 
 At the end of the script, open transactions are rolled back and the logs are flushed. The exit code is
 1 if the database is busy or damaged or the disk failed, 2 for a mistake in the command or the script,
-and 3 if output was lost.
+and 3 if output was lost. A log that a real disk error failed can be repaired too, but the run still
+exits with 1. If the disk fails during a repair, the script stops.
 
 ## Limits
 
@@ -84,11 +86,11 @@ and 3 if output was lost.
 exits with 0:
 
 - After a crash, damage to a log's last flush, or the loss of any amount of its end, looks like the
-  crash itself, unless that log had failed. The commits from there on are dropped, even acknowledged
-  ones, and so are those that depend on them. One may be kept if it only scanned past a deletion that
-  was already durable.
+  crash itself, unless that log had failed and wasn't repaired. The commits from there on are dropped,
+  even acknowledged ones, and so are those that depend on them. One may be kept if it only scanned past
+  a deletion that was already durable.
 - A failed log has a seal, `log-G-N.end`, which says where it ends. If that's deleted before the next
-  recovery, commits that were reported as aborted may come back.
+  repair or recovery, commits that were reported as aborted may come back.
 - If `checkpoint` is deleted while the logs hold nothing, as after a normal end, every row is lost and
   the database starts out empty.
 
@@ -100,8 +102,11 @@ read or overwrote the earlier one's work, or once the earlier one has been ackno
 
 Commits are numbered in one sequence, and a log can only lose its newest ones. So all that a value, a
 reply or a commit depends on fits in one number for each log (src/durability.stet). That list goes into
-each commit record, and recovery compares it with how far each log got. src/engine.stet runs the
+each commit record, and recovery looks for those commits in their logs. src/engine.stet runs the
 sessions in memory, src/storage.stet describes the files, and src/database.stet joins the two.
+
+A repair cuts the log's file back to its last good flush, and removes its seal. The log then goes on past
+the commits that it lost, so the engine remembers that gap for the replies that it's still holding.
 
 A scan is a `get` of each key that an ordered index has in its range (src/versions.stet). A deleted key
 leaves the index when a scan finds that it's durable. The index is built by the first scan since the
@@ -126,9 +131,14 @@ panic, and none says that a reply ever comes.
   after its seal has been saved, which is a file that says where that log ends. The rows
   that recovery finds are saved in a checkpoint before anybody can read them.
 - **Recovery judges everything.** It reads every log that the checkpoint names, and takes their commits
-  in order. It keeps one exactly when each log reaches as far as it needs. A kept one changes just the
-  rows that it wrote, and a discarded one changes none. So it keeps what was acknowledged, provided that
-  flushed records are read back, and discards what a failed log aborted, provided that the seal is obeyed.
+  in order. It keeps one exactly when each log has the newest commit that it needs from there. A kept one
+  changes just the rows that it wrote, and a discarded one changes none. So it keeps what was acknowledged,
+  provided that flushed records are read back, and discards what a failed log aborted, provided that lost
+  records aren't.
+- **A repair disturbs nobody.** It changes no transaction, lock, wait, held reply, skipping, row, queue or
+  commit number, and sends no reply. The log then counts as working, with an empty queue, but only after
+  its file has been cut back and synced, and then its seal removed. An answer that was lost is still lost
+  after the repair, and after later flushes.
 - **Transactions don't overlap.** One holds the lock on each key that it has used, and on the whole of
   each range that it has scanned, until it ends. So while it's open, no other open one has read or
   written a key that it has written, or written any key in a range that it has scanned.
@@ -138,7 +148,7 @@ panic, and none says that a reply ever comes.
   gets no reply. That the closing `commit` or `abort` is itself skipped is only tested.
 - **It keeps to its own files.** A run opens its folder once, and reaches the database only through
   that, whatever is renamed meanwhile. It only removes files that have the exact name of an earlier log
-  or seal.
+  or seal, and the seal of a log that it's repairing.
 
 The proofs know what a transaction has seen from a note that `Engine.access_locked` makes, and the
 compiler checks that nothing else looks up a key's latest version. They know what it has scanned from a
@@ -162,6 +172,8 @@ calls that write and read the files.
   tear (src/storage.tests). Sessions contend and deadlock under simulated kills, power cuts and disk
   errors, and each transaction has to take effect whole or not at all (src/crashes.tests). test/run.sh
   sends a real SIGKILL.
+- That a repaired log acts like one that never failed, and that its file keeps no lost record. The model
+  and the crash tests repair logs too, and src/storage.tests stops a repair at each change to the disk.
 - That replies are printed, in the right words and under the right name, even when the disk stops the
   script, and that the exit code is right wherever the disk fails (src/main.tests).
 - Parsing, and speed. test/large.sh runs a million commits, and crowds of 100,000 sessions, in a few
@@ -169,9 +181,10 @@ calls that write and read the files.
   many keys. Then it takes time in proportion to the waits on the smaller side (src/locks.tests).
   A request may pay for the locks and requests that it overlaps. So it takes about ten seconds to work
   through 10,000 scans that are queued in one range with 10,000 writers of different keys, and that
-  grows with the product of the two.
+  grows with the product of the two. A repair only pays for what its log lost, but each failure looks at
+  every row and session, which takes about 20 ms with 500,000 rows.
 
 ## What's checked as it runs
 
-The program stops with a panic, and doesn't go on, if a log would be flushed after it has failed, or if
-a session that's waiting would ask for another lock.
+The program stops with a panic, and doesn't go on, if a log would be flushed while it's failed or resumed
+while it's working, or if a session that's waiting would ask for another lock.
