@@ -554,3 +554,29 @@ test "every reply comes when the model says, and recovery keeps what it says" (s
     if rng.below(2) == 0 { Disk.restart(rng.below(10)) }
   }
 }
+
+// Runs like those seldom have a log lose a commit that another log's needs, and then get past it.
+// So here each step also comes with a whole transaction.
+test "the model agrees when busy logs fail and are repaired" (seed: u32) {
+  var rng = random.new(seed), model = Model { log_count: 2 + rng.below(2) }
+  var database = Database.open("db", model.log_count)
+  for _ in 0..100 {
+    name = names[rng.below(names.size)]
+    write: Request = :access(keys[rng.below(keys.size)], :put("{rng.below(99)}"))
+    for request in [write, :commit(rng.below(model.log_count))] {
+      model.submit(name, request)
+      database.submit(name, request)
+    }
+
+    expect_agreement(edit model, edit database, [])
+    verdicts = take_step(edit rng, edit model, edit database, has_scans: true, has_repairs: true)
+    expect_agreement(edit model, edit database, verdicts)
+  }
+
+  model.settle()
+  database.settle()
+  expect_agreement(edit model, edit database, [])
+  database.kill(Map())
+  verdicts = model.kill(Map())
+  expect_agreement(edit model, edit database, verdicts)
+}
