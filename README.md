@@ -114,46 +114,49 @@ start or the last `kill`, so that one pays for every row, and a script with no s
 
 ## What's proved
 
-Each proof is about the engine in any state, with any number of sessions and logs. None rules out a
-panic, and none says that a reply ever comes.
+Each proof holds in any state, with any number of sessions and logs. They start at the requests, flushes
+and repairs that the engine is given. They stop at the replies that it hands out, and at the calls that
+write and read the files. So it's only tested that each step of a script reaches the engine, and does
+nothing else besides. No proof rules out a panic, or says that a reply ever comes.
 
-- **Nobody hears of work that could still vanish.** The engine releases a value, a commit or the reason
-  for an abort only when every version that its transaction had read or overwritten by then is durable,
-  and so is the commit itself. It's the very answer that was worked out. Its only other reply is a bare
-  notice, and only if a failed log has lost something that the answer waited for.
+- **Nobody hears of work that could still vanish.** A value, a commit or the reason for an abort is only
+  released once all that its transaction had read or overwritten by then is durable. A commit has to be
+  durable itself too. An answer doesn't change while it's held, unless a failed log loses something that
+  it waited for. Then the session only hears that it's withheld, or aborted because of that loss.
 - **Nor does a scan list or leave out a row because of such work.** Its reply waits for the latest
-  version of every key in its range, listed or not, except those after the row that reached its LIMIT.
+  write or deletion of every key in its range, except those after the row that reached its LIMIT.
 - **Dependencies are passed on.** A transaction that wrote anything is only answered "committed" if a
-  record with all its writes and dependencies is queued. The record, its versions and its answer have
-  the same dependencies. A commit that's refused changes no queue and no version.
-- **Durable means synced.** A commit never counts as durable while it's queued. A flush only counts for
-  the commits that it gave to that log's file, after a sync has succeeded. A log only counts as failed
-  after its seal has been saved, which is a file that says where that log ends. The rows
-  that recovery finds are saved in a checkpoint before anybody can read them.
-- **Recovery judges everything.** It reads every log that the checkpoint names, and takes their commits
-  in order. It keeps one exactly when each log has the newest commit that it needs from there. A kept one
-  changes just the rows that it wrote, and a discarded one changes none. So it keeps what was acknowledged,
-  provided that flushed records are read back, and discards what a failed log aborted, provided that lost
-  records aren't.
-- **A repair disturbs nobody.** It changes no transaction, lock, wait, held reply, skipping, row, queue or
-  commit number, and sends no reply. The log then counts as working, with an empty queue, but only after
-  its file has been cut back and synced, and then its seal removed. An answer that was lost is still lost
-  after the repair, and after later flushes.
-- **Transactions don't overlap.** One holds the lock on each key that it has used, and on the whole of
-  each range that it has scanned, until it ends. So while it's open, no other open one has read or
-  written a key that it has written, or written any key in a range that it has scanned.
-- **A kill doesn't split a transaction.** It leaves just those sessions skipping whose last request to the
-  engine was a read or a write. No later kill, flush, failure or request ends that, until the session
-  sends `commit` or `abort`. A request that's skipped changes no row, lock, queue or commit number, and
-  gets no reply. That the closing `commit` or `abort` is itself skipped is only tested.
-- **It keeps to its own files.** A run opens its folder once, and reaches the database only through
-  that, whatever is renamed meanwhile. It only removes files that have the exact name of an earlier log
-  or seal, and the seal of a log that it's repairing.
+  record with all its writes and dependencies was queued. Its answer, and whoever reads or overwrites its
+  work, wait for those dependencies too. A commit that's refused changes no queue and no row.
+- **Durable means synced.** A commit only counts as durable once it has been given to its own log's file,
+  and a sync has succeeded. A log only counts as failed once its seal has been saved. The rows that
+  recovery finds are saved in a checkpoint before anybody can read them.
+- **Recovery judges every commit that it reads.** It reads every log that the checkpoint names. It
+  decides to keep a commit exactly when each log has the newest commit that this one needs from there.
+  So it decides to keep what was acknowledged, and to discard what a failed log aborted, provided that
+  flushed records are read back and lost ones aren't. Replaying a kept commit changes just the rows that
+  it wrote, and a discarded one changes none. That the database ends up with the right rows after all of
+  them is only tested.
+- **Putting a log back in service disturbs nobody.** The engine changes no transaction, lock, wait, held
+  reply, skipping, row, queue or commit number, and sends no reply. That the `repair` step does nothing
+  more to them is only tested. The log then works, with an empty queue, but only once its file has been
+  cut back and synced, and then its seal removed. An answer that was lost stays lost after the repair,
+  and after later flushes.
+- **Transactions don't overlap.** A transaction holds the lock on each key that it has used, and on the
+  whole of each range that it has scanned, until it ends. So while it's open, no other open one has read
+  or written a key that it has written, or written any key in a range that it has scanned.
+- **After a kill, the rest of an interrupted transaction is skipped.** The sessions that skip are just
+  those whose last request was a read or a write. No later kill, flush, failure or request ends that,
+  until the session sends `commit` or `abort`. A request that's skipped changes no row, lock, queue or
+  commit number, and gets no reply. That the closing `commit` or `abort` is itself skipped is only tested.
+- **It keeps to its folder, and removes only its own files.** A run opens its folder once, and reaches
+  the database only through that, whatever is renamed meanwhile. It only removes files that have the
+  exact name of an earlier log or seal, and the seal of a log that it's repairing. That it overwrites no
+  other file in the folder isn't proved.
 
-The proofs know what a transaction has seen from a note that `Engine.access_locked` makes, and the
-compiler checks that nothing else looks up a key's latest version. They know what it has scanned from a
-note that `Engine.scan_locked` makes. They stop at the replies that the engine hands out, and at the
-calls that write and read the files.
+The proofs learn what a transaction has seen and scanned from notes that `Engine.access_locked` and
+`Engine.scan_locked` make. The compiler checks that only the first of those looks up a key's latest
+version.
 
 ## What's only tested
 
