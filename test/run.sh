@@ -27,3 +27,22 @@ kept=$(grep -c '^  recovery keeps' out)
 [ "$acknowledged" -le "$kept" ]
 [ "$kept" -lt 20000 ]
 grep -qxF "durable: y = $kept" out
+
+# A log that lacks a record is refused, and no file changes. The closed pipe stands in for a crash.
+rm -r db
+{ printf 't: put a 100\nt: commit 0\nflush\n'
+  printf 't: add a -30\nt: add b 30\nt: commit 0\nflush\n'
+  printf 't: add b -10\nt: add c 10\nt: commit 0\nflush\n'
+  awk 'BEGIN { for (i = 0; i < 100000; i++) print "dump" }'
+} > script
+"$PROGRAM" db script 2> errors | grep -m 3 '<- committed' > out
+set -- $(LC_ALL=C grep -abo UL1 db/log-1-0 | cut -d: -f1)
+{ head -c $(($2 - 1)) db/log-1-0; tail -c +"$3" db/log-1-0; } > shortened
+mv shortened db/log-1-0
+files=$(cksum db/*)
+
+code=0
+echo dump | "$PROGRAM" db > out 2>&1 || code=$?
+[ "$code" = 1 ] || { echo "a log with a record missing gave exit code $code"; exit 1; }
+[ "$(cat out)" = "unlock: the database's file log-1-0 is damaged" ]
+[ "$(cksum db/*)" = "$files" ]
