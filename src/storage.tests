@@ -1,3 +1,4 @@
+import random
 import system { FakeDisk }
 import ./durability { Needs }
 import ./transaction { Write }
@@ -13,9 +14,13 @@ fn commit(number: CommitNumber) -> Commit {
   Commit { number, session: "ann", needs, writes: [Write { key: "x", value: "{number}" }] }
 }
 
-fn log_with_two_flushes() -> LogFile {
+fn empty_log() -> LogFile {
   first = Checkpoint { generation: 1, log_count: 1, last_commit: 0, rows: Rows() }
-  var log = begin_generation(db(), first).pop() else panic("there's one log")
+  begin_generation(db(), first).pop() else panic("there's one log")
+}
+
+fn log_with_two_flushes() -> LogFile {
+  var log = empty_log()
   log.flush([commit(1)])
   log.flush([commit(2)])
   log
@@ -161,4 +166,78 @@ test "a repair doesn't hide that a failed log has been cut short" {
   Fs.files["db/log-1-0"].pop()
   expect log.repair(db()) fails io.Error { reason: :changed, .. }
   expect recover(db()) fails Damaged { file_name: "log-1-0" }
+}
+
+// A record in a log, and which flush wrote it. The first holds commit 1, and so on.
+data Written { bytes: List<u8>, flush: Int }
+
+// Flushes a few commits at a time, and sometimes loses one and is repaired in between.
+fn random_log(edit rng: random.Rng) -> (LogFile, List<Written>) {
+  var log = empty_log(), records = List<Written>()
+  for flush in 0..1 + rng.below(4) {
+    if rng.below(4) == 0 {
+      log.write_without_sync(log.encode([commit(99)]))
+      log.seal(db())
+      log.repair(db())
+    }
+
+    commits = List.filled_by(1 + rng.below(3), at => commit(records.size + at + 1))
+    framed = log.encode(commits)
+    for at in 0..commits.size {
+      start = log.encode(commits[..at]).size
+      records.push(Written { bytes: framed[start..log.encode(commits[..at + 1]).size], flush })
+    }
+
+    log.flush(commits)
+  }
+
+  (log, records)
+}
+
+test "a log is refused if any record is cut out ahead of one that's left" (seed: u32) {
+  var rng = random.new(seed), bytes = List<u8>(), left = List<CommitNumber>()
+  (log, records) = random_log(edit rng)
+  for at, record in records {
+    if rng.below(3) == 0 { continue }
+    bytes.extend(record.bytes)
+    left.push(at + 1)
+  }
+
+  is_sealed = each(false, true)
+  if is_sealed {
+    bytes.extend(log.encode([commit(records.size + 1)]))
+    log.seal(db())
+  }
+
+  Fs.files["db/log-1-0"] = bytes
+  has_gap = left.any(number => number > left.size)
+  if has_gap or (is_sealed and left.size < records.size) {
+    expect recover(db()) fails Damaged { file_name: "log-1-0" }
+  } else {
+    expect recovered_numbers() == left
+  }
+}
+
+type Filler = zeros | first_half | second_half | another_record
+
+test "nothing is kept after a missing record, whatever is in its place" (seed: u32) {
+  var rng = random.new(seed), records = random_log(edit rng).1
+  if records.size == 1 { return }
+  missing = rng.below(records.size - 1)
+  lost = copy records[missing]
+  filler = each(Filler.all)
+  records[missing].bytes = match filler {
+    :zeros => List.filled(lost.bytes.size, u8(0))
+    :first_half => copy lost.bytes[..lost.bytes.size / 2]
+    :second_half => copy lost.bytes[lost.bytes.size / 2..]
+    :another_record => records[(missing + 1 + rng.below(records.size - 1)) % records.size].bytes
+  }
+
+  Fs.files["db/log-1-0"] = records.flat_map(record => record.bytes)
+  could_be_crash = filler is :zeros and lost.flush == records.last()?.flush
+  if could_be_crash {
+    expect recovered_numbers() == List.filled_by(missing, at => at + 1)
+  } else {
+    expect recover(db()) fails Damaged { file_name: "log-1-0" }
+  }
 }
