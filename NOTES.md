@@ -20,6 +20,8 @@ None.
    scanned.
 10. A repair never aborts or interrupts anybody's transaction.
 11. I can use a repaired log just as I would one that never failed.
+12. In a log that this version wrote, recovery never keeps a commit that follows a missing record.
+13. A script with a mistake does nothing, and a database that's refused is left as it was.
 
 ## Other rules
 - The whole script is read first, and one with a mistake does nothing. A word can't hold a control
@@ -71,6 +73,8 @@ None.
 - A commit needn't survive harm that's done to the files afterwards. A damaged checkpoint, seal or log,
   or a missing log, is refused and left as it is, apart from the cases under "Limits" in README.md. The
   disk is trusted not to spoil synced bytes while it appends to the same sector.
+- A log from which a record has been cut, ahead of one that's left, is damaged, even within its last
+  flush. A hole there that leaves the later records in their places is a tear, as a power cut can make one.
 - One process has a database at a time, and a second is refused at once. `--logs` may differ between
   runs. Each log takes an open file, and two during a `kill`.
 - In the folder, the names `checkpoint`, `log-G-N` and `log-G-N.end` belong to the database, where G

@@ -89,6 +89,9 @@ exits with 0:
   crash itself, unless that log had failed and wasn't repaired. The commits from there on are dropped,
   even acknowledged ones, and so are those that depend on them. One may be kept if it only scanned past
   a deletion that was already durable.
+- A log that lacks a record ahead of one that it still has is refused. But in a log that an earlier
+  version left, records that are cut out of the last flush don't show, and the commits after them are
+  kept. The first run of this version replaces those logs.
 - A failed log has a seal, `log-G-N.end`, which says where it ends. If that's deleted before the next
   repair or recovery, commits that were reported as aborted may come back.
 - If `checkpoint` is deleted while the logs hold nothing, as after a normal end, every row is lost and

@@ -1,3 +1,4 @@
+import codec
 import random
 import system { FakeDisk }
 import ./durability { Needs }
@@ -240,4 +241,33 @@ test "nothing is kept after a missing record, whatever is in its place" (seed: u
   } else {
     expect recover(db()) fails Damaged { file_name: "log-1-0" }
   }
+}
+
+// What the program left before frames had offsets: four transfers of 100 in all, two to a flush.
+const old_checkpoint = "ff554c31200cbf5e00000000000000000d00000000000000843604c0577465af9901000160"
+
+const old_records: List<Text> = [
+  "ff554c31d2d1d96100000000000000001d00000000000000843113834c766ba88fa102949179a043313030416181d7da4101014174",
+  "ff554c31a5bbe67500000000000000002100000000000000843113834c766ba88fa202949179a04237304161423330416281d7da4102024174",
+  "ff554c3106b3a06e6e000000000000002100000000000000843113834c766ba88fa202949179a04232304162423130416381d7da4103034174",
+  "ff554c31fe165bdd6e000000000000001f00000000000000843113834c766ba88fa202949179a0413541634135416481d7da4104044174",
+]
+
+fn restore_old_database(numbers: [CommitNumber]) {
+  log = numbers.map(number => old_records[number - 1]).join("")
+  Fs.files["db/checkpoint"] = codec.from_hex(old_checkpoint) else panic("it's hex")
+  Fs.files["db/log-1-0"] = codec.from_hex(log) else panic("it's hex")
+}
+
+test "a database from before frames had offsets still opens" {
+  restore_old_database([1, 2, 3, 4])
+  (state, report) = recover(db())
+  expect state.rows == Map.of_pairs([("a", "70"), ("b", "20"), ("c", "5"), ("d", "5")])
+  expect report.torn_logs.is_empty()
+}
+
+test "its log is refused too, if a record is missing before its last flush" {
+  left: List<CommitNumber> = each([2, 3, 4], [1, 3, 4], [3, 4], [1, 4], [1, 3], [4])
+  restore_old_database(left)
+  expect recover(db()) fails Damaged { file_name: "log-1-0" }
 }
