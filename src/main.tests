@@ -1049,6 +1049,36 @@ test "a byte-order mark doesn't cut the first request off from its transaction" 
   })
 }
 
+test "a character that can't be seen is a mistake where it could split a transaction"
+    with scenarios {
+  (input, line) = each(
+    ("a: put p 1\n\u{a0}a: put q 1\na: commit\nflush\ndump\n", 2),
+    ("a: put p 1\na: put q 1\n  \u{feff}a: put r 1\na: commit\n", 3),
+    ("dump\na: put p 1 # first half\ra: put q 1\na: commit\n", 2),
+  )
+  with_tool(() => {
+    result = run_command("db", input: input)
+    expect result.exit_code == 2 and result.stdout.is_empty()
+    expect result.stderr.starts_with("unlock: line {line}: ")
+    expect scenarios.read_file_bytes("db/checkpoint") is none
+  })
+}
+
+test "such characters may still be in keys, values and comments" with scenarios {
+  with_tool(
+    () => expect_output(
+      "\u{feff}zoé: put p\u{a0}q 1\u{200b}2 # a\u{a0}note \r\r\nzoé: commit\r\nflush\r\ndump # last\r",
+      """
+          zoé queues #1 in log 0 and unlocks
+          zoé's outcome is held for #1
+          log 0 flushes #1
+        zoé <- committed #1
+        durable: p\u{a0}q = 1\u{200b}2
+        """,
+    )
+  )
+}
+
 test "a script with a mistake does nothing" with scenarios {
   with_tool(() => {
     expect run_command("db --logs 1", input: "ann: put x 1\nann: commit\nflush 0 all")
