@@ -85,3 +85,50 @@ test "scripts mean the same however they were saved, even when they're joined" (
 
   expect parse(saved, 1) == parse(shown, 1)
 }
+
+// These lists are written out from the ticket and from Unicode, so that they share nothing with
+// the parser.
+fn is_white_space(code: Int) -> Bool {
+  code is 0x9..=0xD | 0x20 | 0x85 | 0xA0 | 0x1680 | 0x2000..=0x200A | 0x2028 | 0x2029 | 0x202F
+    | 0x205F | 0x3000
+}
+
+// Every character up to U+FFFF that can be in a line.
+fn line_chars() -> List<Char> {
+  List
+    .filled_by(0x10000, code => u32(code))
+    .filter_map(code => Char.of(code))
+    .filter(char => char != '\n')
+}
+
+test "a name may hold just what a key may, apart from white space and invisible characters" {
+  for char in line_chars() {
+    is_hidden = is_white_space(Int(char)) or Int(char) is 0xAD | 0x200B..=0x200D | 0x2060 | 0xFEFF
+    fits_in_key = problem_in("a: put x{char}y 1{char}2") is none
+    expect fits_in_key == (char != ' ' and not char.is_unsafe_to_print())
+
+    for name in ["a{char}b", "a{char}"] {
+      expect (problem_in("{name}: commit") is none) == (fits_in_key and not is_hidden)
+    }
+
+    if fits_in_key and char != '#' {
+      expect (problem_in(" {char}a: commit") is none) == not is_hidden
+    }
+  }
+}
+
+test "a comment can't hide what looks like another line" {
+  start = each("#", "a: put x#y 1\t# note")
+  for char in line_chars() {
+    ends_line = Int(char) is 0xD | 0x85 | 0x2028 | 0x2029
+    expect (problem_in("{start}{char} dump\r") is none) == not ends_line
+    if not ends_line { continue }
+    for next in line_chars() {
+      expect (problem_in("{start}{char}{next}") is none) == is_white_space(Int(next))
+    }
+  }
+}
+
+test "a carriage return before a comment is only a space" {
+  expect parse("a: put x#y\r1\r# note", 1) == [:request("a", :access("x#y", :put("1")))]
+}
