@@ -55,6 +55,11 @@ A line with `<-` is a reply to a session. Indented lines are commentary, which n
 Each line is one step. Names, keys and values are single words, and a word that starts with `#` begins
 a comment. Logs are numbered from 0.
 
+A session's name can't hold Unicode white space, U+00AD, U+200B to U+200D, U+2060 or U+FEFF. Other names
+that look alike are still different sessions, such as a Latin and a Cyrillic `a`, or `é` written as one
+character and as two. Only a line feed ends a line, so it's a mistake for a comment to have anything but
+white space after a carriage return, U+0085, U+2028 or U+2029.
+
 | Step | What it does |
 |-|-|
 | `ann: get KEY` | Reads a key. A session's first request begins its transaction. |

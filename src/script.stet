@@ -16,6 +16,8 @@ pub type Step =
 pub table Problem   | message: Str {
   not_utf8          | "the line isn't UTF-8"
   control_character | "the line has a control character"
+  hidden_in_name    | "the session's name has white space or an invisible character"
+  break_in_comment  | "the comment goes on after a carriage return or another line break"
   unknown_step      | "expected `SESSION: REQUEST`, `flush [LOG [COUNT]]`, `fail LOG`, `repair LOG`, `kill [LOG:COUNT[+]]...` or `dump`"
   unknown_request   | "expected `get KEY`, `put KEY VALUE`, `add KEY NUMBER`, `delete KEY`, `scan PREFIX`, `scan FROM TO [LIMIT]`, `commit [LOG]` or `abort`"
   bad_amount        | "the amount must be a whole number that fits in 64 bits"
@@ -48,16 +50,49 @@ fn parse_line(line: [u8], log_count: LogCount) -> Step? {
   // Where files have been joined, any line may begin with their marks.
   while text.strip_prefix(byte_order_mark) is some(rest) { text = rest }
 
+  (code, comment) = split_off_comment(text)
+  step = parse_step(code, log_count)
+  if hides_a_line(comment) { fail Problem.break_in_comment }
+  step
+}
+
+// A comment begins at the first word that starts with #.
+fn split_off_comment(text: Str) -> (Str, Str) {
+  for at, byte in text.bytes {
+    if byte == '#' and (at == 0 or text[at - 1].is_space()) { return (text[..at], text[at..]) }
+  }
+
+  (text, "")
+}
+
+// Whether an editor could show a part of the comment as a line of its own.
+fn hides_a_line(comment: Str) -> Bool {
+  var is_past_break = false
+  for char in comment.chars {
+    if is_past_break and not char.is_space() { return true }
+    if char is '\r' | '\u{85}' | '\u{2028}' | '\u{2029}' { is_past_break = true }
+  }
+
+  false
+}
+
+// In a name, one of these would make another session that looks the same.
+fn is_invisible(char: Char) -> Bool {
+  char.is_space() or char is '\u{ad}' | '\u{200b}'..='\u{200d}' | '\u{2060}' | '\u{feff}'
+}
+
+fn parse_step(code: Str, log_count: LogCount) -> Step? {
   var words = List<Str>()
-  for word in text.words() {
-    if word.starts_with("#") { break }
+  for word in code.words() {
     if word.chars.any(char => char.is_unsafe_to_print()) { fail Problem.control_character }
     words.push(word)
   }
 
   first = try words.first()
   if first.strip_suffix(":") is some(session) and not session.is_empty() {
-    return :request(session, parse_request(words[1..], log_count))
+    request = parse_request(words[1..], log_count)
+    if session.chars.any(is_invisible) { fail Problem.hidden_in_name }
+    return :request(session, request)
   }
 
   match words {
