@@ -1101,6 +1101,21 @@ test "a file that's only named somewhat like a log is left alone" with scenarios
   })
 }
 
+test "a file that's named just like a later log is blamed, and not the checkpoint" with scenarios {
+  has_checkpoint = each(false, true)
+  with_tool(() => {
+    if has_checkpoint {
+      expect run_command("db", input: "a: put x 1\na: commit").exit_code == 0
+    }
+
+    write_file("db/log-2026-12", "my notes\n")
+    expect run_command("db", input: "dump\n") == CommandResult {
+      exit_code: 1,
+      stderr: "unlock: either log-2026-12 isn't the database's, or the checkpoint is missing or out of date\n",
+    }
+  })
+}
+
 test "each other failure has its exit code" with scenarios {
   with_tool(() => {
     expect run_command("db --logs 0").exit_code == 2
