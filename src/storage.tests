@@ -111,6 +111,23 @@ test "a missing checkpoint or log isn't taken for an empty one" {
   }
 }
 
+test "a stray file never gets another one blamed, whatever it's called" {
+  _ = log_with_two_flushes()
+  _ = begin_generation(db(), Checkpoint { ..recover(db()).0, generation: 2 })
+  generation = each(0, 1, 2, 3, 2026)
+  log = each(0, 1, 12)
+  name = log_name(generation, log) + each("", seal_suffix)
+  io.save("db/{name}", "my notes")
+  files = copy Fs.files
+  if generation > 2 or name == "log-2-0.end" {
+    expect recover(db()) fails Damaged { file_name } and file_name == name
+  } else {
+    expect recover(db()).0.rows.get("x") == "2"
+  }
+
+  expect Fs.files == files
+}
+
 // Commits 3 and 4 are in the file, but their sync has failed, and may or may not have saved them.
 fn failed_log() -> LogFile {
   var log = log_with_two_flushes()
