@@ -77,8 +77,6 @@ None.
   flush. A hole there that leaves the later records in their places is a tear, as a power cut can make one.
 - One process has a database at a time, and a second is refused at once. `--logs` may differ between
   runs. Each log takes an open file, and two during a `kill`.
-- In the folder, the names `checkpoint`, `log-G-N` and `log-G-N.end` belong to the database, where G
-  counts from 1, N from 0, and neither has a leading zero. Other files are left alone.
 - A run stays with its folder if that's moved, and stops if it's removed. FOLDER may be a link, but the
   database's files may not.
 - The rows and the script have to fit in memory. Each start, `kill` and normal end rewrites the

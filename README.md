@@ -85,6 +85,14 @@ At the end of the script, open transactions are rolled back and the logs are flu
 and 3 if output was lost. A log that a real disk error failed can be repaired too, but the run still
 exits with 1. If the disk fails during a repair, the script stops.
 
+## The folder
+
+The names `checkpoint`, `log-G-N` and `log-G-N.end` belong to the database, where G counts from 1, N from
+0, and neither has a leading zero. **A file of yours with such a name, such as `log-2026-12`, may be
+removed with no warning.** While G is beyond the checkpoint's generation and the file isn't empty, the run
+is refused instead, and names the file. If it's yours, move it away, and don't delete `checkpoint`, which
+holds the rows. Other files are left alone.
+
 ## Limits
 
 **Some harm to the files goes unnoticed.** Most is refused, but in these cases the command goes on and

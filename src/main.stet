@@ -140,6 +140,10 @@ fn main() -> u8 {
     return match e {
       io.Error(error) => report(1, "{error}")
       storage.Damaged(damaged) => report(1, "the database's file {damaged.file_name} is damaged")
+      storage.AheadOfCheckpoint(ahead) => report(
+        1,
+        "either {ahead.file_name} isn't the database's, or the checkpoint is missing or out of date",
+      )
       OutputLost(lost) => report(3, "the output is incomplete: {lost.cause}")
     }
   }

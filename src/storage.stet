@@ -26,6 +26,10 @@ Seal is Bytes
 // A file isn't as any crash could have left it.
 pub data Damaged { file_name: Text }
 
+// A file has the name of a log or a seal that's newer than the checkpoint. There's no telling which
+// of the two is out of place.
+pub data AheadOfCheckpoint { file_name: Text }
+
 pub data Report { verdicts: List<Verdict>, torn_logs: List<LogNumber> }
 
 fn log_name(generation: Size, log: LogNumber) -> Text { "log-{generation}-{log}" }
@@ -82,12 +86,12 @@ fn read_checkpoint(folder: io.Folder) -> Checkpoint {
   checkpoint = read_record<Checkpoint>(folder, checkpoint_name)
     else Checkpoint { generation: 0, log_count: 0, last_commit: 0, rows: Rows() }
 
-  // Logs are only written once their checkpoint is durable, so this one would be out of date.
+  // Logs are only written once their checkpoint is durable.
   for entry in folder.list() {
     if generation_of(entry.name) is some(generation)
         and generation > checkpoint.generation
         and entry.stat.size > 0 {
-      fail Damaged { file_name: checkpoint_name }
+      fail AheadOfCheckpoint { file_name: entry.name }
     }
   }
 

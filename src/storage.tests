@@ -104,7 +104,7 @@ test "a missing checkpoint or log isn't taken for an empty one" {
   _ = log_with_two_flushes()
   if each(true, false) {
     io.remove("db/checkpoint")
-    expect recover(db()) fails Damaged { file_name: "checkpoint" }
+    expect recover(db()) fails AheadOfCheckpoint { file_name: "log-1-0" }
   } else {
     io.remove("db/log-1-0")
     expect recover(db()) fails io.Error { reason: :missing, .. }
@@ -119,7 +119,9 @@ test "a stray file never gets another one blamed, whatever it's called" {
   name = log_name(generation, log) + each("", seal_suffix)
   io.save("db/{name}", "my notes")
   files = copy Fs.files
-  if generation > 2 or name == "log-2-0.end" {
+  if generation > 2 {
+    expect recover(db()) fails AheadOfCheckpoint { file_name } and file_name == name
+  } else if name == "log-2-0.end" {
     expect recover(db()) fails Damaged { file_name } and file_name == name
   } else {
     expect recover(db()).0.rows.get("x") == "2"
