@@ -87,6 +87,54 @@ test "a failed log cascades, and the end of a script settles what's left" with s
   })
 }
 
+test "the end of a script skips no request that nobody sent" with scenarios {
+  with_tool(
+    () => expect_output(
+      """
+        z: put x word
+        z: commit
+        flush
+        a: put x 1
+        b: add x 1
+        """,
+      """
+          z queues #1 in log 0 and unlocks
+          z's outcome is held for #1
+          log 0 flushes #1
+        z <- committed #1
+          b waits for the lock on x
+        a <- aborted: rolled back
+        b <- aborted: x isn't a 64-bit whole number
+        """,
+    )
+  )
+}
+
+test "a deadlock at the end of a script skips just the requests that were sent" with scenarios {
+  with_tool(
+    () => expect_output(
+      """
+        b: get z
+        a: put x 1
+        b: put x 2
+        b: put y 2
+        b: get z
+        c: put y 3
+        c: put x 3
+        """,
+      """
+        b <- z is missing
+          b waits for the lock on x
+          c waits for the lock on x
+        a <- aborted: rolled back
+        b <- aborted: deadlock
+          b skips a request of its aborted transaction
+        c <- aborted: rolled back
+        """,
+    )
+  )
+}
+
 test "recovery discards a flushed commit whose source was torn, and for good" with scenarios {
   with_tool(
     () => expect_output(
