@@ -43,6 +43,7 @@ data Model {
   open: Map<Text, Work> = Map(),
   mid_transaction: Set<Text> = Set(),  // Who has sent a request since their last commit or abort.
   skipping: Set<Text> = Set(),
+  leaving: Set<Text> = Set(),  // Who is to be rolled back, once all that they sent has run.
   owed: Map<Text, List<Owed>> = Map(),
   failed_logs: Set<Int> = Set(),
   backlogs: Map<Text, List<Request>> = Map(),
@@ -159,6 +160,10 @@ fn Model.run_sessions(edit self) {
     while @place_in_line(name) is none and not @backlogs[name].is_empty() {
       @run(name, @backlogs[name][0])
       if @place_in_line(name) is none { _ = @backlogs[name].remove(0) }
+    }
+
+    if @leaving.has(name) and @backlogs[name].is_empty() and @open.has(name) {
+      @abort(name, :requested)
     }
   }
 }
@@ -335,7 +340,7 @@ fn Model.flush_all(edit self, has_bad_sync: Bool) {
   for log in 0..@log_count { @move_queued(log, @commits.size, :in_file) }
 }
 
-// The end of a script.
+// The end of a script, which sends no request.
 fn Model.settle(edit self) {
   unfinished = @backlogs.keys().filter(name => {
     if @backlogs[name].last() is some(request) {
@@ -345,7 +350,12 @@ fn Model.settle(edit self) {
     }
   })
 
-  for name in unfinished { @submit(name, :abort) }
+  for name in unfinished {
+    @leaving.add(name)
+    @runnable.push(name)
+    @run_sessions()
+  }
+
   @flush_all(has_bad_sync: false)
 }
 
