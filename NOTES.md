@@ -57,6 +57,8 @@ None.
   So one whose last was `commit` or `abort` starts afresh, even if that hadn't run or been answered.
 - A skipped request gets no reply, takes no lock and uses no commit number. A kill doesn't name a
   session that has only skipped since the last one, and the end of the script prints nothing for it.
+- The end of a script rolls back each unfinished transaction once its requests have run, in the order
+  in which the sessions appeared. Only a request that's in the script is reported as skipped.
 - A failed log ends at its last good flush. The engine records that, and only then reports the aborts.
   If it can't record that, it stops.
 - A repaired log goes on from its last good flush, with an empty queue. A repair flushes nothing, sends

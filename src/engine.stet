@@ -17,10 +17,11 @@ pub type Request =
   | scan(KeyRange, Limit?)
   | commit(LogNumber?)
   | abort
+  | abandon  // An abort that the session didn't send, for the end of a script.
 
 // Whether it's a part of a transaction, and not its end.
 fn Request.is_read_or_write(self) -> Bool {
-  claim result == not (self is :commit(_) | :abort)
+  claim result == not (self is :commit(_) | :abort | :abandon)
 
   self is :access(_, _) | :scan(_, _)
 }
@@ -254,7 +255,7 @@ pub fn Engine.abandon_open_transactions(edit self) {
     if session.is_mid_transaction() and session.activity is not :skipping { abandoned.push(name) }
   }
 
-  for name in abandoned { @submit(name, :abort) }
+  for name in abandoned { @submit(name, :abandon) }
 }
 
 // Whether it has sent a request since its last commit or abort, whatever became of any of them.
@@ -405,8 +406,8 @@ fn Engine.run(edit self, id: SessionId, request: Request) {
 
   edit session = @sessions.value_at(id)
   if session.activity is :skipping {
-    if request is :commit(_) | :abort { session.activity = :idle }
-    @events.push(:skipped(@name(id)))
+    if request is :commit(_) | :abort | :abandon { session.activity = :idle }
+    if request is not :abandon { @events.push(:skipped(@name(id))) }
     return
   }
 
@@ -421,7 +422,7 @@ fn Engine.run(edit self, id: SessionId, request: Request) {
     :access(key, operation) => @access(id, key, operation)
     :scan(range, limit) => @scan(id, range, limit)
     :commit(log) => @commit(id, log)
-    :abort => @abort(id, :requested, then: :idle)
+    :abort | :abandon => @abort(id, :requested, then: :idle)
   }
 }
 

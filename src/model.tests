@@ -185,6 +185,7 @@ fn Model.run(edit self, name: Str, request: Request) {
     }
     :commit(log) => @commit(name, log)
     :abort => @abort(name, :requested)
+    :abandon => panic("no session sends this")
   }
 }
 
