@@ -789,6 +789,36 @@ test "a cascade that aborts a waiting scan frees the writers behind it" with sce
   )
 }
 
+test "a count that's larger than the queue means all of it, however long it is" with scenarios {
+  with_tool(
+    () => expect_output(
+      """
+        a: put x 1
+        a: commit 0
+        flush 0 9223372036854775807
+        b: put y 2
+        b: commit 1
+        kill 1:99999999999999999999999+
+        dump
+        """,
+      """
+          a queues #1 in log 0 and unlocks
+          a's outcome is held for #1
+          log 0 flushes #1
+        a <- committed #1
+          b queues #2 in log 1 and unlocks
+          b's outcome is held for #2
+          log 1 is cut off, having written #2
+          the engine is killed, with no answer for b
+          recovery keeps #1 (a)
+          recovery keeps #2 (b)
+        durable: x = 1
+        durable: y = 2
+        """,
+    )
+  )
+}
+
 test "a prefix takes no limit" with scenarios {
   with_tool(() => {
     expect run_command("db", input: "ann: scan job/\nann: scan job/ 10\n")

@@ -43,6 +43,11 @@ test "a kill says how far each log gets" {
   expect problem_in(each("kill 1:", "kill 1:1++")) == :bad_count
 }
 
+test "a long count still has to be all digits, and its leading zeros add nothing" {
+  expect parse("flush 0 {"0".repeat(40)}2", 1) == [:flush(0, 2)]
+  expect problem_in("{each("flush 0 ", "kill 0:")}{"9".repeat(40)}x") == :bad_count
+}
+
 test "blank lines and comments are passed over, but still counted" {
   expect parse("# first\r\n\r\n  dump\t# last\r\n", 1) == [:dump]
   expect parse("# first\n\ndumb\n", 1) fails Mistake { line_number: 3, problem: :unknown_step }
