@@ -67,7 +67,7 @@ None.
   the log gets afterwards: its replies are withheld or aborted, even those still held behind an earlier
   one, and recovery discards its commits.
 - A commit that a cascade aborted stays in its own log's queue, and counts toward a COUNT. A COUNT
-  that's larger than the queue means all of it.
+  that's larger than the queue means all of it, however many digits it has.
 - Recovery may keep a commit that was never acknowledged. Only a new process may reuse the number of a
   commit, and only of one that left no whole record before its log's seal or tear.
 - A real disk error in a flush fails that log as `fail` does, and the script goes on, but exits with 1,

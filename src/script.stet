@@ -156,7 +156,5 @@ fn parse_log(word: Str, log_count: LogCount) -> LogNumber {
   log
 }
 
-fn parse_count(word: Str) -> Size {
-  count = word.parse_digits(10) else fail Problem.bad_count
-  Size.of(count) else fail Problem.bad_count
-}
+// No queue is longer than the largest Size, so a count beyond that means the same.
+fn parse_count(word: Str) -> Size { word.parse_size_clamped() else fail Problem.bad_count }
