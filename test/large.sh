@@ -115,6 +115,16 @@ expect_lines 100000 'found 1$' '
   for (i = 0; i < 100000; i++) print "s" i ": scan k\ns" i ": commit\nw" i ": put k 1\nw" i ": commit"
   print "w: commit"'
 
+# Transfers among 100 accounts, with one scan that waits behind all of them, or in their midst.
+for scan_after in 39999 19999; do
+  expect_lines 40001 '<- committed\|<- aborted: deadlock' '
+    for (i = 0; i < 40000; i++) {
+      print "s" i ": add a" i % 100 " -1"
+      if (i == '"$scan_after"') print "q: scan a\nq: commit"
+    }
+    for (i = 0; i < 40000; i++) print "s" i ": add a" (i + 1 + int(i / 100) % 99) % 100 " 1\ns" i ": commit"'
+done
+
 # A log that's repaired again and again, while a crowd of its lost replies waits behind another log.
 # Each time 199 sums are withheld, as the first after the flush only reads what's durable.
 expect_lines 99500 '<- x is withheld$' '
