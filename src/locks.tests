@@ -240,6 +240,61 @@ test "keys and ranges are granted, refused and handed on as the model says" (see
   expect locks.write_index().by_writer.is_empty()
 }
 
+// Makes a request, and expects one of the searches to settle any wait within that many steps.
+fn Locks.acquire_within(
+  edit self,
+  steps: Int,
+  session: SessionId,
+  key: Str,
+  mode: Mode,
+) -> Outcome {
+  outcome = @acquire(session, key, mode)
+  if outcome is :granted { return outcome }
+
+  if outcome is :deadlock { @queue_anyway(session, :key(key), mode) }
+  expect Direction.all.any(direction => @search(session, direction, steps) is not none)
+  if outcome is :deadlock { _ = @leave_queue(session) }
+  outcome
+}
+
+// Each session queues for one of four keys, and then writes another. The scan may come anywhere
+// among them, and those that already write in its range pass it.
+test "a waiting scan doesn't make a wait pay for the length of the queues" (seed: u32) {
+  var rng = random.new(seed), locks = Locks.new(), runnable = Deque<SessionId>()
+  crowd_size = 400
+  step_limit = 50
+  if rng.below(2) == 0 {
+    for session in 0..crowd_size { _ = locks.acquire(session, "0/{session}", :writing) }
+  }
+
+  scan_after = rng.below(crowd_size)
+  readers_in_ten = rng.below(10)
+  for session in 0..crowd_size {
+    mode: Mode = if rng.below(10) < readers_in_ten { :reading } else { :writing }
+    if locks.acquire_within(step_limit, session, "{rng.below(4)}", mode) is :granted {
+      runnable.push_back(session)
+    }
+
+    if session == scan_after
+        and locks.acquire_range(crowd_size, KeyRange.between("0", "{1 + rng.below(4)}"))
+          is :granted {
+      runnable.push_back(crowd_size)
+    }
+  }
+
+  var finishing = Set.of<SessionId>([crowd_size])
+  while runnable.pop_front() is some(session) {
+    if finishing.add(session)
+        and locks.acquire_within(step_limit, session, "{rng.below(4)}", :writing) is :queued {
+      continue
+    }
+
+    for freed in locks.release_all(session) { runnable.push_back(freed) }
+  }
+
+  expect locks.places.is_empty() and locks.by_key.is_empty()
+}
+
 // In these tests, a wait whose cost grew with the pile would run past the time limit.
 const pile_size = 100_000
 
