@@ -2,13 +2,22 @@
 //
 // Whoever is in a key's queue waits for the one before it, or else for all that that one waits for.
 // The first waits for the key's other holders. Besides that, writers and scans wait for each other.
+// So a search ahead never walks a queue. It goes straight to the first waiter, and to the scans
+// that any writer on the way waits for. It can't jump over its start, which is first or last in
+// line.
 part of locks
 
 type Direction = ahead | behind
 type Ending = cycle | too_long
 
-// `reached` begins with `start`, and is visited in order.
-type Search { start: SessionId, reached: Set<SessionId>, steps_left: Int }
+type Search {
+  start: SessionId,
+  reached: Set<SessionId>,  // It begins with `start`, and is visited in order.
+  steps_left: Int,
+
+  // For each key, the writers up to this ticket have had their scans reached.
+  followed_to: Map<Text, Ticket> = Map(),
+}
 
 fn Search.spend(edit self, steps: Int) {
   @steps_left -= steps
@@ -58,25 +67,18 @@ fn Locks.reach_ahead(self, session: SessionId, edit search: Search) {
   place = @places.get(session) else return
   match place.target {
     :key(key) => {
-      @reach_ahead_at_key(session, key, place.ticket, edit search)
-      if place.mode is :writing {
-        @reach_scanners_ahead(session, key, place.ticket, edit search)
-      }
+      @reach_ahead_at_key(session, key, edit search)
+      if place.mode is :writing { @reach_range_holders(session, key, edit search) }
+      @reach_scanners_ahead(key, place.ticket, edit search)
     }
     :range(range) => @write_index().keys.each_in(range, key => {
       search.spend(1)
-      if not @covers(session, key) { @reach_writer_ahead(key, place.ticket, edit search) }
+      if not @covers(session, key) { @reach_writers_ahead(key, place.ticket, edit search) }
     })
   }
 }
 
-fn Locks.reach_ahead_at_key(
-  self,
-  session: SessionId,
-  key: Str,
-  ticket: Ticket,
-  edit search: Search,
-) {
+fn Locks.reach_ahead_at_key(self, session: SessionId, key: Str, edit search: Search) {
   lock = @by_key[key]
   first = lock.queue.first()?.value else panic("the session is in this queue")
   if first.session == session {
@@ -84,46 +86,49 @@ fn Locks.reach_ahead_at_key(
     for holder in lock.holders {
       if holder != session and @is_waiting(holder) { search.reach(holder) }
     }
-  } else if @range_queues.at(key).first() is not none {
-    // Those in between can't be skipped, since each may wait for different scans.
-    previous = lock.queue.iter().less_than(ticket).descending().first() else panic("it isn't first")
-    search.reach(previous.value.session)
   } else {
     search.reach(first.session)
   }
 }
 
-fn Locks.reach_scanners_ahead(
-  self,
-  writer: SessionId,
-  key: Str,
-  ticket: Ticket,
-  edit search: Search,
-) {
+fn Locks.reach_range_holders(self, writer: SessionId, key: Str, edit search: Search) {
   @held_ranges.each_holder(key, holder => {
     search.spend(1)
     if holder != writer { search.reach(holder) }
   })
+}
+
+// Reaches the waiting scans that hold up any of the key's writers, up to this ticket. Of the
+// writers that may not pass a range, the last one waits for the most.
+fn Locks.reach_scanners_ahead(self, key: Str, ticket: Ticket, edit search: Search) {
+  writers = @by_key[key].behind_scans
+  last = writers.iter().at_most(ticket).descending().first()?.key else return
+  followed = search.followed_to.get(key) else 0
+  if last <= followed { return }
+  search.followed_to[key] = last
 
   for queue in @range_queues.at(key) {
     search.spend(1)
-    if @is_writing_in(writer, queue.range) { continue }
-    for entry in queue.value.iter().less_than(ticket) {
+    oldest = queue.value.first()?.key else panic("an empty queue is removed")
+    for writer in writers.iter().greater_than(max(followed, oldest)).at_most(last).descending() {
       search.spend(1)
-      search.reach(entry.value)
+      if @is_writing_in(writer.value, queue.range) { continue }
+      for scan in queue.value.iter().less_than(writer.key) {
+        search.spend(1)
+        search.reach(scan.value)
+      }
+
+      break
     }
   }
 }
 
-// The key's last writer before this ticket leads to the others.
-fn Locks.reach_writer_ahead(self, key: Str, ticket: Ticket, edit search: Search) {
+// Unless a writer holds the key, its first waiter is one.
+fn Locks.reach_writers_ahead(self, key: Str, ticket: Ticket, edit search: Search) {
   lock = @by_key[key]
-  for entry in lock.queue.iter().less_than(ticket).descending() {
-    search.spend(1)
-    if entry.value.mode is :writing { return search.reach(entry.value.session) }
-  }
-
-  if lock.writer() is some(writer) { search.reach(writer) }
+  front = lock.writer() else lock.queue.iter().less_than(ticket).first()?.value.session
+  if front is some(writer) { search.reach(writer) }
+  @reach_scanners_ahead(key, ticket, edit search)
 }
 
 // Reaches those that wait for the session's request, or for its locks.

@@ -25,6 +25,10 @@ type Lock {
   mode: Mode = :reading,
   holders: Set<SessionId> = Set(),
   queue: SortedMap<Ticket, Waiter> = SortedMap(),
+
+  // The writers in the queue that found a waiting scan in their way when they joined it. No other
+  // ever will, since new scans go behind, and a waiter's locks don't change.
+  behind_scans: SortedMap<Ticket, SessionId> = SortedMap(),
 }
   // A writer never shares its lock.
   claim @mode is :reading or @holders.size <= 1
@@ -167,10 +171,17 @@ pub fn Locks.acquire(edit self, session: SessionId, key: Str, mode: Mode) -> Out
   // The second reader to turn writer needs no search, however busy the key is.
   if is_holder and first is some((_, other)) and @covers(other.session, key) { return :deadlock }
 
+  @join_queue(waiter, key, ticket)
+  @wait(session, Place { target: :key(key), mode, ticket })
+}
+
+fn Locks.join_queue(edit self, waiter: Waiter, key: Str, ticket: Ticket) {
+  is_behind_scan =
+    waiter.mode is :writing and @waiting_scanner_in_way(waiter.session, key, ticket) is not none
   edit lock = @by_key.get_or_insert(key, Lock {})
   _ = lock.queue.put(ticket, waiter)
+  if is_behind_scan { _ = lock.behind_scans.put(ticket, waiter.session) }
   if edit @writes is some(index) { index.update(key, lock) }
-  @wait(session, Place { target: :key(key), mode, ticket })
 }
 
 // The same, for reading every key in the range.
@@ -243,15 +254,19 @@ fn Locks.try_grant_range(edit self, session: SessionId, range: KeyRange, ticket:
   true
 }
 
-// A session whose request for a range with this key the writer may not pass, or that holds one. The
-// nearest in a queue is likely to end last.
 fn Locks.scanner_in_way(self, writer: SessionId, key: Str, ticket: Ticket) -> SessionId? {
+  @waiting_scanner_in_way(writer, key, ticket) else @held_ranges.other_holder(writer, key)
+}
+
+// A session whose request for a range with this key the writer may not pass. The nearest in a queue
+// is likely to end last.
+fn Locks.waiting_scanner_in_way(self, writer: SessionId, key: Str, ticket: Ticket) -> SessionId? {
   for queue in @range_queues.at(key) {
     nearest = queue.value.iter().less_than(ticket).descending().first() else continue
     if not @is_writing_in(writer, queue.range) { return nearest.value }
   }
 
-  @held_ranges.other_holder(writer, key)
+  none
 }
 
 // Returns whether a writer is in the scanner's way in this part of its range. It notes the one with
@@ -296,7 +311,9 @@ fn Locks.leave_queue(edit self, session: SessionId) -> Place {
   place = @places.swap_remove(session) else panic("only a waiter leaves a queue")
   match place.target {
     :key(key) => {
-      _ = @by_key[key].queue.remove(place.ticket)
+      edit lock = @by_key[key]
+      _ = lock.queue.remove(place.ticket)
+      _ = lock.behind_scans.remove(place.ticket)
       @tidy(key)
     }
     :range(range) => {

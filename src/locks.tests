@@ -98,11 +98,7 @@ fn Locks.all_behind(self, session: SessionId) -> Set<SessionId> {
 fn Locks.queue_anyway(edit self, session: SessionId, target: Target, mode: Mode) {
   ticket = if target is :key(key) and @covers(session, key) { -@last_ticket } else { @last_ticket }
   match target {
-    :key(key) => {
-      edit lock = @by_key.get_or_insert(key, Lock {})
-      _ = lock.queue.put(ticket, Waiter { session, mode })
-      if edit @writes is some(index) { index.update(key, lock) }
-    }
+    :key(key) => @join_queue(Waiter { session, mode }, key, ticket)
     :range(range) => _ = @range_queues.get_or_insert(range, SortedMap()).put(ticket, session)
   }
 
@@ -240,18 +236,14 @@ test "keys and ranges are granted, refused and handed on as the model says" (see
   expect locks.write_index().by_writer.is_empty()
 }
 
-// Makes a request, and expects one of the searches to settle any wait within that many steps.
-fn Locks.acquire_within(
-  edit self,
-  steps: Int,
-  session: SessionId,
-  key: Str,
-  mode: Mode,
-) -> Outcome {
+// Makes a request, and expects a search to settle any wait in a few steps for each of the four keys
+// and each of their holders.
+fn Locks.acquire_quickly(edit self, session: SessionId, key: Str, mode: Mode) -> Outcome {
   outcome = @acquire(session, key, mode)
   if outcome is :granted { return outcome }
 
   if outcome is :deadlock { @queue_anyway(session, :key(key), mode) }
+  steps = 30 + 5 * ["0", "1", "2", "3"].sum(name => @by_key.get(name)?.holders.size else 0)
   expect Direction.all.any(direction => @search(session, direction, steps) is not none)
   if outcome is :deadlock { _ = @leave_queue(session) }
   outcome
@@ -262,7 +254,6 @@ fn Locks.acquire_within(
 test "a waiting scan doesn't make a wait pay for the length of the queues" (seed: u32) {
   var rng = random.new(seed), locks = Locks.new(), runnable = Deque<SessionId>()
   crowd_size = 400
-  step_limit = 50
   if rng.below(2) == 0 {
     for session in 0..crowd_size { _ = locks.acquire(session, "0/{session}", :writing) }
   }
@@ -271,7 +262,7 @@ test "a waiting scan doesn't make a wait pay for the length of the queues" (seed
   readers_in_ten = rng.below(10)
   for session in 0..crowd_size {
     mode: Mode = if rng.below(10) < readers_in_ten { :reading } else { :writing }
-    if locks.acquire_within(step_limit, session, "{rng.below(4)}", mode) is :granted {
+    if locks.acquire_quickly(session, "{rng.below(4)}", mode) is :granted {
       runnable.push_back(session)
     }
 
@@ -285,7 +276,7 @@ test "a waiting scan doesn't make a wait pay for the length of the queues" (seed
   var finishing = Set.of<SessionId>([crowd_size])
   while runnable.pop_front() is some(session) {
     if finishing.add(session)
-        and locks.acquire_within(step_limit, session, "{rng.below(4)}", :writing) is :queued {
+        and locks.acquire_quickly(session, "{rng.below(4)}", :writing) is :queued {
       continue
     }
 
