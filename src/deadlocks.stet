@@ -71,10 +71,14 @@ fn Locks.reach_ahead(self, session: SessionId, edit search: Search) {
       if place.mode is :writing { @reach_range_holders(session, key, edit search) }
       @reach_scanners_ahead(key, place.ticket, edit search)
     }
-    :range(range) => @write_index().keys.each_in(range, key => {
-      search.spend(1)
-      if not @covers(session, key) { @reach_writers_ahead(key, place.ticket, edit search) }
-    })
+    :range(range) => {
+      // If the scan waits for the start itself, there's no need to go through all its keys.
+      if session != search.start and @is_writing_in(search.start, range) { fail Ending.cycle }
+      @write_index().keys.each_in(range, key => {
+        search.spend(1)
+        if not @covers(session, key) { @reach_writers_ahead(key, place.ticket, edit search) }
+      })
+    }
   }
 }
 
@@ -101,6 +105,7 @@ fn Locks.reach_range_holders(self, writer: SessionId, key: Str, edit search: Sea
 // Reaches the waiting scans that hold up any of the key's writers, up to this ticket. Of the
 // writers that may not pass a range, the last one waits for the most.
 fn Locks.reach_scanners_ahead(self, key: Str, ticket: Ticket, edit search: Search) {
+  if @range_queues.is_empty() { return }
   writers = @by_key[key].behind_scans
   last = writers.iter().at_most(ticket).descending().first()?.key else return
   followed = search.followed_to.get(key) else 0

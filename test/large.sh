@@ -125,6 +125,14 @@ for scan_after in 39999 19999; do
     for (i = 0; i < 40000; i++) print "s" i ": add a" (i + 1 + int(i / 100) % 99) % 100 " 1\ns" i ": commit"'
 done
 
+# The same within pairs of 20,000 accounts, all of which the scan waits for.
+expect_lines 80001 '<- committed\|<- aborted: deadlock' '
+  for (i = 0; i < 80000; i++) {
+    print "s" i ": add a" i % 20000 " -1"
+    if (i == 39999) print "q: scan a\nq: commit"
+  }
+  for (i = 0; i < 80000; i++) print "s" i ": add a" (i + 10000) % 20000 " 1\ns" i ": commit"'
+
 # A log that's repaired again and again, while a crowd of its lost replies waits behind another log.
 # Each time 199 sums are withheld, as the first after the flush only reads what's durable.
 expect_lines 99500 '<- x is withheld$' '
