@@ -406,7 +406,7 @@ fn Engine.run(edit self, id: SessionId, request: Request) {
 
   edit session = @sessions.value_at(id)
   if session.activity is :skipping {
-    if request is :commit(_) | :abort | :abandon { session.activity = :idle }
+    if not request.is_read_or_write() { session.activity = :idle }
     if request is not :abandon { @events.push(:skipped(@name(id))) }
     return
   }
