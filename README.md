@@ -102,17 +102,41 @@ exits with 0:
   crash itself, unless that log had failed and wasn't repaired. The commits from there on are dropped,
   even acknowledged ones, and so are those that depend on them. One may be kept if it only scanned past
   a deletion that was already durable.
-- A log that lacks a record ahead of one that it still has is refused. But in a log that an earlier
-  version left, records that are cut out of the last flush don't show, and the commits after them are
-  kept. The first run of this version replaces those logs.
+- In a log that an earlier version left, records that are cut out of the last flush don't show, and the
+  commits after them are kept. A record that's missing before that flush does show, as it does anywhere
+  ahead of another in a log that this version wrote. The first run replaces the old logs.
 - A failed log has a seal, `log-G-N.end`, which says where it ends. If that's deleted before the next
   repair or recovery, commits that were reported as aborted may come back.
 - If `checkpoint` is deleted while the logs hold nothing, as after a normal end, every row is lost and
   the database starts out empty.
+- Another database's log is accepted if it has the same name, and their rows are mixed.
+- If a log is moved aside during a run and a copy put in its place, later commits are acknowledged, but
+  a kill loses them.
 
 **A session's commits can survive out of order.** Recovery may keep a session's later unacknowledged
 commit and lose its earlier one, if they went to different logs. That can't happen if the later one
 read or overwrote the earlier one's work, or once the earlier one has been acknowledged.
+
+**The end of a script can abort a transaction that was sent whole.** Rolling one back lets waiters run,
+and one of those can deadlock with another that's about to be rolled back.
+
+**A database can't be read unless its checkpoint can be written again.** A kill while a file is being
+saved can also leave a harmless `.*.saving~` file, which later runs may not remove.
+
+**To keep the data private, protect the folder.** New logs don't take the mode of `checkpoint`.
+
+**Memory grows with the rows times the logs.** A million rows committed to the last log take 0.6 GB with
+2 logs, and 8.4 GB with 1,000.
+
+**Some scripts take time that grows with the square of their size,** which can mean minutes:
+
+- Thousands of scans among crowds of writers: queued by turns with them, waiting for writers that commit
+  in reverse order of their keys, deadlocking with each other, or mixed in at random.
+- One transaction that reads a large table in pages and then works through it by `scan FROM TO 1`, or
+  that waits again and again to scan a growing range of its own writes.
+- Taking thousands of jobs off a queue by `scan`, `delete` and `commit`, with no flush.
+- Tens of thousands of rounds of a new session's commit, `fail` and `repair`, or of adding a row,
+  deleting it and `dump`.
 
 ## How it works
 
@@ -163,8 +187,9 @@ nothing else besides. No proof rules out a panic, or says that a reply ever come
   or written a key that it has written, or written any key in a range that it has scanned.
 - **After a kill, the rest of an interrupted transaction is skipped.** The sessions that skip are just
   those whose last request was a read or a write. No later kill, flush, failure or request ends that,
-  until the session sends `commit` or `abort`. A request that's skipped changes no row, lock, queue or
-  commit number, and gets no reply. That the closing `commit` or `abort` is itself skipped is only tested.
+  until the session sends `commit` or `abort`, or the script ends. A request that's skipped changes no
+  row, lock, queue or commit number, and gets no reply. That the closing `commit` or `abort` is itself
+  skipped is only tested, and so is that only the script's own requests are reported as skipped.
 - **It keeps to its folder, and removes only its own files.** A run opens its folder once, and reaches
   the database only through that, whatever is renamed meanwhile. It only removes files that have the
   exact name of an earlier log or seal, and the seal of a log that it's repairing. That it overwrites no
@@ -191,6 +216,8 @@ version.
   tear (src/storage.tests). Sessions contend and deadlock under simulated kills, power cuts and disk
   errors, and each transaction has to take effect whole or not at all (src/crashes.tests). test/run.sh
   sends a real SIGKILL.
+- That a log with a record missing is refused, that an earlier version's database opens, and that a
+  refusal names the right file and changes none (src/storage.tests and test/run.sh).
 - That a repaired log acts like one that never failed, and that its file keeps no lost record. The model
   and the crash tests repair logs too, and src/storage.tests stops a repair at each change to the disk.
 - That replies are printed, in the right words and under the right name, even when the disk stops the
@@ -198,6 +225,7 @@ version.
 - Parsing, and speed. test/large.sh runs a million commits, and crowds of 100,000 sessions, in a few
   seconds. A wait is quick unless the waiter has a crowd ahead of it and also holds up a crowd or holds
   many keys. Then it takes time in proportion to the waits on the smaller side (src/locks.tests).
+  One waiting scan doesn't make a wait pay for the length of a key's queue.
   A request may pay for the locks and requests that it overlaps. So it takes about ten seconds to work
   through 10,000 scans that are queued in one range with 10,000 writers of different keys, and that
   grows with the product of the two. A repair only pays for what its log lost, but each failure looks at
