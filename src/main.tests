@@ -1309,3 +1309,278 @@ test "two commands at once act as if one ran after the other" with scenarios {
     check_concurrent("db add", "db add", reads: ["db dump"], busy: ["busy"])
   })
 }
+
+test "recovery discards a whole chain across three logs, and keeps its neighbor" with scenarios {
+  with_tool(() => {
+    write_file(
+      "chain",
+      """
+        ann: put x 1
+        ann: commit 0
+        bob: get x
+        bob: put y 2
+        bob: commit 1
+        cat: put y 3
+        cat: commit 2
+        dan: put z 4
+        dan: commit 2
+        flush 1
+        flush 2
+        kill 0:0+
+        dump
+        """,
+    )
+    expect_output(
+      "",
+      """
+          ann queues #1 in log 0 and unlocks
+          ann's outcome is held for #1
+          bob reads x from #1, which could still be lost
+          bob's value of x is held for #1
+          bob queues #2 in log 1 and unlocks
+          bob's outcome is held for #1, #2
+          cat overwrites y from #2, which could still be lost
+          cat queues #3 in log 2 and unlocks
+          cat's outcome is held for #1, #2, #3
+          dan queues #4 in log 2 and unlocks
+          dan's outcome is held for #4
+          log 1 flushes #2
+          log 2 flushes #3, #4
+        dan <- committed #4
+          log 0 is cut off, having written nothing and lost #1
+          the engine is killed, with no answer for ann, bob, cat
+          recovery finds a torn record in log 0
+          recovery discards #2 (bob), which depended on the lost #1
+          recovery discards #3 (cat), which depended on the lost #1
+          recovery keeps #4 (dan)
+        durable: z = 4
+        """,
+      arguments: "db chain --logs 3",
+    )
+  })
+}
+
+test "an abort that the data caused only gives its reason if that data survives" with scenarios {
+  with_tool(
+    () => expect_output(
+      """
+        ann: put x 9223372036854775807
+        ann: commit 0
+        bob: put y word
+        bob: commit 1
+        cat: add x 1
+        dan: add y 1
+        flush 0
+        fail 1
+        eve: put z 1
+        eve: commit 1
+        dump
+        """,
+      """
+          ann queues #1 in log 0 and unlocks
+          ann's outcome is held for #1
+          bob queues #2 in log 1 and unlocks
+          bob's outcome is held for #2
+          cat overwrites x from #1, which could still be lost
+          cat's outcome is held for #1
+          dan overwrites y from #2, which could still be lost
+          dan's outcome is held for #2
+          log 0 flushes #1
+        ann <- committed #1
+        cat <- aborted: x would overflow
+          log 1 fails, and loses #2
+        bob <- aborted: #2 was lost with log 1
+        dan <- aborted: #2 was lost with log 1
+        eve <- aborted: log 1 has failed
+        durable: x = 9223372036854775807
+        """,
+    )
+  )
+}
+
+test "a reader that turns writer goes ahead of a waiter, and a second one deadlocks"
+    with scenarios {
+  with_tool(
+    () => expect_output(
+      """
+        ann: get x
+        bob: get x
+        cat: add x 100
+        ann: add x 1
+        bob: add x 10
+        ann: commit 0
+        cat: commit 1
+        flush
+        dump
+        """,
+      """
+        ann <- x is missing
+        bob <- x is missing
+          cat waits for the lock on x
+          ann waits for the lock on x
+        bob <- aborted: deadlock
+        ann <- x = 1
+          ann queues #1 in log 0 and unlocks
+          ann's outcome is held for #1
+          cat overwrites x from #1, which could still be lost
+          cat's value of x is held for #1
+          cat queues #2 in log 1 and unlocks
+          cat's outcome is held for #1, #2
+          log 0 flushes #1
+        ann <- committed #1
+        cat <- x = 101
+          log 1 flushes #2
+        cat <- committed #2
+        durable: x = 101
+        """,
+    )
+  )
+}
+
+test "a reader that turns writer runs after a longer waiter that the same range frees"
+    with scenarios {
+  with_tool(
+    () => expect_output(
+      """
+        ann: scan a m
+        bob: get b
+        cat: add c 1
+        bob: add b 2
+        ann: abort
+        """,
+      """
+        ann <- scan a..m found 0
+        bob <- b is missing
+          cat waits for the lock on c
+          bob waits for the lock on b
+        ann <- aborted: rolled back
+        cat <- c = 1
+        bob <- b = 2
+        bob <- aborted: rolled back
+        cat <- aborted: rolled back
+        """,
+    )
+  )
+}
+
+test "a first scan sees its transaction's earlier writes, and an abort takes them back"
+    with scenarios {
+  with_tool(
+    () => expect_output(
+      """
+        z: put b 1
+        z: commit
+        flush
+        ann: put c 2
+        ann: delete b
+        ann: scan a m
+        ann: abort
+        bob: scan a m
+        bob: commit
+        """,
+      """
+          z queues #1 in log 0 and unlocks
+          z's outcome is held for #1
+          log 0 flushes #1
+        z <- committed #1
+        ann <- scan a..m found 1
+        ann <- c = 2
+        ann <- aborted: rolled back
+        bob <- scan a..m found 1
+        bob <- b = 1
+        bob <- committed, read-only
+        """,
+    )
+  )
+}
+
+test "a lost reply that's held behind an earlier one stays lost after a repair" with scenarios {
+  with_tool(
+    () => expect_output(
+      """
+        ann: put x 1
+        ann: commit 0
+        bob: put y 2
+        bob: commit 1
+        bob: add x 1
+        bob: commit 1
+        fail 0
+        repair 0
+        cat: put z 3
+        cat: commit 0
+        flush 0
+        flush 1
+        kill
+        dump
+        """,
+      """
+          ann queues #1 in log 0 and unlocks
+          ann's outcome is held for #1
+          bob queues #2 in log 1 and unlocks
+          bob's outcome is held for #2
+          bob overwrites x from #1, which could still be lost
+          bob's value of x is held for #1
+          bob queues #3 in log 1 and unlocks
+          bob's outcome is held for #1, #3
+          log 0 fails, and loses #1
+        ann <- aborted: #1 was lost with log 0
+          log 0 is repaired
+          cat queues #4 in log 0 and unlocks
+          cat's outcome is held for #4
+          log 0 flushes #4
+        cat <- committed #4
+          log 1 flushes #2, #3
+        bob <- committed #2
+        bob <- x is withheld
+        bob <- aborted: #1 was lost with log 0
+          the engine is killed
+          recovery keeps #2 (bob)
+          recovery discards #3 (bob), which depended on the lost #1
+          recovery keeps #4 (cat)
+        durable: y = 2
+        durable: z = 3
+        """,
+    )
+  )
+}
+
+test "a deadlock is found through a writer that waits behind a scan" with scenarios {
+  with_tool(
+    () => expect_output(
+      """
+        ann: put b 1
+        cat: put x 1
+        bob: scan a m
+        cat: put c 1
+        ann: get x
+        bob: commit
+        cat: commit
+        flush
+        dump
+        """,
+      """
+          bob waits for the lock on a..m
+          cat waits for the lock on c
+        ann <- aborted: deadlock
+        bob <- scan a..m found 0
+        bob <- committed, read-only
+          cat queues #1 in log 0 and unlocks
+          cat's outcome is held for #1
+          log 0 flushes #1
+        cat <- committed #1
+        durable: c = 1
+        durable: x = 1
+        """,
+    )
+  )
+}
+
+test "a damaged checkpoint is refused" with scenarios {
+  with_tool(() => {
+    write_file("db/checkpoint", "rubbish\n")
+    expect run_command("db", input: "dump\n") == CommandResult {
+      exit_code: 1,
+      stderr: "unlock: the database's file checkpoint is damaged\n",
+    }
+  })
+}
