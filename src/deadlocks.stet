@@ -108,7 +108,7 @@ fn Locks.reach_scanners_ahead(self, key: Str, ticket: Ticket, edit search: Searc
   if @range_queues.is_empty() { return }
   writers = @by_key[key].behind_scans
   last = writers.iter().at_most(ticket).descending().first()?.key else return
-  followed = search.followed_to.get(key) else 0
+  followed = search.followed_to.get(key) else front_of_line
   if last <= followed { return }
   search.followed_to[key] = last
 
@@ -145,9 +145,7 @@ fn Locks.reach_behind(self, session: SessionId, edit search: Search) {
       if next is some(entry) { search.reach(entry.value.session) }
       if place.mode is :writing { @reach_scanners_behind(key, place.ticket, edit search) }
     }
-    :range(range) => if place.ticket < @last_ticket {
-      @reach_writers_behind(range, place.ticket, edit search)
-    }
+    :range(range) => @reach_writers_behind(range, place.ticket, edit search)
   }
 
   targets = @taken.get(session) else return
@@ -156,7 +154,7 @@ fn Locks.reach_behind(self, session: SessionId, edit search: Search) {
     match target {
       :key(key) => {
         @reach_first_waiter(session, key, edit search)
-        if @by_key[key].mode is :writing { @reach_scanners_behind(key, 0, edit search) }
+        if @by_key[key].mode is :writing { @reach_scanners_behind(key, front_of_line, edit search) }
       }
       :range(range) => @write_index().keys.each_in(range, key => {
         search.spend(1)
@@ -172,7 +170,6 @@ fn Locks.reach_first_waiter(self, holder: SessionId, key: Str, edit search: Sear
   }
 }
 
-// Every scan's ticket is above 0.
 fn Locks.reach_scanners_behind(self, key: Str, ticket: Ticket, edit search: Search) {
   for queue in @range_queues.at(key) {
     search.spend(1)
@@ -184,6 +181,8 @@ fn Locks.reach_scanners_behind(self, key: Str, ticket: Ticket, edit search: Sear
 }
 
 fn Locks.reach_writers_behind(self, range: KeyRange, ticket: Ticket, edit search: Search) {
+  // Nobody is behind a scan that has just been queued, so there's no need to go through its keys.
+  if @is_last_in_line(ticket) { return }
   @write_index().keys.each_in(range, key => {
     search.spend(1)
     for entry in @by_key[key].queue.iter().greater_than(ticket) {

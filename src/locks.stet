@@ -1,7 +1,7 @@
 // Shared and exclusive locks on keys, and shared locks on ranges.
 //
-// A request waits for clashing locks, and for clashing requests with lower tickets. But it passes a
-// request that clashes with a lock of its own, since that one is waiting for it.
+// A request waits for clashing locks, and for clashing requests with earlier tickets. But it passes
+// a request that clashes with a lock of its own, since that one is waiting for it.
 part deadlocks
 
 import sorted { SortedMap }
@@ -16,14 +16,23 @@ pub type Outcome = granted | queued | deadlock
 
 data Waiter { session: SessionId, mode: Mode }
 
-// A queue is sorted by ticket, so that a cascade can take many waiters out of the middle quickly.
-type Ticket = Int
+// A request's place in line. Requests go in the order of their arrival, which counts from 1, but a
+// reader that turns writer doesn't wait its turn, and goes ahead of all that do.
+data Ticket { waits_its_turn: Bool, arrival: Int }
+
+Ticket is Ordered
+
+// This comes before every request's ticket, so it's where a lock's holders stand.
+const front_of_line = Ticket { waits_its_turn: false, arrival: 0 }
+
 data Place { target: Target, mode: Mode, ticket: Ticket }
 data Freed { session: SessionId, place: Place }
 
 type Lock {
   mode: Mode = :reading,
   holders: Set<SessionId> = Set(),
+
+  // It's a sorted map so that a cascade can take many waiters out of the middle quickly.
   queue: SortedMap<Ticket, Waiter> = SortedMap(),
 
   // The writers in the queue that found a waiting scan in their way when they joined it. No other
@@ -91,7 +100,7 @@ pub type Locks {
   range_queues: RangeMap<SortedMap<Ticket, SessionId>> = RangeMap.new(),
   taken: Map<SessionId, List<Target>> = Map(),  // In the order in which each session got them.
   places: Map<SessionId, Place> = Map(),
-  last_ticket: Ticket = 0,
+  last_arrival: Int = 0,
 
   // Keeping keys in order takes time, so it only starts with the first scan.
   writes: WriteIndex? = none,
@@ -159,11 +168,8 @@ pub fn Locks.acquire(edit self, session: SessionId, key: Str, mode: Mode) -> Out
   claim if result is :granted { @holds(session, key, mode) }
   claim every holder: SessionId { @keeps(old self, holder) }
 
-  // A reader that turns writer goes ahead of all waiters.
   is_holder = @covers(session, key)
-  @last_ticket += 1
-  ticket = if is_holder { -@last_ticket } else { @last_ticket }
-
+  ticket = @next_ticket(waits_its_turn: not is_holder)
   waiter = Waiter { session, mode }
   first = @first_waiter(key)
   if (is_holder or first is none) and @try_grant_key(waiter, key, ticket) { return :granted }
@@ -196,12 +202,20 @@ pub fn Locks.acquire_range(edit self, session: SessionId, range: KeyRange) -> Ou
     @writes = index
   }
 
-  @last_ticket += 1
-  ticket = @last_ticket
+  ticket = @next_ticket(waits_its_turn: true)
   if @try_grant_range(session, range, ticket) { return :granted }
 
   _ = @range_queues.get_or_insert(range, SortedMap()).put(ticket, session)
   @wait(session, Place { target: :range(range), mode: :reading, ticket })
+}
+
+fn Locks.next_ticket(edit self, waits_its_turn: Bool) -> Ticket {
+  @last_arrival += 1
+  Ticket { waits_its_turn, arrival: @last_arrival }
+}
+
+fn Locks.is_last_in_line(self, ticket: Ticket) -> Bool {
+  ticket.waits_its_turn and ticket.arrival == @last_arrival
 }
 
 fn Locks.first_waiter(self, key: Str) -> (Ticket, Waiter)? {
@@ -392,15 +406,15 @@ fn Locks.retry(edit self, session: SessionId, held_up_at: Str, edit freed: List<
 
 // Each goes by the first of the targets that overlaps its request, and then by how long it waited.
 fn in_running_order(freed: [Freed], targets: [Target]) -> List<SessionId> {
-  var unplaced = RangeMap.new<List<(Ticket, SessionId)>>()
+  var unplaced = RangeMap.new<List<(Int, SessionId)>>()
   for one in freed {
     unplaced.get_or_insert(one.place.target.to_range(), [])
-      .push((one.place.ticket.abs(), one.session))
+      .push((one.place.ticket.arrival, one.session))
   }
 
   var order = List<SessionId>()
   for target in targets {
-    var tied = List<(Ticket, SessionId)>()
+    var tied = List<(Int, SessionId)>()
     for range in unplaced.overlaps(target.to_range()) {
       tied.extend(unplaced.get(range) else panic("it has just been found"))
       unplaced.remove(range)

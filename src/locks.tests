@@ -96,7 +96,8 @@ fn Locks.all_behind(self, session: SessionId) -> Set<SessionId> {
 
 // Puts back the request that has just been refused, to try the searches on it.
 fn Locks.queue_anyway(edit self, session: SessionId, target: Target, mode: Mode) {
-  ticket = if target is :key(key) and @covers(session, key) { -@last_ticket } else { @last_ticket }
+  is_holder = target is :key(key) and @covers(session, key)
+  ticket = @next_ticket(waits_its_turn: not is_holder)
   match target {
     :key(key) => @join_queue(Waiter { session, mode }, key, ticket)
     :range(range) => _ = @range_queues.get_or_insert(range, SortedMap()).put(ticket, session)
