@@ -73,8 +73,8 @@ fn Locks.reach_ahead(self, session: SessionId, edit search: Search) {
     }
     :range(range) => {
       // If the scan waits for the start itself, there's no need to go through all its keys.
-      if session != search.start and @is_writing_in(search.start, range) { fail Ending.cycle }
-      @write_index().keys.each_in(range, key => {
+      if session != search.start and @keys.is_writing_in(search.start, range) { fail Ending.cycle }
+      @keys.with_writers().each_in(range, key => {
         search.spend(1)
         if not @covers(session, key) { @reach_writers_ahead(key, place.ticket, edit search) }
       })
@@ -83,7 +83,7 @@ fn Locks.reach_ahead(self, session: SessionId, edit search: Search) {
 }
 
 fn Locks.reach_ahead_at_key(self, session: SessionId, key: Str, edit search: Search) {
-  lock = @by_key[key]
+  lock = @keys.by_key[key]
   first = lock.queue.first()?.value else panic("the session is in this queue")
   if first.session == session {
     search.spend(lock.holders.size)
@@ -106,7 +106,7 @@ fn Locks.reach_range_holders(self, writer: SessionId, key: Str, edit search: Sea
 // writers that may not pass a range, the last one waits for the most.
 fn Locks.reach_scanners_ahead(self, key: Str, ticket: Ticket, edit search: Search) {
   if @range_queues.is_empty() { return }
-  writers = @by_key[key].behind_scans
+  writers = @keys.by_key[key].behind_scans
   last = writers.iter().at_most(ticket).descending().first()?.key else return
   followed = search.followed_to.get(key) else front_of_line
   if last <= followed { return }
@@ -117,7 +117,7 @@ fn Locks.reach_scanners_ahead(self, key: Str, ticket: Ticket, edit search: Searc
     oldest = queue.value.first()?.key else panic("an empty queue is removed")
     for writer in writers.iter().greater_than(max(followed, oldest)).at_most(last).descending() {
       search.spend(1)
-      if @is_writing_in(writer.value, queue.range) { continue }
+      if @keys.is_writing_in(writer.value, queue.range) { continue }
       for scan in queue.value.iter().less_than(writer.key) {
         search.spend(1)
         search.reach(scan.value)
@@ -130,7 +130,7 @@ fn Locks.reach_scanners_ahead(self, key: Str, ticket: Ticket, edit search: Searc
 
 // Unless a writer holds the key, its first waiter is one.
 fn Locks.reach_writers_ahead(self, key: Str, ticket: Ticket, edit search: Search) {
-  lock = @by_key[key]
+  lock = @keys.by_key[key]
   front = lock.writer() else lock.queue.iter().less_than(ticket).first()?.value.session
   if front is some(writer) { search.reach(writer) }
   @reach_scanners_ahead(key, ticket, edit search)
@@ -141,7 +141,7 @@ fn Locks.reach_behind(self, session: SessionId, edit search: Search) {
   place = @places[session]
   match place.target {
     :key(key) => {
-      next = @by_key[key].queue.iter().greater_than(place.ticket).first()
+      next = @keys.by_key[key].queue.iter().greater_than(place.ticket).first()
       if next is some(entry) { search.reach(entry.value.session) }
       if place.mode is :writing { @reach_scanners_behind(key, place.ticket, edit search) }
     }
@@ -154,9 +154,11 @@ fn Locks.reach_behind(self, session: SessionId, edit search: Search) {
     match target {
       :key(key) => {
         @reach_first_waiter(session, key, edit search)
-        if @by_key[key].mode is :writing { @reach_scanners_behind(key, front_of_line, edit search) }
+        if @keys.by_key[key].mode is :writing {
+          @reach_scanners_behind(key, front_of_line, edit search)
+        }
       }
-      :range(range) => @write_index().keys.each_in(range, key => {
+      :range(range) => @keys.with_writers().each_in(range, key => {
         search.spend(1)
         @reach_first_waiter(session, key, edit search)
       })
@@ -165,7 +167,7 @@ fn Locks.reach_behind(self, session: SessionId, edit search: Search) {
 }
 
 fn Locks.reach_first_waiter(self, holder: SessionId, key: Str, edit search: Search) {
-  if @first_waiter(key) is some((_, first)) and first.session != holder {
+  if @keys.first_waiter(key) is some((_, first)) and first.session != holder {
     search.reach(first.session)
   }
 }
@@ -183,12 +185,12 @@ fn Locks.reach_scanners_behind(self, key: Str, ticket: Ticket, edit search: Sear
 fn Locks.reach_writers_behind(self, range: KeyRange, ticket: Ticket, edit search: Search) {
   // Nobody is behind a scan that has just been queued, so there's no need to go through its keys.
   if @is_last_in_line(ticket) { return }
-  @write_index().keys.each_in(range, key => {
+  @keys.with_writers().each_in(range, key => {
     search.spend(1)
-    for entry in @by_key[key].queue.iter().greater_than(ticket) {
+    for entry in @keys.by_key[key].queue.iter().greater_than(ticket) {
       search.spend(1)
       waiter = entry.value
-      if waiter.mode is :writing and not @is_writing_in(waiter.session, range) {
+      if waiter.mode is :writing and not @keys.is_writing_in(waiter.session, range) {
         return search.reach(waiter.session)
       }
     }

@@ -6,7 +6,7 @@ part deadlocks
 
 import sorted { SortedMap }
 import ./held_ranges { HeldRanges }
-import ./key_index { KeyIndex }
+import ./key_locks { KeyLocks, Waiter }
 import ./key_range { KeyRange, Target }
 import ./range_map { RangeMap }
 
@@ -14,11 +14,9 @@ pub type SessionId = Size
 pub type Mode = reading | writing
 pub type Outcome = granted | queued | deadlock
 
-data Waiter { session: SessionId, mode: Mode }
-
 // A request's place in line. Requests go in the order of their arrival, which counts from 1, but a
 // reader that turns writer doesn't wait its turn, and goes ahead of all that do.
-data Ticket { waits_its_turn: Bool, arrival: Int }
+pub data Ticket { waits_its_turn: Bool, arrival: Int }
 
 Ticket is Ordered
 
@@ -28,82 +26,13 @@ const front_of_line = Ticket { waits_its_turn: false, arrival: 0 }
 data Place { target: Target, mode: Mode, ticket: Ticket }
 data Freed { session: SessionId, place: Place }
 
-type Lock {
-  mode: Mode = :reading,
-  holders: Set<SessionId> = Set(),
-
-  // It's a sorted map so that a cascade can take many waiters out of the middle quickly.
-  queue: SortedMap<Ticket, Waiter> = SortedMap(),
-
-  // The writers in the queue that found a waiting scan in their way when they joined it. No other
-  // ever will, since new scans go behind, and a waiter's locks don't change.
-  behind_scans: SortedMap<Ticket, SessionId> = SortedMap(),
-}
-  // A writer never shares its lock.
-  claim @mode is :reading or @holders.size <= 1
-
-spec fn Lock.is_held_by(self, session: SessionId, mode: Mode) -> Bool {
-  @holders.has(session) and (mode is :reading or @mode is :writing)
-}
-
-fn Lock.writer(self) -> SessionId? {
-  if @mode is :writing and not @holders.is_empty() { @holders.key_at(0) } else { none }
-}
-
-// Whether it's held or wanted for writing. A reader only ever waits behind a writer.
-fn Lock.may_block_scans(self) -> Bool { @writer() is not none or not @queue.is_empty() }
-
-// A writer that holds it, or is waiting with an earlier ticket. The nearest is likely to end last.
-fn Lock.writer_before(self, ticket: Ticket) -> SessionId? {
-  ahead = @queue.iter().less_than(ticket)
-  nearest = ahead.descending().first()?.value else return @writer()
-  if nearest.mode is :writing {
-    nearest.session
-  } else {
-    @writer() else ahead.first()?.value.session
-  }
-}
-
-// Makes the waiter a holder, unless another holder is in its way.
-fn Lock.try_grant(edit self, waiter: Waiter) -> Bool {
-  claim if result { @is_held_by(waiter.session, waiter.mode) }
-  claim every session: SessionId {
-    every mode: Mode {
-      if (old self).is_held_by(session, mode) { @is_held_by(session, mode) }
-    }
-  }
-
-  if @holders.is_empty() {
-    @mode = waiter.mode
-  } else if @holders.size == 1 and @holders.has(waiter.session) {
-    if waiter.mode is :writing { @mode = :writing }
-    return true
-  } else if @mode is :writing or waiter.mode is :writing {
-    return false
-  }
-
-  @holders.add(waiter.session)
-  true
-}
-
-// The keys that `may_block_scans`, and the keys that each session holds for writing.
-data WriteIndex { keys: KeyIndex = KeyIndex.new(), by_writer: Map<SessionId, KeyIndex> = Map() }
-
-fn WriteIndex.update(edit self, key: Str, lock: Lock) {
-  if lock.may_block_scans() { @keys.add(key) } else { @keys.remove(key) }
-  if lock.writer() is some(writer) { @by_writer.get_or_insert(writer, KeyIndex.new()).add(key) }
-}
-
 pub type Locks {
-  by_key: Map<Text, Lock> = Map(),
+  keys: KeyLocks = KeyLocks.new(),
   held_ranges: HeldRanges = HeldRanges.new(),
   range_queues: RangeMap<SortedMap<Ticket, SessionId>> = RangeMap.new(),
   taken: Map<SessionId, List<Target>> = Map(),  // In the order in which each session got them.
   places: Map<SessionId, Place> = Map(),
   last_arrival: Int = 0,
-
-  // Keeping keys in order takes time, so it only starts with the first scan.
-  writes: WriteIndex? = none,
 
   // Where a range and a key clash, the waiter and that key are noted under just one session that's
   // in the way. That lasts until its transaction ends, so only then is the waiter tried again.
@@ -113,14 +42,11 @@ pub type Locks {
   claim every key: Text {
     every writer: SessionId {
       every scanner: SessionId {
-        if @holds_key(writer, key, :writing) and @held_ranges.holds(scanner, key) {
+        if @keys.holds(writer, key, :writing) and @held_ranges.holds(scanner, key) {
           writer == scanner
         }
       }
     }
-  }
-  claim if @writes is some(index) {
-    every key, lock in @by_key { lock.writer() is none or index.keys.has(key) }
   }
 
 pub fn Locks.new() -> Locks { Locks {} }
@@ -128,11 +54,7 @@ pub fn Locks.new() -> Locks { Locks {} }
 pub fn Locks.is_waiting(self, session: SessionId) -> Bool { @places.has(session) }
 
 pub spec fn Locks.holds(self, session: SessionId, key: Str, mode: Mode) -> Bool {
-  @holds_key(session, key, mode) or (mode is :reading and @held_ranges.holds(session, key))
-}
-
-spec fn Locks.holds_key(self, session: SessionId, key: Str, mode: Mode) -> Bool {
-  @by_key.get(key) is some(lock) and lock.is_held_by(session, mode)
+  @keys.holds(session, key, mode) or (mode is :reading and @held_ranges.holds(session, key))
 }
 
 pub spec fn Locks.holds_range(self, session: SessionId, range: KeyRange) -> Bool {
@@ -152,14 +74,7 @@ pub spec fn Locks.keeps(self, earlier: Locks, session: SessionId) -> Bool {
 
 // Whether the session has a lock on the key, or on a range with that key.
 fn Locks.covers(self, session: SessionId, key: Str) -> Bool {
-  (@by_key.get(key) is some(lock) and lock.holders.has(session))
-    or @held_ranges.covers(session, key)
-}
-
-fn Locks.write_index(self) -> read WriteIndex { @writes else panic("the first scan made it") }
-
-fn Locks.is_writing_in(self, session: SessionId, range: KeyRange) -> Bool {
-  @write_index().by_writer.get(session) is some(keys) and keys.first_in(range) is not none
+  @keys.has_holder(key, session) or @held_ranges.covers(session, key)
 }
 
 // A session that's queued is granted the lock by a later `release_all`.
@@ -171,7 +86,7 @@ pub fn Locks.acquire(edit self, session: SessionId, key: Str, mode: Mode) -> Out
   is_holder = @covers(session, key)
   ticket = @next_ticket(waits_its_turn: not is_holder)
   waiter = Waiter { session, mode }
-  first = @first_waiter(key)
+  first = @keys.first_waiter(key)
   if (is_holder or first is none) and @try_grant_key(waiter, key, ticket) { return :granted }
 
   // The second reader to turn writer needs no search, however busy the key is.
@@ -184,10 +99,7 @@ pub fn Locks.acquire(edit self, session: SessionId, key: Str, mode: Mode) -> Out
 fn Locks.join_queue(edit self, waiter: Waiter, key: Str, ticket: Ticket) {
   is_behind_scan =
     waiter.mode is :writing and @waiting_scanner_in_way(waiter.session, key, ticket) is not none
-  edit lock = @by_key.get_or_insert(key, Lock {})
-  _ = lock.queue.put(ticket, waiter)
-  if is_behind_scan { _ = lock.behind_scans.put(ticket, waiter.session) }
-  if edit @writes is some(index) { index.update(key, lock) }
+  @keys.enqueue(key, ticket, waiter, is_behind_scan)
 }
 
 // The same, for reading every key in the range.
@@ -196,12 +108,7 @@ pub fn Locks.acquire_range(edit self, session: SessionId, range: KeyRange) -> Ou
   claim if result is :granted { @holds_range(session, range) }
   claim every holder: SessionId { @keeps(old self, holder) }
 
-  if @writes is none {
-    var index = WriteIndex {}
-    for key, lock in @by_key { index.update(key, lock) }
-    @writes = index
-  }
-
+  @keys.prepare_for_scans()
   ticket = @next_ticket(waits_its_turn: true)
   if @try_grant_range(session, range, ticket) { return :granted }
 
@@ -218,12 +125,6 @@ fn Locks.is_last_in_line(self, ticket: Ticket) -> Bool {
   ticket.waits_its_turn and ticket.arrival == @last_arrival
 }
 
-fn Locks.first_waiter(self, key: Str) -> (Ticket, Waiter)? {
-  lock = try @by_key.get(key)
-  first = try lock.queue.first()
-  (first.key, first.value)
-}
-
 // The waiter must have nobody ahead of it in the key's own queue.
 fn Locks.try_grant_key(edit self, waiter: Waiter, key: Str, ticket: Ticket) -> Bool {
   claim if result { @holds(waiter.session, key, waiter.mode) }
@@ -234,18 +135,16 @@ fn Locks.try_grant_key(edit self, waiter: Waiter, key: Str, ticket: Ticket) -> B
     return false
   }
 
-  edit lock = @by_key.get_or_insert(key, Lock {})
-  is_new = not lock.holders.has(waiter.session)
-  if not lock.try_grant(waiter) { return false }
+  is_new = not @keys.has_holder(key, waiter.session)
+  if not @keys.try_grant(key, waiter) { return false }
   if is_new { @taken.get_or_insert(waiter.session, []).push(:key(key)) }
-  if edit @writes is some(index) { index.update(key, lock) }
   true
 }
 
 spec fn Locks.has_no_other_writer(self, session: SessionId, range: KeyRange) -> Bool {
   every key: Text {
     every writer: SessionId {
-      if range.has(key) and @holds_key(writer, key, :writing) { writer == session }
+      if range.has(key) and @keys.holds(writer, key, :writing) { writer == session }
     }
   }
 }
@@ -277,7 +176,7 @@ fn Locks.scanner_in_way(self, writer: SessionId, key: Str, ticket: Ticket) -> Se
 fn Locks.waiting_scanner_in_way(self, writer: SessionId, key: Str, ticket: Ticket) -> SessionId? {
   for queue in @range_queues.at(key) {
     nearest = queue.value.iter().less_than(ticket).descending().first() else continue
-    if not @is_writing_in(writer, queue.range) { return nearest.value }
+    if not @keys.is_writing_in(writer, queue.range) { return nearest.value }
   }
 
   none
@@ -290,17 +189,17 @@ fn Locks.hold_up_scan(edit self, scanner: SessionId, range: KeyRange, ticket: Ti
   claim identical(self, Locks { ..old self, held_up_by: @held_up_by })
 
   var rest = range
-  while @write_index().keys.last_in(rest) is some(key) {
+  while @keys.with_writers().last_in(rest) is some(key) {
     invariant identical(self, old self)
     invariant every other: Text {
       every writer: SessionId {
-        if range.has(other) and @holds_key(writer, other, :writing) {
+        if range.has(other) and @keys.holds(writer, other, :writing) {
           writer == scanner or rest.has(other)
         }
       }
     }
 
-    if @by_key[key].writer_before(ticket) is some(writer) and not @covers(scanner, key) {
+    if @keys.by_key[key].writer_before(ticket) is some(writer) and not @covers(scanner, key) {
       @held_up_by.get_or_insert(writer, Map()).put(scanner, key)
       return true
     }
@@ -324,12 +223,7 @@ fn Locks.leave_queue(edit self, session: SessionId) -> Place {
 
   place = @places.swap_remove(session) else panic("only a waiter leaves a queue")
   match place.target {
-    :key(key) => {
-      edit lock = @by_key[key]
-      _ = lock.queue.remove(place.ticket)
-      _ = lock.behind_scans.remove(place.ticket)
-      @tidy(key)
-    }
+    :key(key) => @keys.dequeue(key, place.ticket)
     :range(range) => {
       edit queue = @range_queues.get(range) else panic("a waiter is in its queue")
       _ = queue.remove(place.ticket)
@@ -340,13 +234,6 @@ fn Locks.leave_queue(edit self, session: SessionId) -> Place {
   place
 }
 
-// Call this when a holder or a waiter has left the key.
-fn Locks.tidy(edit self, key: Str) {
-  lock = @by_key[key]
-  if edit @writes is some(index) and not lock.may_block_scans() { index.keys.remove(key) }
-  if lock.holders.is_empty() and lock.queue.is_empty() { @by_key.swap_remove(key) }
-}
-
 // Gives up the session's locks and its place in a queue. Returns the sessions that stop waiting, in
 // the order in which they should run.
 pub fn Locks.release_all(edit self, session: SessionId) -> List<SessionId> {
@@ -355,14 +242,11 @@ pub fn Locks.release_all(edit self, session: SessionId) -> List<SessionId> {
   var targets = @taken.swap_remove(session) else []
   if @is_waiting(session) { targets.push(@leave_queue(session).target) }
   @held_ranges.release_all(session)
-  if edit @writes is some(index) { index.by_writer.swap_remove(session) }
 
   var freed = List<Freed>()
   for target in targets {
     :key(key) = target else continue
-    edit lock = @by_key.get(key) else continue  // One that it only waited for may be gone.
-    lock.holders.swap_remove(session)
-    @tidy(key)
+    @keys.release(key, session)
     @advance_queue(key, edit freed)
   }
 
@@ -370,15 +254,13 @@ pub fn Locks.release_all(edit self, session: SessionId) -> List<SessionId> {
     for waiter, key in waiters { @retry(waiter, key, edit freed) }
   }
 
-  // Until there's a scan, going through the keys has put them in order.
-  if @writes is none or freed.size < 2 { return freed.map(one => one.session) }
   in_running_order(freed, targets)
 }
 
 fn Locks.advance_queue(edit self, key: Str, edit freed: List<Freed>) {
   claim every holder: SessionId { @keeps(old self, holder) }
 
-  while @first_waiter(key) is some((ticket, waiter)) and @try_grant_key(waiter, key, ticket) {
+  while @keys.first_waiter(key) is some((ticket, waiter)) and @try_grant_key(waiter, key, ticket) {
     freed.push(Freed { session: waiter.session, place: @leave_queue(waiter.session) })
   }
 }
@@ -406,6 +288,12 @@ fn Locks.retry(edit self, session: SessionId, held_up_at: Str, edit freed: List<
 
 // Each goes by the first of the targets that overlaps its request, and then by how long it waited.
 fn in_running_order(freed: [Freed], targets: [Target]) -> List<SessionId> {
+  // They were freed key by key, in the order of the targets. Only a range can upset that order, and
+  // sorting costs far more than looking for one.
+  is_in_order = freed.size < 2
+    or (targets.all(target => target is :key(_)) and freed.all(one => one.place.target is :key(_)))
+  if is_in_order { return freed.map(one => one.session) }
+
   var unplaced = RangeMap.new<List<(Int, SessionId)>>()
   for one in freed {
     unplaced.get_or_insert(one.place.target.to_range(), [])

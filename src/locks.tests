@@ -77,7 +77,7 @@ test "grants never conflict, and nobody waits forever" (moves: List<Move>) {
     }
   }
 
-  expect locks.by_key.is_empty() and locks.taken.is_empty() and locks.places.is_empty()
+  expect locks.keys.by_key.is_empty() and locks.taken.is_empty() and locks.places.is_empty()
 }
 
 // The slow way: who waits for the session, going over every wait until no more are found.
@@ -86,7 +86,7 @@ fn Locks.all_behind(self, session: SessionId) -> Set<SessionId> {
   for _ in 0..@places.size {
     for waiter, place in @places {
       :key(key) = place.target else panic("this is only for keys")
-      holders = @by_key[key].holders
+      holders = @keys.by_key[key].holders
       if holders.has(session) or holders.has_any(behind) { behind.add(waiter) }
     }
   }
@@ -115,7 +115,7 @@ test "a search from either end finds just the deadlocks, or else says nothing" (
     if locks.is_waiting(session) { continue }
 
     is_deadlock =
-      locks.by_key.get(key) is some(lock) and lock.holders.has_any(locks.all_behind(session))
+      locks.keys.by_key.get(key) is some(lock) and lock.holders.has_any(locks.all_behind(session))
     mode: Mode = if rng.below(3) == 0 { :writing } else { :reading }
     outcome = locks.acquire(session, key, mode)
     if outcome is :granted { continue }
@@ -232,9 +232,10 @@ test "keys and ranges are granted, refused and handed on as the model says" (see
   }
 
   for session in 0..session_count { _ = locks.release_all(session) }
-  expect locks.by_key.is_empty() and locks.range_queues.is_empty() and locks.held_up_by.is_empty()
-  expect locks.write_index().keys.first_in(KeyRange.with_prefix("")) is none
-  expect locks.write_index().by_writer.is_empty()
+  expect locks.keys.by_key.is_empty()
+    and locks.range_queues.is_empty()
+    and locks.held_up_by.is_empty()
+  expect key_locks.has_empty_index(locks.keys)
 }
 
 // Makes a request, and expects a search to settle any wait in a few steps for each of the four keys
@@ -244,7 +245,7 @@ fn Locks.acquire_quickly(edit self, session: SessionId, key: Str, mode: Mode) ->
   if outcome is :granted { return outcome }
 
   if outcome is :deadlock { @queue_anyway(session, :key(key), mode) }
-  steps = 30 + 5 * ["0", "1", "2", "3"].sum(name => @by_key.get(name)?.holders.size else 0)
+  steps = 30 + 5 * ["0", "1", "2", "3"].sum(name => @keys.by_key.get(name)?.holders.size else 0)
   expect Direction.all.any(direction => @search(session, direction, steps) is not none)
   if outcome is :deadlock { _ = @leave_queue(session) }
   outcome
@@ -284,7 +285,7 @@ test "a waiting scan doesn't make a wait pay for the length of the queues" (seed
     for freed in locks.release_all(session) { runnable.push_back(freed) }
   }
 
-  expect locks.places.is_empty() and locks.by_key.is_empty()
+  expect locks.places.is_empty() and locks.keys.by_key.is_empty()
 }
 
 // In these tests, a wait whose cost grew with the pile would run past the time limit.
