@@ -5,6 +5,9 @@
 // So a search ahead never walks a queue. It goes straight to the first waiter, and to the scans
 // that any writer on the way waits for. It can't jump over its start, which is first or last in
 // line.
+//
+// Each `from_X_to_Y` function follows one kind of wait, from a session that the search has reached
+// to those that it reaches next.
 part of locks
 
 type Direction = ahead | behind
@@ -57,45 +60,51 @@ fn Locks.search(self, start: SessionId, direction: Direction, step_limit: Int) -
 fn Locks.visit(self, session: SessionId, direction: Direction, edit search: Search) {
   search.spend(1)
   match direction {
-    :ahead => @reach_ahead(session, edit search)
-    :behind => @reach_behind(session, edit search)
+    :ahead => @find_blockers(session, edit search)
+    :behind => {
+      @find_waiters_for_request(session, edit search)
+      @find_waiters_for_locks(session, edit search)
+    }
   }
 }
 
 // Reaches those that the session waits for.
-fn Locks.reach_ahead(self, session: SessionId, edit search: Search) {
+fn Locks.find_blockers(self, session: SessionId, edit search: Search) {
   place = @places.get(session) else return
   match place.target {
     :key(key) => {
-      @reach_ahead_at_key(session, key, edit search)
-      if place.mode is :writing { @reach_range_holders(session, key, edit search) }
-      @reach_scanners_ahead(key, place.ticket, edit search)
+      @from_waiter_to_front_of_queue(session, key, edit search)
+      if place.mode is :writing { @from_writer_to_range_holders(session, key, edit search) }
+      @from_writers_to_earlier_scans(key, place.ticket, edit search)
     }
     :range(range) => {
       // If the scan waits for the start itself, there's no need to go through all its keys.
       if session != search.start and @keys.is_writing_in(search.start, range) { fail Ending.cycle }
       @keys.with_writers().each_in(range, key => {
         search.spend(1)
-        if not @covers(session, key) { @reach_writers_ahead(key, place.ticket, edit search) }
+        if @covers(session, key) { return }
+        @from_scan_to_first_writer(key, place.ticket, edit search)
+        @from_writers_to_earlier_scans(key, place.ticket, edit search)
       })
     }
   }
 }
 
-fn Locks.reach_ahead_at_key(self, session: SessionId, key: Str, edit search: Search) {
+// The front is the first waiter, or for that waiter itself, the key's other holders.
+fn Locks.from_waiter_to_front_of_queue(self, waiter: SessionId, key: Str, edit search: Search) {
   lock = @keys.by_key[key]
   first = lock.queue.first()?.value else panic("the session is in this queue")
-  if first.session == session {
+  if first.session == waiter {
     search.spend(lock.holders.size)
     for holder in lock.holders {
-      if holder != session and @is_waiting(holder) { search.reach(holder) }
+      if holder != waiter and @is_waiting(holder) { search.reach(holder) }
     }
   } else {
     search.reach(first.session)
   }
 }
 
-fn Locks.reach_range_holders(self, writer: SessionId, key: Str, edit search: Search) {
+fn Locks.from_writer_to_range_holders(self, writer: SessionId, key: Str, edit search: Search) {
   @held_ranges.each_holder(key, holder => {
     search.spend(1)
     if holder != writer { search.reach(holder) }
@@ -104,7 +113,7 @@ fn Locks.reach_range_holders(self, writer: SessionId, key: Str, edit search: Sea
 
 // Reaches the waiting scans that hold up any of the key's writers, up to this ticket. Of the
 // writers that may not pass a range, the last one waits for the most.
-fn Locks.reach_scanners_ahead(self, key: Str, ticket: Ticket, edit search: Search) {
+fn Locks.from_writers_to_earlier_scans(self, key: Str, ticket: Ticket, edit search: Search) {
   if @range_queues.is_empty() { return }
   writers = @keys.by_key[key].behind_scans
   last = writers.iter().at_most(ticket).descending().first()?.key else return
@@ -129,50 +138,52 @@ fn Locks.reach_scanners_ahead(self, key: Str, ticket: Ticket, edit search: Searc
 }
 
 // Unless a writer holds the key, its first waiter is one.
-fn Locks.reach_writers_ahead(self, key: Str, ticket: Ticket, edit search: Search) {
+fn Locks.from_scan_to_first_writer(self, key: Str, ticket: Ticket, edit search: Search) {
   lock = @keys.by_key[key]
   front = lock.writer() else lock.queue.iter().less_than(ticket).first()?.value.session
   if front is some(writer) { search.reach(writer) }
-  @reach_scanners_ahead(key, ticket, edit search)
 }
 
-// Reaches those that wait for the session's request, or for its locks.
-fn Locks.reach_behind(self, session: SessionId, edit search: Search) {
+// Reaches those that are in line behind the session's own request.
+fn Locks.find_waiters_for_request(self, session: SessionId, edit search: Search) {
   place = @places[session]
   match place.target {
     :key(key) => {
       next = @keys.by_key[key].queue.iter().greater_than(place.ticket).first()
       if next is some(entry) { search.reach(entry.value.session) }
-      if place.mode is :writing { @reach_scanners_behind(key, place.ticket, edit search) }
+      if place.mode is :writing { @from_writer_to_later_scans(key, place.ticket, edit search) }
     }
-    :range(range) => @reach_writers_behind(range, place.ticket, edit search)
+    :range(range) => @from_scan_to_later_writers(range, place.ticket, edit search)
   }
+}
 
+// Reaches those that wait for the keys and ranges that the session holds.
+fn Locks.find_waiters_for_locks(self, session: SessionId, edit search: Search) {
   targets = @taken.get(session) else return
   search.spend(targets.size)
   for target in targets {
     match target {
       :key(key) => {
-        @reach_first_waiter(session, key, edit search)
+        @from_holder_to_first_waiter(session, key, edit search)
         if @keys.by_key[key].mode is :writing {
-          @reach_scanners_behind(key, front_of_line, edit search)
+          @from_writer_to_later_scans(key, front_of_line, edit search)
         }
       }
       :range(range) => @keys.with_writers().each_in(range, key => {
         search.spend(1)
-        @reach_first_waiter(session, key, edit search)
+        @from_holder_to_first_waiter(session, key, edit search)
       })
     }
   }
 }
 
-fn Locks.reach_first_waiter(self, holder: SessionId, key: Str, edit search: Search) {
+fn Locks.from_holder_to_first_waiter(self, holder: SessionId, key: Str, edit search: Search) {
   if @keys.first_waiter(key) is some((_, first)) and first.session != holder {
     search.reach(first.session)
   }
 }
 
-fn Locks.reach_scanners_behind(self, key: Str, ticket: Ticket, edit search: Search) {
+fn Locks.from_writer_to_later_scans(self, key: Str, ticket: Ticket, edit search: Search) {
   for queue in @range_queues.at(key) {
     search.spend(1)
     for entry in queue.value.iter().greater_than(ticket) {
@@ -182,7 +193,7 @@ fn Locks.reach_scanners_behind(self, key: Str, ticket: Ticket, edit search: Sear
   }
 }
 
-fn Locks.reach_writers_behind(self, range: KeyRange, ticket: Ticket, edit search: Search) {
+fn Locks.from_scan_to_later_writers(self, range: KeyRange, ticket: Ticket, edit search: Search) {
   // Nobody is behind a scan that has just been queued, so there's no need to go through its keys.
   if @is_last_in_line(ticket) { return }
   @keys.with_writers().each_in(range, key => {
