@@ -1,5 +1,7 @@
 // Runs sessions' requests under two-phase locking, and releases a transaction's locks as soon as
 // its commit is queued. It touches no file: its owner writes the queues out, and reports back.
+part engine/commits, engine/logs
+
 import ./durability { CommitNumber, Dependency, Horizon, LogNumber, Needs }
 import ./key_range { KeyRange, Target }
 import ./locks { Locks, Mode, SessionId }
@@ -266,104 +268,6 @@ fn Session.is_mid_transaction(self) -> Bool {
   }
 }
 
-// Call this only once the first `count` commits in the log's queue have been synced.
-pub fn Engine.mark_flushed(edit self, log: LogNumber, count: Size) {
-  // Just those commits leave the queue, and the log is durable no further than the last of them.
-  claim if count > 0 {
-    @queues[log].items() == (old @queues)[log].items()[count..]
-      and @horizon.flushed_to(log) == (old @queues)[log][count - 1].number
-  }
-
-  claim every other: LogNumber {
-    (other == log and count > 0) or @horizon.flushed_to(other) == (old @horizon).flushed_to(other)
-  }
-
-  claim @is_in_step_with(old self)
-
-  var flushed = List<CommitNumber>()
-  for done in 0..count {
-    invariant if done > 0 {
-      log < @queues.size
-        and log < old @queues.size
-        and done <= (old @queues)[log].size
-        and @queues[log].items() == (old @queues)[log].items()[done..]
-        and @horizon.flushed_to(log) == (old @queues)[log][done - 1].number
-    }
-
-    invariant if done == 0 { identical(@queues, old @queues) }
-
-    flushed.push(@mark_oldest_flushed(log))
-  }
-
-  @events.push(:flushed(log, flushed))
-  @deliver(@outbox.after_flush(flushed, @horizon))
-}
-
-fn Engine.mark_oldest_flushed(edit self, log: LogNumber) -> CommitNumber {
-  commit = @queues[log].pop_front() else panic("only queued commits are flushed")
-  spec queue = (old @queues)[log]
-  prove every at in 0..@queues[log].size {
-    @queues[log][at] == queue[at + 1] and queue[0].number < queue[at + 1].number
-  }
-
-  @horizon.advance(log, commit.number)
-  commit.number
-}
-
-// Call this only once recovery is sure to ignore all that the log hasn't flushed. A commit in
-// another log that depended on it stays queued there, and recovery will discard it.
-pub fn Engine.mark_failed(edit self, log: LogNumber) {
-  claim @is_in_step_with(old self)
-  claim not @is_cascading
-
-  @is_cascading = proof_only(true)
-  @events.push(:failed(log, @queues[log].map(commit => commit.number)))
-  @queues[log].clear()
-  @horizon.end(log)
-  @versions.roll_back(@horizon)
-  @deliver(@outbox.after_failure(@horizon))
-
-  for id in 0..@sessions.size {
-    invariant every done in 0..id {
-      if @sessions.value_at(done).activity is :open(spared) { not @horizon.rules_out(spared.needs) }
-    }
-
-    :open(transaction) = @sessions.value_at(id).activity else continue
-    :lost(cause) = @horizon.fate(transaction.needs) else continue
-    @abort(id, :lost(cause), then: :skipping)
-    @runnable.push_back(id)
-  }
-
-  @is_cascading = proof_only(false)
-  @run_sessions()
-}
-
-// Call this only once recovery is sure to read what the failed log flushes next, and still not what
-// it lost.
-pub fn Engine.mark_repaired(edit self, log: LogNumber) {
-  proved require not @is_cascading
-
-  // No transaction, lock, wait, held reply, row, queue or commit number changes, and nobody is
-  // told.
-  claim identical(self, Engine { ..old self, horizon: @horizon, events: @events })
-  claim @events == old @events + [:repaired(log)]
-
-  // The log works, with an empty queue, and can take any later commit.
-  claim not @horizon.has_ended(log) and if log < @queues.size { @queues[log].is_empty() }
-  claim every number: CommitNumber {
-    if number > @last_commit { not @horizon.has_lost(log, number) }
-  }
-
-  // No answer that was durable, waiting or lost becomes anything else.
-  claim every draft in @outbox.history {
-    @horizon.covers(draft.needs) == (old @horizon).covers(draft.needs)
-      and @horizon.rules_out(draft.needs) == (old @horizon).rules_out(draft.needs)
-  }
-
-  @horizon.resume(log, @last_commit)
-  @events.push(:repaired(log))
-}
-
 fn Engine.run_sessions(edit self) {
   proved require not @is_cascading
   claim @is_in_step_with(old self)
@@ -549,120 +453,6 @@ fn Engine.access_locked(edit self, id: SessionId, key: Str, operation: Operation
 
   :open(transaction) = edit session.activity else panic("`run` has opened one")
   transaction.run(key, operation, latest)
-}
-
-// Whether a log's queue ends with the transaction's whole record, and its writes are the latest
-// versions of their keys, all with these needs. So whoever sees one of them inherits those.
-spec fn Engine.has_queued(
-  self,
-  transaction: Transaction,
-  number: CommitNumber,
-  needs: Needs,
-) -> Bool {
-  any log in 0..@queues.size {
-    @queues[log].last() is some(commit)
-      and commit.number == number
-      and commit.needs == needs
-      and commit.records(transaction, log)
-      and every write in commit.writes {
-        @versions.latest(write.key) is some(version) and version.needs == needs
-      }
-  }
-}
-
-fn Engine.commit(edit self, id: SessionId, wanted_log: LogNumber?) {
-  proved require not @is_cascading
-
-  // It gets one answer. That's only "committed" if all that it wrote is queued, and any other
-  // answer leaves no trace of it.
-  claim @outbox.history.size == old @outbox.history.size + 1
-  claim @outbox.history.last() is some(draft)
-    and draft.session == id
-    and (old self).sessions.value_at(id).activity is :open(transaction)
-    and match draft.answer {
-      :committed(some(number)) => @has_queued(transaction, number, draft.needs)
-      :committed(none) => transaction.is_read_only()
-      else => identical(@queues, old @queues) and @versions.are_same_as(old @versions)
-    }
-
-  transaction = @end_transaction(id, then: :idle)
-  if transaction.is_read_only() {
-    @post(id, :committed(none), transaction.needs)
-    return
-  }
-
-  log = @choose_log(wanted_log) catch reason {
-    @post(id, :aborted(reason), transaction.needs)
-    return
-  }
-
-  @last_commit += 1
-  @logged = proof_only(@logged + [Dependency { log, commit: @last_commit }])
-  commit = transaction.to_commit(@name(id), log, @last_commit)
-  edit session = @sessions.value_at(id)
-  session.sources = proof_only(session.sources + [commit.needs])
-  for at, write in commit.writes {
-    // The prover can find this, but only by a long search.
-    invariant every done in commit.writes[..at] {
-      @versions.latest(done.key) is some(version) and version.needs == commit.needs
-    }
-
-    @versions.install(write.key, Version { value: write.value, needs: commit.needs }, @horizon)
-  }
-
-  @events.push(:queued(@name(id), commit.number, log))
-  @post(id, :committed(commit.number), commit.needs)
-  @queues[log].push_back(commit)
-}
-
-fn Engine.choose_log(self, wanted: LogNumber?) -> LogNumber {
-  claim if succeeds { not @horizon.has_ended(result) }
-
-  log = wanted else @shortest_working_log() else fail AbortReason.no_working_log
-  if @horizon.has_ended(log) { fail AbortReason.log_failed(log) }
-  log
-}
-
-fn Engine.shortest_working_log(self) -> LogNumber? {
-  var shortest: LogNumber? = none
-  for log, queue in @queues {
-    if @horizon.has_ended(log) { continue }
-    if shortest is some(best) and @queues[best].size <= queue.size { continue }
-    shortest = log
-  }
-
-  shortest
-}
-
-// Even an abort is held, since its reason can reveal what the transaction saw.
-fn Engine.abort(edit self, id: SessionId, take reason: AbortReason, take then: Activity) {
-  proved require then is not :open(_)
-  claim if old then is :skipping { @is_in_step_with(old self) }
-  claim every other in 0..@sessions.size {
-    if @sessions.value_at(other).activity is :open(spared) {
-      other != id
-        and (old self).sessions.value_at(other).activity is :open(earlier)
-        and spared.needs == earlier.needs
-    }
-  }
-
-  transaction = @end_transaction(id, then)
-  @post(id, :aborted(reason), transaction.needs)
-}
-
-// The sessions that get the locks only run once the current request is done, so they see its
-// writes.
-fn Engine.end_transaction(edit self, id: SessionId, take then: Activity) -> Transaction {
-  proved require then is not :open(_)
-  claim @can_answer_with(id, result.needs)
-
-  :open(transaction) = replace(edit @sessions.value_at(id).activity, then)
-    else panic("only an open transaction is ended")
-  for granted in @locks.release_all(id) { @runnable.push_back(granted) }
-
-  // Its scans may have hidden the keys that it deleted.
-  transaction.each_written_key(key => @versions.show_to_scans(key))
-  transaction
 }
 
 // Answers a request of an open transaction.
