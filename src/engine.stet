@@ -1,6 +1,8 @@
 // Runs sessions' requests under two-phase locking, and releases a transaction's locks as soon as
 // its commit is queued. It touches no file: its owner writes the queues out, and reports back.
-part engine/commits, engine/logs
+//
+// This file has the engine's state, the rules that it keeps, and the way out for its answers.
+part engine/sessions, engine/access, engine/scans, engine/commits, engine/logs
 
 import ./durability { CommitNumber, Dependency, Horizon, LogNumber, Needs }
 import ./key_range { KeyRange, Target }
@@ -39,25 +41,6 @@ pub type Event =
   | flushed(LogNumber, List<CommitNumber>)
   | failed(LogNumber, lost: List<CommitNumber>)
   | repaired(LogNumber)
-
-// After a kill, or an abort that it didn't ask for, a session skips the rest of that transaction.
-type Activity = idle | open(Transaction) | skipping
-
-data KeyUse { key: Text, mode: Mode }
-
-// `backlog` has the requests that haven't run yet, because the first is waiting for a lock.
-type Session {
-  activity: Activity,
-  backlog: Deque<Request> = Deque(),
-
-  // Only proofs keep these, to judge the needs that the code works out and the locks that it takes.
-  // `sources` has the needs of each version that the latest transaction has read or overwritten,
-  // and then those of its own commit.
-  sources: ProofOnly<List<Needs>> = proof_only([]),
-  key_uses: ProofOnly<List<KeyUse>> = proof_only([]),
-  scanned: ProofOnly<List<KeyRange>> = proof_only([]),
-}
-  claim if @activity is :open(transaction) { transaction.needs.includes_all(@sources) }
 
 pub type Engine {
   pub readonly horizon: Horizon,
@@ -176,285 +159,6 @@ pub fn Engine.take_events(edit self) -> List<Event> {
 
 pub fn Engine.durable_rows(self) -> Rows { @versions.durable_rows(@horizon) }
 
-// The sessions that haven't been told how one of their transactions ended.
-pub fn Engine.unanswered_sessions(self) -> List<Text> {
-  var names = List<Text>()
-  for id in 0..@sessions.size {
-    is_open = @sessions.value_at(id).activity is :open(_)
-    if is_open or @outbox.is_holding(id) { names.push(@name(id)) }
-  }
-
-  names
-}
-
-// `submit` claims that this is whether the last request under that name was a read or a write.
-pub spec fn Engine.is_mid_transaction(self, name: Str) -> Bool {
-  if @sessions.get(name) is some(session) {
-    session.is_mid_transaction()
-  } else {
-    @interrupted.has(name)
-  }
-}
-
-// Whether it's skipping a transaction whose commit or abort it hasn't sent yet.
-pub spec fn Engine.is_skipping(self, name: Str) -> Bool {
-  session = @sessions.get(name) else return @interrupted.has(name)
-  session.activity is :skipping and every request in session.backlog { request.is_read_or_write() }
-}
-
-// Whether the same sessions are in mid-transaction, and none has stopped skipping.
-spec fn Engine.is_in_step_with(self, earlier: Engine) -> Bool {
-  every name: Text {
-    @is_mid_transaction(name) == earlier.is_mid_transaction(name)
-      and if earlier.is_skipping(name) { @is_skipping(name) }
-  }
-}
-
-// Returns the sessions that are in mid-transaction, for the engine that takes over after a kill.
-pub fn Engine.take_interrupted(edit self) -> Set<Text> {
-  claim every name: Text { result.has(name) == (old self).is_mid_transaction(name) }
-
-  var names = replace(edit @interrupted, Set())
-  for name, session in @sessions {
-    if session.is_mid_transaction() { names.add(name) }
-  }
-
-  names
-}
-
-pub fn Engine.submit(edit self, session: Str, take request: Request) {
-  proved require not @is_cascading
-  claim every name: Text {
-    @is_mid_transaction(name)
-      == if name == session {
-        (old request).is_read_or_write()
-      } else {
-        (old self).is_mid_transaction(name)
-      }
-  }
-
-  // Only its own commit or abort ends a session's skipping.
-  claim every name: Text {
-    if (old self).is_skipping(name) and (name != session or (old request).is_read_or_write()) {
-      @is_skipping(name)
-    }
-  }
-
-  activity: Activity = if @interrupted.swap_remove(session) { :skipping } else { :idle }
-  id = @sessions.position_or_insert(session, Session { activity })
-  @sessions.value_at(id).backlog.push_back(request)
-  @runnable.push_back(id)
-  @run_sessions()
-}
-
-// Aborts each transaction that has been sent no commit or abort. After this, nobody waits for a
-// lock.
-pub fn Engine.abandon_open_transactions(edit self) {
-  proved require not @is_cascading
-
-  var abandoned = List<Text>()
-  for name, session in @sessions {
-    if session.is_mid_transaction() and session.activity is not :skipping { abandoned.push(name) }
-  }
-
-  for name in abandoned { @submit(name, :abandon) }
-}
-
-// Whether it has sent a request since its last commit or abort, whatever became of any of them.
-fn Session.is_mid_transaction(self) -> Bool {
-  match @backlog.last() {
-    some(request) => request.is_read_or_write()
-    none => @activity is not :idle
-  }
-}
-
-fn Engine.run_sessions(edit self) {
-  proved require not @is_cascading
-  claim @is_in_step_with(old self)
-
-  while @runnable.pop_front() is some(id) {
-    invariant @is_in_step_with(old self)
-
-    while not @locks.is_waiting(id)
-        and @sessions.value_at(id).backlog.pop_front() is some(request) {
-      @run(id, request)
-    }
-  }
-}
-
-fn Engine.run(edit self, id: SessionId, request: Request) {
-  proved require not @is_cascading
-
-  // `request` was the first in the backlog, so it's the last that was sent if that's now empty.
-  claim every name: Text {
-    @is_mid_transaction(name)
-      == if name == (old self).name(id) and (old self).sessions.value_at(id).backlog.is_empty() {
-        request.is_read_or_write()
-      } else {
-        (old self).is_mid_transaction(name)
-      }
-  }
-
-  claim every name: Text {
-    if (old self).is_skipping(name)
-        and (name != (old self).name(id) or request.is_read_or_write()) {
-      @is_skipping(name)
-    }
-  }
-
-  // A request that's skipped does nothing, and only a commit or an abort ends the skipping.
-  claim if (old self).sessions.value_at(id).activity is :skipping {
-    identical(self, Engine { ..old self, sessions: @sessions, events: @events })
-      and (@sessions.value_at(id).activity is :skipping) == request.is_read_or_write()
-  }
-
-  edit session = @sessions.value_at(id)
-  if session.activity is :skipping {
-    if not request.is_read_or_write() { session.activity = :idle }
-    if request is not :abandon { @events.push(:skipped(@name(id))) }
-    return
-  }
-
-  if session.activity is :idle {
-    session.sources = proof_only([])
-    session.key_uses = proof_only([])
-    session.scanned = proof_only([])
-    session.activity = :open(Transaction.new())
-  }
-
-  match request {
-    :access(key, operation) => @access(id, key, operation)
-    :scan(range, limit) => @scan(id, range, limit)
-    :commit(log) => @commit(id, log)
-    :abort | :abandon => @abort(id, :requested, then: :idle)
-  }
-}
-
-fn Engine.access(edit self, id: SessionId, key: Str, operation: Operation) {
-  proved require id < @sessions.size and @sessions.value_at(id).activity is :open(_)
-  claim @is_in_step_with(old self)
-
-  match @locks.acquire(id, key, operation.lock_mode()) {
-    :granted => {
-      value = @access_locked(id, key, operation) catch reason {
-        @abort(id, reason, then: :skipping)
-        return
-      }
-
-      if operation.has_reply() { @post_result(id, :value(key, value)) }
-    }
-    :deadlock => @abort(id, :deadlock, then: :skipping)
-    :queued => {
-      @sessions.value_at(id).backlog.push_front(:access(key, operation))
-      @events.push(:blocked(@name(id), :key(key)))
-    }
-  }
-}
-
-fn Engine.scan(edit self, id: SessionId, range: KeyRange, limit: Limit?) {
-  proved require id < @sessions.size and @sessions.value_at(id).activity is :open(_)
-  claim @is_in_step_with(old self)
-
-  match @locks.acquire_range(id, range) {
-    :granted => @scan_locked(id, range, limit)
-    :deadlock => @abort(id, :deadlock, then: :skipping)
-    :queued => {
-      @sessions.value_at(id).backlog.push_front(:scan(range, limit))
-      @events.push(:blocked(@name(id), :range(range)))
-    }
-  }
-}
-
-// Whether the key's latest version is durable, or else the session's answers will wait for it.
-spec fn Engine.accounts_for(self, id: SessionId, key: Str) -> Bool {
-  version = @versions.latest(key) else return true
-  @horizon.covers(version.needs)
-    or (id < @sessions.size and @sessions.value_at(id).sources.has(version.needs))
-}
-
-// Gets each key that could matter. One that this transaction has deleted can be hidden from every
-// scan, since no other can include it until the transaction ends.
-fn Engine.scan_locked(edit self, id: SessionId, range: KeyRange, limit: Limit?) {
-  proved require id < @sessions.size and @locks.holds_range(id, range)
-  claim @is_in_step_with(old self)
-
-  // The answer waits for every key in the range, whether or not it's listed, apart from those after
-  // the row that reached the limit.
-  claim @outbox.history.last() is some(draft)
-    and draft.session == id
-    and draft.answer is :rows(_, listed)
-    and every key: Text {
-      if range.has(key) and @versions.latest(key) is some(version) {
-        @horizon.covers(version.needs)
-          or draft.needs.stands_for(version.needs, @horizon)
-          or (listed.size == limit and listed.last() is some(row) and row.key < key)
-      }
-    }
-
-  if not @versions.has_index() { @make_index() }
-  @sessions.value_at(id).scanned = proof_only(@sessions.value_at(id).scanned + [range])
-
-  var rows = List<Row>(), rest = range
-  while rows.size != limit and @versions.first_to_scan(rest) is some(key) {
-    invariant every other: Text {
-      if rest.has(other) { range.has(other) }
-    }
-
-    invariant every other: Text {
-      if range.has(other) { rest.has(other) or @accounts_for(id, other) }
-    }
-
-    invariant every other: Text {
-      if rest.has(other) and rows.last() is some(row) { row.key < other }
-    }
-
-    rest = rest.after(key)
-    found = @access_locked(id, key, :get) catch _ { panic("a get is never refused") }
-    match take found {
-      some(value) => rows.push(Row { key, value })
-      none => @versions.hide_if_durable(key, @horizon)
-    }
-  }
-
-  @post_result(id, :rows(range, rows))
-}
-
-fn Engine.make_index(edit self) {
-  @versions.make_index()
-  for _, session in @sessions {
-    :open(transaction) = session.activity else continue
-    transaction.each_written_key(key => @versions.show_to_scans(key))
-  }
-}
-
-// Returns the key's value after the operation.
-fn Engine.access_locked(edit self, id: SessionId, key: Str, operation: Operation) -> Text? {
-  proved require @locks.holds(id, key, if operation is :get { :reading } else { :writing })
-  claim @is_in_step_with(old self)
-  claim every other: Text {
-    if other == key or (old self).accounts_for(id, other) { @accounts_for(id, other) }
-  }
-
-  if operation is :put(_) | :add(_) { @versions.show_to_scans(key) }
-  latest = @versions.latest(key)
-  if latest is some(version) and @horizon.fate(version.needs) is not :durable {
-    writer = version.needs.newest() else panic("a version that isn't durable needs a commit")
-    @events.push(:depends(@name(id), key, operation.lock_mode(), writer))
-  }
-
-  edit session = @sessions.value_at(id)
-  session.sources = proof_only(
-    session.sources + if @versions.latest(key) is some(version) { [version.needs] } else { [] }
-  )
-
-  session.key_uses = proof_only(
-    session.key_uses + [KeyUse { key, mode: if operation is :get { :reading } else { :writing } }]
-  )
-
-  :open(transaction) = edit session.activity else panic("`run` has opened one")
-  transaction.run(key, operation, latest)
-}
-
 // Answers a request of an open transaction.
 fn Engine.post_result(edit self, id: SessionId, take answer: Answer) {
   :open(transaction) = @sessions.value_at(id).activity else panic("`run` has opened one")
@@ -491,43 +195,3 @@ fn Engine.deliver(edit self, take replies: List<Reply>) {
 }
 
 fn Engine.name(self, id: SessionId) -> Text { @sessions.key_at(id) }
-
-// While a transaction is open, no other open one has read or written a key that it has written.
-pub proof fn open_transactions_never_conflict(
-  engine: Engine,
-  first_id: SessionId,
-  second_id: SessionId,
-) {
-  require first_id < engine.sessions.size, second_id < engine.sessions.size, first_id != second_id
-
-  spec first = engine.sessions.value_at(first_id)
-  spec second = engine.sessions.value_at(second_id)
-  claim if first.activity is :open(_) and second.activity is :open(_) {
-    every one in first.key_uses {
-      every other in second.key_uses {
-        if one.key == other.key { one.mode is :reading }
-      }
-    }
-  }
-}
-
-// While a transaction is open, no other open one has written a key in a range that it has scanned.
-pub proof fn scanned_ranges_are_left_alone(
-  engine: Engine,
-  scanner_id: SessionId,
-  writer_id: SessionId,
-) {
-  require scanner_id < engine.sessions.size,
-    writer_id < engine.sessions.size,
-    scanner_id != writer_id
-
-  spec scanner = engine.sessions.value_at(scanner_id)
-  spec writer = engine.sessions.value_at(writer_id)
-  claim if scanner.activity is :open(_) and writer.activity is :open(_) {
-    every range in scanner.scanned {
-      every used in writer.key_uses {
-        if range.has(used.key) { used.mode is :reading }
-      }
-    }
-  }
-}

@@ -1,0 +1,92 @@
+// Reads a range of keys, as a `get` of each one that could matter.
+part of engine
+
+fn Engine.scan(edit self, id: SessionId, range: KeyRange, limit: Limit?) {
+  proved require id < @sessions.size and @sessions.value_at(id).activity is :open(_)
+  claim @is_in_step_with(old self)
+
+  match @locks.acquire_range(id, range) {
+    :granted => @scan_locked(id, range, limit)
+    :deadlock => @abort(id, :deadlock, then: :skipping)
+    :queued => {
+      @sessions.value_at(id).backlog.push_front(:scan(range, limit))
+      @events.push(:blocked(@name(id), :range(range)))
+    }
+  }
+}
+
+// Gets each key that could matter. One that this transaction has deleted can be hidden from every
+// scan, since no other can include it until the transaction ends.
+fn Engine.scan_locked(edit self, id: SessionId, range: KeyRange, limit: Limit?) {
+  proved require id < @sessions.size and @locks.holds_range(id, range)
+  claim @is_in_step_with(old self)
+
+  // The answer waits for every key in the range, whether or not it's listed, apart from those after
+  // the row that reached the limit.
+  claim @outbox.history.last() is some(draft)
+    and draft.session == id
+    and draft.answer is :rows(_, listed)
+    and every key: Text {
+      if range.has(key) and @versions.latest(key) is some(version) {
+        @horizon.covers(version.needs)
+          or draft.needs.stands_for(version.needs, @horizon)
+          or (listed.size == limit and listed.last() is some(row) and row.key < key)
+      }
+    }
+
+  if not @versions.has_index() { @make_index() }
+  @sessions.value_at(id).scanned = proof_only(@sessions.value_at(id).scanned + [range])
+
+  var rows = List<Row>(), rest = range
+  while rows.size != limit and @versions.first_to_scan(rest) is some(key) {
+    invariant every other: Text {
+      if rest.has(other) { range.has(other) }
+    }
+
+    invariant every other: Text {
+      if range.has(other) { rest.has(other) or @accounts_for(id, other) }
+    }
+
+    invariant every other: Text {
+      if rest.has(other) and rows.last() is some(row) { row.key < other }
+    }
+
+    rest = rest.after(key)
+    found = @access_locked(id, key, :get) catch _ { panic("a get is never refused") }
+    match take found {
+      some(value) => rows.push(Row { key, value })
+      none => @versions.hide_if_durable(key, @horizon)
+    }
+  }
+
+  @post_result(id, :rows(range, rows))
+}
+
+fn Engine.make_index(edit self) {
+  @versions.make_index()
+  for _, session in @sessions {
+    :open(transaction) = session.activity else continue
+    transaction.each_written_key(key => @versions.show_to_scans(key))
+  }
+}
+
+// While a transaction is open, no other open one has written a key in a range that it has scanned.
+pub proof fn scanned_ranges_are_left_alone(
+  engine: Engine,
+  scanner_id: SessionId,
+  writer_id: SessionId,
+) {
+  require scanner_id < engine.sessions.size,
+    writer_id < engine.sessions.size,
+    scanner_id != writer_id
+
+  spec scanner = engine.sessions.value_at(scanner_id)
+  spec writer = engine.sessions.value_at(writer_id)
+  claim if scanner.activity is :open(_) and writer.activity is :open(_) {
+    every range in scanner.scanned {
+      every used in writer.key_uses {
+        if range.has(used.key) { used.mode is :reading }
+      }
+    }
+  }
+}
