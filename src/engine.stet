@@ -21,11 +21,10 @@ pub type Request =
   | scan(KeyRange, Limit?)
   | commit(LogNumber?)
   | abort
-  | abandon  // An abort that the session didn't send, for the end of a script.
 
 // Whether it's a part of a transaction, and not its end.
 fn Request.is_read_or_write(self) -> Bool {
-  claim result == not (self is :commit(_) | :abort | :abandon)
+  claim result == not (self is :commit(_) | :abort)
 
   self is :access(_, _) | :scan(_, _)
 }

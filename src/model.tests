@@ -185,7 +185,6 @@ fn Model.run(edit self, name: Str, request: Request) {
     }
     :commit(log) => @commit(name, log)
     :abort => @abort(name, :requested)
-    :abandon => panic("no session sends this")
   }
 }
 

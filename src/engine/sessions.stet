@@ -10,6 +10,8 @@ data KeyUse { key: Text, mode: Mode }
 type Session {
   activity: Activity,
   backlog: Deque<Request> = Deque(),
+  // It will send nothing more, so whatever it leaves open is rolled back.
+  is_leaving: Bool = false,
 
   // Only proofs keep these, to judge the needs that the code works out and the locks that it takes.
   // `sources` has the needs of each version that the latest transaction has read or overwritten,
@@ -91,17 +93,16 @@ pub fn Engine.submit(edit self, session: Str, take request: Request) {
   @run_sessions()
 }
 
-// Aborts each transaction that has been sent no commit or abort. After this, nobody waits for a
-// lock.
+// Call this when no session will send anything more. It aborts each transaction that has been sent
+// no commit or abort, once its requests have run. After this, nobody waits for a lock.
 pub fn Engine.abandon_open_transactions(edit self) {
   proved require not @is_cascading
 
-  var abandoned = List<Text>()
-  for name, session in @sessions {
-    if session.is_mid_transaction() and session.activity is not :skipping { abandoned.push(name) }
+  for id in 0..@sessions.size {
+    @sessions.value_at(id).is_leaving = true
+    @runnable.push_back(id)
+    @run_sessions()
   }
-
-  for name in abandoned { @submit(name, :abandon) }
 }
 
 // Whether it has sent a request since its last commit or abort, whatever became of any of them.
@@ -122,6 +123,11 @@ fn Engine.run_sessions(edit self) {
     while not @locks.is_waiting(id)
         and @sessions.value_at(id).backlog.pop_front() is some(request) {
       @run(id, request)
+    }
+
+    session = @sessions.value_at(id)
+    if session.is_leaving and session.backlog.is_empty() and session.activity is :open(_) {
+      @abort(id, :requested, then: :skipping)
     }
   }
 }
@@ -155,7 +161,7 @@ fn Engine.run(edit self, id: SessionId, request: Request) {
   edit session = @sessions.value_at(id)
   if session.activity is :skipping {
     if not request.is_read_or_write() { session.activity = :idle }
-    if request is not :abandon { @events.push(:skipped(@name(id))) }
+    @events.push(:skipped(@name(id)))
     return
   }
 
@@ -170,6 +176,6 @@ fn Engine.run(edit self, id: SessionId, request: Request) {
     :access(key, operation) => @access(id, key, operation)
     :scan(range, limit) => @scan(id, range, limit)
     :commit(log) => @commit(id, log)
-    :abort | :abandon => @abort(id, :requested, then: :idle)
+    :abort => @abort(id, :requested, then: :idle)
   }
 }
