@@ -195,8 +195,8 @@ nothing else besides. No proof rules out a panic, or says that a reply ever come
   exact name of an earlier log or seal, and the seal of a log that it's repairing. That it overwrites no
   other file in the folder isn't proved.
 
-The proofs learn what a transaction has seen and scanned from notes that `Engine.access_locked` and
-`Engine.scan_locked` make. The compiler checks that only the first of those looks up a key's latest
+The proofs learn what a transaction has seen and scanned from notes that `Engine.use_key` and
+`Engine.scan` make. The compiler checks that only the first of those looks up a key's latest
 version.
 
 ## What's only tested

@@ -53,6 +53,8 @@ pub fn Locks.new() -> Locks { Locks {} }
 
 pub fn Locks.is_waiting(self, session: SessionId) -> Bool { @places.has(session) }
 
+pub fn Locks.awaited_by(self, waiter: SessionId) -> Target { @places[waiter].target }
+
 pub spec fn Locks.holds(self, session: SessionId, key: Str, mode: Mode) -> Bool {
   @keys.holds(session, key, mode) or (mode is :reading and @held_ranges.holds(session, key))
 }

@@ -33,7 +33,7 @@ claim never uses durability.Horizon.resume except [engine.Engine.mark_repaired]
 claim never uses engine.Engine.new except [database.start]
 
 // A transaction sees committed work in just one place, which notes it among the session's sources.
-claim never uses versions.Versions.latest except [engine.Engine.access_locked]
+claim never uses versions.Versions.latest except [engine.Engine.use_key]
 
 // The database's files are reached through its open folder and never by a path, so none lands in
 // another folder that has since been given the same name.

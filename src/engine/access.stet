@@ -1,25 +1,23 @@
 // Reads or writes one key, and makes the transaction depend on what it finds there.
 part of engine
 
+// The lock that the proofs demand. It doesn't call `Operation.lock_mode`, which chooses the lock
+// that the code takes, so that a slip there fails a proof.
+spec fn required_mode(operation: Operation) -> Mode {
+  if operation is :get { :reading } else { :writing }
+}
+
 fn Engine.access(edit self, id: SessionId, key: Str, operation: Operation) {
   proved require id < @sessions.size and @sessions.value_at(id).activity is :open(_)
+  proved require @locks.holds(id, key, required_mode(operation))
   claim @is_in_step_with(old self)
 
-  match @locks.acquire(id, key, operation.lock_mode()) {
-    :granted => {
-      value = @access_locked(id, key, operation) catch reason {
-        @abort(id, reason, then: :skipping)
-        return
-      }
-
-      if operation.has_reply() { @post_result(id, :value(key, value)) }
-    }
-    :deadlock => @abort(id, :deadlock, then: :skipping)
-    :queued => {
-      @sessions.value_at(id).backlog.push_front(:access(key, operation))
-      @events.push(:blocked(@name(id), :key(key)))
-    }
+  value = @use_key(id, key, operation) catch reason {
+    @abort(id, reason, then: :skipping)
+    return
   }
+
+  if operation.has_reply() { @post_result(id, :value(key, value)) }
 }
 
 // Whether the key's latest version is durable, or else the session's answers will wait for it.
@@ -30,8 +28,8 @@ spec fn Engine.accounts_for(self, id: SessionId, key: Str) -> Bool {
 }
 
 // Returns the key's value after the operation.
-fn Engine.access_locked(edit self, id: SessionId, key: Str, operation: Operation) -> Text? {
-  proved require @locks.holds(id, key, if operation is :get { :reading } else { :writing })
+fn Engine.use_key(edit self, id: SessionId, key: Str, operation: Operation) -> Text? {
+  proved require @locks.holds(id, key, required_mode(operation))
   claim @is_in_step_with(old self)
   claim every other: Text {
     if other == key or (old self).accounts_for(id, other) { @accounts_for(id, other) }
@@ -44,14 +42,14 @@ fn Engine.access_locked(edit self, id: SessionId, key: Str, operation: Operation
     @events.push(:depends(@name(id), key, operation.lock_mode(), writer))
   }
 
+  // These notes are only for the proofs, and never run. They look the version up for themselves, so
+  // a proof fails if the transaction is given any other.
   edit session = @sessions.value_at(id)
   session.sources = proof_only(
     session.sources + if @versions.latest(key) is some(version) { [version.needs] } else { [] }
   )
 
-  session.key_uses = proof_only(
-    session.key_uses + [KeyUse { key, mode: if operation is :get { :reading } else { :writing } }]
-  )
+  session.key_uses = proof_only(session.key_uses + [KeyUse { key, mode: required_mode(operation) }])
 
   :open(transaction) = edit session.activity else panic("`run` has opened one")
   transaction.run(key, operation, latest)

@@ -1,23 +1,9 @@
 // Reads a range of keys, as a `get` of each one that could matter.
 part of engine
 
-fn Engine.scan(edit self, id: SessionId, range: KeyRange, limit: Limit?) {
-  proved require id < @sessions.size and @sessions.value_at(id).activity is :open(_)
-  claim @is_in_step_with(old self)
-
-  match @locks.acquire_range(id, range) {
-    :granted => @scan_locked(id, range, limit)
-    :deadlock => @abort(id, :deadlock, then: :skipping)
-    :queued => {
-      @sessions.value_at(id).backlog.push_front(:scan(range, limit))
-      @events.push(:blocked(@name(id), :range(range)))
-    }
-  }
-}
-
 // Gets each key that could matter. One that this transaction has deleted can be hidden from every
 // scan, since no other can include it until the transaction ends.
-fn Engine.scan_locked(edit self, id: SessionId, range: KeyRange, limit: Limit?) {
+fn Engine.scan(edit self, id: SessionId, range: KeyRange, limit: Limit?) {
   proved require id < @sessions.size and @locks.holds_range(id, range)
   claim @is_in_step_with(old self)
 
@@ -52,7 +38,7 @@ fn Engine.scan_locked(edit self, id: SessionId, range: KeyRange, limit: Limit?) 
     }
 
     rest = rest.after(key)
-    found = @access_locked(id, key, :get) catch _ { panic("a get is never refused") }
+    found = @use_key(id, key, :get) catch _ { panic("a get is never refused") }
     match take found {
       some(value) => rows.push(Row { key, value })
       none => @versions.hide_if_durable(key, @horizon)

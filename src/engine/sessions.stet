@@ -172,10 +172,35 @@ fn Engine.run(edit self, id: SessionId, request: Request) {
     session.activity = :open(Transaction.new())
   }
 
+  if not @take_lock(id, request) { return }
   match request {
     :access(key, operation) => @access(id, key, operation)
     :scan(range, limit) => @scan(id, range, limit)
     :commit(log) => @commit(id, log)
     :abort => @abort(id, :requested, then: :idle)
   }
+}
+
+// Returns whether the session has the lock that the request needs. If not, either the request is
+// back in the backlog to wait for it, or waiting would deadlock and the transaction is aborted.
+fn Engine.take_lock(edit self, id: SessionId, request: Request) -> Bool {
+  proved require id < @sessions.size and @sessions.value_at(id).activity is :open(_)
+  claim @is_in_step_with(old self)
+
+  outcome = match request {
+    :access(key, operation) => @locks.acquire(id, key, operation.lock_mode())
+    :scan(range, _) => @locks.acquire_range(id, range)
+    :commit(_) | :abort => return true
+  }
+
+  match outcome {
+    :granted => return true
+    :deadlock => @abort(id, :deadlock, then: :skipping)
+    :queued => {
+      @sessions.value_at(id).backlog.push_front(request)
+      @events.push(:blocked(@name(id), @locks.awaited_by(id)))
+    }
+  }
+
+  false
 }
