@@ -175,12 +175,7 @@ fn Engine.post(edit self, id: SessionId, take answer: Answer, needs: Needs) {
   proved require @can_answer_with(id, needs)
 
   @answer_sources = proof_only(@answer_sources + [@sessions.value_at(id).sources])
-  target: Target? = match answer {
-    :value(key, _) => :key(key)
-    :rows(range, _) => :range(range)
-    else => none
-  }
-
+  target = answer.target()
   @events.push(match @outbox.post(id, answer, needs, @horizon) {
     some(reply) => :reply(@name(id), reply)
     none => :held(@name(id), target, @horizon.missing(needs))

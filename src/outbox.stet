@@ -12,6 +12,15 @@ pub type Answer =
   | committed(CommitNumber?)  // A transaction that wrote nothing has no number.
   | aborted(AbortReason)
 
+// The key or the range whose contents the answer gives, if it gives any.
+pub fn Answer.target(self) -> Target? {
+  match self {
+    :value(key, _) => :key(key)
+    :rows(range, _) => :range(range)
+    :withheld(_) | :committed(_) | :aborted(_) => none
+  }
+}
+
 pub type AbortReason =
   | requested
   | deadlock
@@ -56,10 +65,9 @@ fn release(draft: Draft, horizon: Horizon) -> Decision {
   answer: Answer = match horizon.fate(draft.needs) {
     :waiting(cause) => return :wait_for(cause.commit)
     :durable => draft.answer
-    :lost(cause) => match draft.answer {
-      :value(key, _) => :withheld(:key(key))
-      :rows(range, _) => :withheld(:range(range))
-      else => :aborted(:lost(cause))
+    :lost(cause) => match draft.answer.target() {
+      some(target) => :withheld(target)
+      none => :aborted(:lost(cause))
     }
   }
 
