@@ -148,7 +148,7 @@ sessions in memory, src/storage.stet describes the files, and src/database.stet 
 A repair cuts the log's file back to its last good flush, and removes its seal. The log then goes on past
 the commits that it lost, so the engine remembers that gap for the replies that it's still holding.
 
-A scan is a `get` of each key that an ordered index has in its range (src/versions.stet). A deleted key
+A scan is a `get` of each key that an ordered index has in its range (src/scan_index.stet). A deleted key
 leaves the index when a scan finds that it's durable. The index is built by the first scan since the
 start or the last `kill`, so that one pays for every row, and a script with no scan pays nothing.
 

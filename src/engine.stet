@@ -8,6 +8,7 @@ import ./durability { CommitNumber, Dependency, Horizon, LogNumber, Needs }
 import ./key_range { KeyRange, Target }
 import ./locks { Locks, Mode, SessionId }
 import ./outbox { AbortReason, Answer, Outbox, Reply, Row }
+import ./scan_index { ScanIndex }
 import ./transaction { Commit, Operation, Transaction }
 import ./versions { Rows, Version, Versions }
 
@@ -46,6 +47,7 @@ pub type Engine {
   pub readonly queues: List<Deque<Commit>>,
   pub readonly last_commit: CommitNumber,
   versions: Versions,
+  scan_index: ScanIndex,
   locks: Locks,
   outbox: Outbox,
   sessions: Map<Text, Session> = Map(),  // A SessionId is a position here, so none is removed.
@@ -83,7 +85,7 @@ pub type Engine {
       every range in @sessions.value_at(id).scanned { @locks.holds_range(id, range) }
     }
   }
-  claim @versions.hides_only_durable(@horizon)
+  claim @scan_index.hides_only_durable(@versions, @horizon)
   // Nothing is built on lost work, so a commit in a repaired log never stands in for a lost one.
   claim @versions.show_nothing_lost(@horizon)
   claim every id in 0..@sessions.size {
@@ -135,6 +137,7 @@ pub fn Engine.new(
     queues: List.filled_by(log_count, _ => Deque<Commit>()),
     last_commit,
     versions: Versions.new(rows),
+    scan_index: ScanIndex.new(),
     locks: Locks.new(),
     outbox: Outbox.new(),
     interrupted,

@@ -30,15 +30,11 @@ pub data Commit { number: CommitNumber, session: Text, needs: Needs, writes: Lis
 
 pub Commit is Bytes
 
-pub type Transaction { pub readonly needs: Needs, writes: Map<Text, Text?> }
+pub type Transaction { pub readonly needs: Needs, pub readonly writes: Map<Text, Text?> }
 
 pub fn Transaction.new() -> Transaction { Transaction { needs: Needs.nothing(), writes: Map() } }
 
 pub fn Transaction.is_read_only(self) -> Bool { @writes.is_empty() }
-
-pub fn Transaction.each_written_key(self, visit: fn(Str)) {
-  for key, _ in @writes { visit(key) }
-}
 
 // Returns the key's value after the operation. `latest` is its newest committed version, if any.
 pub fn Transaction.run(edit self, key: Str, operation: Operation, latest: read Version?) -> Text? {

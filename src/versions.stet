@@ -4,16 +4,13 @@
 // durable versions come first and the lost ones last.
 import ./durability { Dependency, Horizon, Needs }
 import ./key_index { KeyIndex }
-import ./key_range { KeyRange }
 
 pub type Rows = Map<Text, Text>
 
 // A deletion is a version with no value, since a key's absence can be lost too.
 pub data Version { value: Text?, needs: Needs }
 
-// `index` has every key that a scan could find or depend on, including those that open transactions
-// are adding. Keeping keys in order takes time, so it only starts with the first scan.
-pub type Versions { histories: Map<Text, Deque<Version>>, index: KeyIndex? = none }
+pub type Versions { histories: Map<Text, Deque<Version>> }
 
 pub fn Versions.new(take durable_rows: Rows) -> Versions {
   var histories = Map<Text, Deque<Version>>()
@@ -30,24 +27,24 @@ pub fn Versions.latest(self, key: Str) -> read Version? {
   history.last()
 }
 
-// Whether every key has the same versions, whatever is in the index.
-pub spec fn Versions.are_same_as(self, other: Versions) -> Bool {
-  identical(@histories, other.histories)
-}
-
-pub spec fn Versions.is_hidden(self, key: Str) -> Bool {
-  @index is some(index) and not index.has(key)
-}
-
 pub spec fn Versions.is_durable(self, key: Str, horizon: Horizon) -> Bool {
   if @latest(key) is some(version) { horizon.covers(version.needs) } else { true }
 }
 
-// Whether scans look at every key whose latest version could still vanish.
-pub spec fn Versions.hides_only_durable(self, horizon: Horizon) -> Bool {
-  every key: Text {
-    if @is_hidden(key) { @is_durable(key, horizon) }
-  }
+// It can't call `latest`, which src/main.stet keeps for the one use that makes a dependency.
+pub fn Versions.could_lose_latest(self, key: Str, horizon: Horizon) -> Bool {
+  claim result == not @is_durable(key, horizon)
+
+  @histories.get(key) is some(history)
+    and history.last() is some(version)
+    and horizon.fate(version.needs) is not :durable
+}
+
+// Every key that has had a version.
+pub fn Versions.keys(self) -> KeyIndex {
+  var keys = KeyIndex.new()
+  for key, _ in @histories { keys.add(key) }
+  keys
 }
 
 pub spec fn Versions.name_only(self, commits: [Dependency]) -> Bool {
@@ -65,57 +62,18 @@ pub spec fn Versions.show_nothing_lost(self, horizon: Horizon) -> Bool {
 pub fn Versions.install(edit self, key: Str, take version: Version, horizon: Horizon) {
   claim @latest(key) == old version
   claim every other: Text { other == key or @latest(other) == (old self).latest(other) }
-  claim every other: Text {
-    @is_hidden(other) == (other != key and (old self).is_hidden(other))
-  }
 
   edit history = @histories.get_or_insert(key, Deque())
   while history.size > 1 and horizon.fate(history[1].needs) is :durable { history.pop_front() }
   history.push_back(version)
-  @show_to_scans(key)
-}
-
-pub fn Versions.has_index(self) -> Bool { @index is not none }
-
-pub fn Versions.make_index(edit self) {
-  claim identical(@histories, old @histories)
-  claim every key: Text {
-    if @is_hidden(key) { @latest(key) is none }
-  }
-
-  var index = KeyIndex.new()
-  for key, _ in @histories { index.add(key) }
-  @index = index
-}
-
-// The least key in the range that a scan has to look at.
-pub fn Versions.first_to_scan(self, range: KeyRange) -> Text? {
-  index = @index else panic("a scan makes the index first")
-  index.first_in(range)
-}
-
-pub fn Versions.show_to_scans(edit self, key: Str) {
-  if edit @index is some(index) { index.add(key) }
-}
-
-// Call this when a scan finds that a key is missing. Later scans pass it by, unless they would
-// depend on it.
-pub fn Versions.hide_if_durable(edit self, key: Str, horizon: Horizon) {
-  claim if (old self).hides_only_durable(horizon) { @hides_only_durable(horizon) }
-
-  if @histories.get(key) is some(history)
-      and history.last() is some(version)
-      and horizon.fate(version.needs) is not :durable {
-    return
-  }
-
-  if edit @index is some(index) { index.remove(key) }
 }
 
 // Undoes the writes of every commit that's lost.
 pub fn Versions.roll_back(edit self, horizon: Horizon) {
   claim @show_nothing_lost(horizon)
-  claim if (old self).hides_only_durable(horizon) { @hides_only_durable(horizon) }
+  claim every key: Text {
+    if (old self).is_durable(key, horizon) { @is_durable(key, horizon) }
+  }
 
   for _, edit history in @histories {
     while history.last() is some(version) and horizon.fate(version.needs) is :lost(_) {

@@ -1,5 +1,5 @@
 // Commits 1 to 3, in logs 0 to 2, set x to 1, set it to 2 and delete it.
-fn three_writes() -> Versions {
+pub fn three_writes() -> Versions {
   var versions = Versions.new(Map.of_pairs([("x", "0")])), needs = Needs.nothing()
   values: List<Text?> = ["1", "2", none]
   for log, value in values {
@@ -34,20 +34,4 @@ test "a write forgets the versions that are older than a durable one" {
   needs.add(0, 4)
   versions.install("x", Version { value: "4", needs }, horizon)
   expect versions.histories["x"].map(version => version.value) == [none, "4"]
-}
-
-test "scans look at a deleted key until that's durable, and again once it's written" {
-  var versions = three_writes(), horizon = Horizon.new()
-  range = KeyRange.between("a", "z")
-  versions.make_index()
-  for log in 0..3 {
-    versions.hide_if_durable("x", horizon)
-    expect versions.first_to_scan(range) == "x"
-    horizon.advance(log, log + 1)
-  }
-
-  versions.hide_if_durable("x", horizon)
-  expect versions.first_to_scan(range) is none
-  versions.install("x", Version { value: "4", needs: Needs.nothing() }, horizon)
-  expect versions.first_to_scan(range) == "x"
 }

@@ -35,7 +35,7 @@ fn Engine.use_key(edit self, id: SessionId, key: Str, operation: Operation) -> T
     if other == key or (old self).accounts_for(id, other) { @accounts_for(id, other) }
   }
 
-  if operation is :put(_) | :add(_) { @versions.show_to_scans(key) }
+  @scan_index.show_if_given_value(key, operation)
   latest = @versions.latest(key)
   if latest is some(version) and @horizon.fate(version.needs) is not :durable {
     writer = version.needs.newest() else panic("a version that isn't durable needs a commit")

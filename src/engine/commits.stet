@@ -32,7 +32,7 @@ fn Engine.commit(edit self, id: SessionId, wanted_log: LogNumber?) {
     and match draft.answer {
       :committed(some(number)) => @has_queued(transaction, number, draft.needs)
       :committed(none) => transaction.is_read_only()
-      else => identical(@queues, old @queues) and @versions.are_same_as(old @versions)
+      else => identical(@queues, old @queues) and identical(@versions, old @versions)
     }
 
   transaction = @end_transaction(id, then: :idle)
@@ -109,8 +109,6 @@ fn Engine.end_transaction(edit self, id: SessionId, take then: Activity) -> Tran
   :open(transaction) = replace(edit @sessions.value_at(id).activity, then)
     else panic("only an open transaction is ended")
   for granted in @locks.release_all(id) { @runnable.push_back(granted) }
-
-  // Its scans may have hidden the keys that it deleted.
-  transaction.each_written_key(key => @versions.show_to_scans(key))
+  @scan_index.show_writes(transaction)
   transaction
 }

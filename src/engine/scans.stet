@@ -1,8 +1,6 @@
 // Reads a range of keys, as a `get` of each one that could matter.
 part of engine
 
-// Gets each key that could matter. One that this transaction has deleted can be hidden from every
-// scan, since no other can include it until the transaction ends.
 fn Engine.scan(edit self, id: SessionId, range: KeyRange, limit: Limit?) {
   proved require id < @sessions.size and @locks.holds_range(id, range)
   claim @is_in_step_with(old self)
@@ -20,11 +18,11 @@ fn Engine.scan(edit self, id: SessionId, range: KeyRange, limit: Limit?) {
       }
     }
 
-  if not @versions.has_index() { @make_index() }
+  if not @scan_index.is_built() { @build_scan_index() }
   @sessions.value_at(id).scanned = proof_only(@sessions.value_at(id).scanned + [range])
 
   var rows = List<Row>(), rest = range
-  while rows.size != limit and @versions.first_to_scan(rest) is some(key) {
+  while rows.size != limit and @scan_index.first_in(rest) is some(key) {
     invariant every other: Text {
       if rest.has(other) { range.has(other) }
     }
@@ -41,18 +39,18 @@ fn Engine.scan(edit self, id: SessionId, range: KeyRange, limit: Limit?) {
     found = @use_key(id, key, :get) catch _ { panic("a get is never refused") }
     match take found {
       some(value) => rows.push(Row { key, value })
-      none => @versions.hide_if_durable(key, @horizon)
+      none => @scan_index.hide_if_durable(key, @versions, @horizon)
     }
   }
 
   @post_result(id, :rows(range, rows))
 }
 
-fn Engine.make_index(edit self) {
-  @versions.make_index()
+fn Engine.build_scan_index(edit self) {
+  @scan_index.build(@versions)
   for _, session in @sessions {
     :open(transaction) = session.activity else continue
-    transaction.each_written_key(key => @versions.show_to_scans(key))
+    @scan_index.show_writes(transaction)
   }
 }
 
