@@ -22,6 +22,7 @@ spec fn Engine.has_queued(
 
 fn Engine.commit(edit self, id: SessionId, wanted_log: LogNumber?) {
   proved require not @is_cascading
+  claim @is_in_step_after_end(old self, id)
 
   // It gets one answer. That's only "committed" if all that it wrote is queued, and any other
   // answer leaves no trace of it.
@@ -88,6 +89,7 @@ fn Engine.shortest_working_log(self) -> LogNumber? {
 fn Engine.abort(edit self, id: SessionId, take reason: AbortReason, take then: Activity) {
   proved require then is not :open(_)
   claim if old then is :skipping { @is_in_step_with(old self) }
+  claim if old then is :idle { @is_in_step_after_end(old self, id) }
   claim every other in 0..@sessions.size {
     if @sessions.value_at(other).activity is :open(spared) {
       other != id

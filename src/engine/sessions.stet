@@ -56,6 +56,15 @@ spec fn Engine.is_in_step_with(self, earlier: Engine) -> Bool {
   }
 }
 
+// The same, except that this session has just run a commit or an abort, and may have sent no more.
+spec fn Engine.is_in_step_after_end(self, earlier: Engine, id: SessionId) -> Bool {
+  id < earlier.sessions.size and every name: Text {
+    is_done = name == earlier.name(id) and earlier.sessions.value_at(id).backlog.is_empty()
+    @is_mid_transaction(name) == (earlier.is_mid_transaction(name) and not is_done)
+      and if earlier.is_skipping(name) { @is_skipping(name) }
+  }
+}
+
 // Returns the sessions that are in mid-transaction, for the engine that takes over after a kill.
 pub fn Engine.take_interrupted(edit self) -> Set<Text> {
   claim every name: Text { result.has(name) == (old self).is_mid_transaction(name) }
