@@ -97,7 +97,7 @@ pub fn Database.flush(edit self, log: LogNumber, limit: Size? = none) {
       and commits == engine.queues[flushed_log].items()[..count]
   }
 
-  if @run.engine.horizon.has_ended(log) {
+  if @run.engine.horizon.has_failed(log) {
     @note(:already_failed(log))
     return
   }
@@ -107,7 +107,7 @@ pub fn Database.flush(edit self, log: LogNumber, limit: Size? = none) {
   @run.logs[log].flush(commits) catch e {
     @has_met_disk_error = true
     @note(:disk_error(log, e))
-    @give_up(log)
+    @seal_failed_log(log)
     return
   }
 
@@ -121,17 +121,17 @@ pub fn Database.flush_all(edit self) {
 
 // Acts out the worst way for a log to fail: its commits reach the file, and then the sync fails.
 pub fn Database.fail_log(edit self, log: LogNumber) {
-  if @run.engine.horizon.has_ended(log) {
+  if @run.engine.horizon.has_failed(log) {
     @note(:already_failed(log))
     return
   }
 
   file = @run.logs[log]
   file.write_without_sync(file.encode(@queued(log, none)))
-  @give_up(log)
+  @seal_failed_log(log)
 }
 
-fn Database.give_up(edit self, log: LogNumber) {
+fn Database.seal_failed_log(edit self, log: LogNumber) {
   claim before Engine.mark_failed(_, failed_log) {
     last LogFile.seal(file, _) returned _ and file.name == (old self).run.logs[failed_log].name
   }
@@ -146,9 +146,9 @@ pub fn Database.repair_log(edit self, log: LogNumber) {
     last LogFile.repair(file, _) returned _ and file.name == (old self).run.logs[repaired_log].name
   }
 
-  claim if succeeds { not @run.engine.horizon.has_ended(log) }
+  claim if succeeds { not @run.engine.horizon.has_failed(log) }
 
-  if not @run.engine.horizon.has_ended(log) {
+  if not @run.engine.horizon.has_failed(log) {
     @note(:needs_no_repair(log))
     return
   }

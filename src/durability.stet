@@ -89,11 +89,11 @@ pub type Fate = durable | waiting(Dependency) | lost(Dependency)
 // The numbers that a log passed over when it was repaired. Any commit of its own there was lost.
 data Gap { after: CommitNumber, through: CommitNumber }
 
-// How far each log is durable, apart from its gaps, and which logs have ended and will get no
-// further unless they're resumed.
+// How far each log is durable, apart from its gaps, and which logs have failed and will get no
+// further unless they're repaired.
 pub type Horizon {
   flushed: Needs = Needs {},
-  ended: Set<LogNumber> = Set(),
+  failed: Set<LogNumber> = Set(),
   gaps_by_log: List<List<Gap>> = [],
 }
   claim every log, gaps in @gaps_by_log {
@@ -108,7 +108,7 @@ pub type Horizon {
   }
 
 pub fn Horizon.new() -> Horizon {
-  claim every log: LogNumber { result.flushed_to(log) == 0 and not result.has_ended(log) }
+  claim every log: LogNumber { result.flushed_to(log) == 0 and not result.has_failed(log) }
   claim result.has_no_gap_after(0)
 
   Horizon {}
@@ -116,7 +116,7 @@ pub fn Horizon.new() -> Horizon {
 
 pub fn Horizon.flushed_to(self, log: LogNumber) -> CommitNumber { @flushed.newest_in(log) }
 
-pub fn Horizon.has_ended(self, log: LogNumber) -> Bool { @ended.has(log) }
+pub fn Horizon.has_failed(self, log: LogNumber) -> Bool { @failed.has(log) }
 
 pub spec fn Horizon.has_no_gap_after(self, last_commit: CommitNumber) -> Bool {
   every gaps in @gaps_by_log {
@@ -140,7 +140,7 @@ pub spec fn Horizon.has_kept(self, log: LogNumber, commit: CommitNumber) -> Bool
 }
 
 pub spec fn Horizon.has_lost(self, log: LogNumber, commit: CommitNumber) -> Bool {
-  (@has_ended(log) and commit > @flushed_to(log)) or @has_passed_over(log, commit)
+  (@has_failed(log) and commit > @flushed_to(log)) or @has_passed_over(log, commit)
 }
 
 pub spec fn Horizon.covers(self, needs: Needs) -> Bool {
@@ -165,13 +165,13 @@ pub spec fn Needs.stands_for(self, source: Needs, horizon: Horizon) -> Bool {
 }
 
 pub fn Horizon.advance(edit self, log: LogNumber, commit: CommitNumber) {
-  require not @has_ended(log), commit >= @flushed_to(log)
+  require not @has_failed(log), commit >= @flushed_to(log)
   claim @flushed_to(log) == commit
   claim every other: LogNumber {
     other == log or @flushed_to(other) == (old self).flushed_to(other)
   }
 
-  claim every each: LogNumber { @has_ended(each) == (old self).has_ended(each) }
+  claim every each: LogNumber { @has_failed(each) == (old self).has_failed(each) }
 
   // A flush loses nothing, and brings nothing back.
   claim every each: LogNumber {
@@ -181,23 +181,23 @@ pub fn Horizon.advance(edit self, log: LogNumber, commit: CommitNumber) {
   @flushed.add(log, commit)
 }
 
-pub fn Horizon.end(edit self, log: LogNumber) {
+pub fn Horizon.fail_log(edit self, log: LogNumber) {
   claim every each: LogNumber {
-    @has_ended(each) == (each == log or (old self).has_ended(each))
+    @has_failed(each) == (each == log or (old self).has_failed(each))
   }
 
   claim every each: LogNumber { @flushed_to(each) == (old self).flushed_to(each) }
 
-  @ended.add(log)
+  @failed.add(log)
 }
 
-// Lets a log that has ended take the commits after `last_commit`.
-pub fn Horizon.resume(edit self, log: LogNumber, last_commit: CommitNumber) {
-  require @has_ended(log)
+// Lets a failed log take the commits after `last_commit`.
+pub fn Horizon.repair_log(edit self, log: LogNumber, last_commit: CommitNumber) {
+  require @has_failed(log)
   proved require @has_no_gap_after(last_commit)
   claim @has_no_gap_after(last_commit)
   claim every each: LogNumber {
-    @has_ended(each) == (each != log and (old self).has_ended(each))
+    @has_failed(each) == (each != log and (old self).has_failed(each))
       and @flushed_to(each) == (old self).flushed_to(each)
   }
 
@@ -211,7 +211,7 @@ pub fn Horizon.resume(edit self, log: LogNumber, last_commit: CommitNumber) {
 
   @gaps_by_log.grow_to(log + 1, [])
   @gaps_by_log[log].push(Gap { after: @flushed_to(log), through: last_commit })
-  @ended.swap_remove(log)
+  @failed.swap_remove(log)
 }
 
 // Work that's not durable comes with one commit that's to blame.
@@ -226,7 +226,7 @@ pub fn Horizon.fate(self, needs: Needs) -> Fate {
   for log, commit in needs.newest_by_log {
     if @is_in_gap(log, commit) { return :lost(Dependency { log, commit }) }
     if commit <= @flushed_to(log) { continue }
-    if @has_ended(log) { return :lost(Dependency { log, commit }) }
+    if @has_failed(log) { return :lost(Dependency { log, commit }) }
     if fate is :durable { fate = :waiting(Dependency { log, commit }) }
   }
 

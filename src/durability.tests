@@ -17,10 +17,10 @@ test "work is durable once every log that it needs has flushed far enough" {
   expect horizon.fate(needs) == :durable
 }
 
-test "a log that ends loses only what it hadn't flushed" {
+test "a log that fails loses only what it hadn't flushed" {
   var horizon = Horizon.new()
   horizon.advance(1, 1)
-  horizon.end(1)
+  horizon.fail_log(1)
 
   expect horizon.fate(needing([(1, 1)])) == :durable
   expect horizon.fate(needing([(0, 2), (1, 1)])) == :waiting(Dependency { log: 0, commit: 2 })
@@ -33,12 +33,12 @@ test "joined needs keep the newest commit of each log" {
   expect needs == needing([(0, 5), (1, 4), (3, 3)])
 }
 
-test "what a log has lost stays lost, however often it's resumed" (are_lost: List<Bool>) {
+test "what a log has lost stays lost, however often it's repaired" (are_lost: List<Bool>) {
   var horizon = Horizon.new()
   for at, is_lost in are_lost {
     if is_lost {
-      horizon.end(1)
-      horizon.resume(1, at + 1)
+      horizon.fail_log(1)
+      horizon.repair_log(1, at + 1)
     } else {
       horizon.advance(1, at + 1)
     }

@@ -105,7 +105,7 @@ pub type Engine {
   claim every entry in @logged { entry.commit <= @last_commit }
   claim @horizon.has_no_gap_after(@last_commit)
   claim every log, queue in @queues {
-    if @horizon.has_ended(log) { queue.is_empty() }
+    if @horizon.has_failed(log) { queue.is_empty() }
   }
   // A commit never counts as durable while it's still in a queue.
   claim every log: LogNumber { @horizon.flushed_to(log) <= @last_commit }

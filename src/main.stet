@@ -17,7 +17,7 @@ claim before engine.Engine.mark_flushed(_, _, _) inside Database.flush {
   storage.LogFile.flush returned _ and io.File.sync returned _
 }
 
-claim before engine.Engine.mark_failed(_, _) inside Database.give_up {
+claim before engine.Engine.mark_failed(_, _) inside Database.seal_failed_log {
   storage.LogFile.seal returned _ and io.Folder.save returned _
 }
 
@@ -28,8 +28,8 @@ claim before engine.Engine.mark_repaired(_, _) inside Database.repair_log {
 
 // Nothing else makes the running engine take a commit for durable, or for lost.
 claim never uses durability.Horizon.advance except [engine.Engine.mark_flushed, recovery.replay]
-claim never uses durability.Horizon.end except [engine.Engine.mark_failed]
-claim never uses durability.Horizon.resume except [engine.Engine.mark_repaired]
+claim never uses durability.Horizon.fail_log except [engine.Engine.mark_failed]
+claim never uses durability.Horizon.repair_log except [engine.Engine.mark_repaired]
 claim never uses engine.Engine.new except [database.start]
 
 // A transaction sees committed work in just one place, which notes it among the session's sources.

@@ -39,7 +39,7 @@ test "a failure takes back only the replies that depended on it" {
   expect outbox.post(0, :committed(none), needing([(0, 1)]), horizon) is none
   expect outbox.post(1, :committed(2), needing([(1, 2)]), horizon) is none
 
-  horizon.end(0)
+  horizon.fail_log(0)
   expect answers(outbox.after_failure(horizon))
     == [:withheld(:key("x")), :aborted(:lost(Dependency { log: 0, commit: 1 }))]
 

@@ -23,7 +23,7 @@ test "the durable rows leave out what could still vanish" {
 
 test "a rollback goes back to the newest version that isn't lost" {
   var versions = three_writes(), horizon = Horizon.new()
-  horizon.end(1)
+  horizon.fail_log(1)
   versions.roll_back(horizon)
   expect versions.latest("x") is some(version) and version.value == "1"
 }

@@ -67,17 +67,17 @@ fn Engine.commit(edit self, id: SessionId, wanted_log: LogNumber?) {
 }
 
 fn Engine.choose_log(self, wanted: LogNumber?) -> LogNumber {
-  claim if succeeds { not @horizon.has_ended(result) }
+  claim if succeeds { not @horizon.has_failed(result) }
 
   log = wanted else @shortest_working_log() else fail AbortReason.no_working_log
-  if @horizon.has_ended(log) { fail AbortReason.log_failed(log) }
+  if @horizon.has_failed(log) { fail AbortReason.log_failed(log) }
   log
 }
 
 fn Engine.shortest_working_log(self) -> LogNumber? {
   var shortest: LogNumber? = none
   for log, queue in @queues {
-    if @horizon.has_ended(log) { continue }
+    if @horizon.has_failed(log) { continue }
     if shortest is some(best) and @queues[best].size <= queue.size { continue }
     shortest = log
   }

@@ -54,7 +54,7 @@ pub fn Engine.mark_failed(edit self, log: LogNumber) {
   @is_cascading = proof_only(true)
   @events.push(:failed(log, @queues[log].map(commit => commit.number)))
   @queues[log].clear()
-  @horizon.end(log)
+  @horizon.fail_log(log)
   @versions.roll_back(@horizon)
   @deliver(@outbox.after_failure(@horizon))
 
@@ -84,7 +84,7 @@ pub fn Engine.mark_repaired(edit self, log: LogNumber) {
   claim @events == old @events + [:repaired(log)]
 
   // The log works, with an empty queue, and can take any later commit.
-  claim not @horizon.has_ended(log) and if log < @queues.size { @queues[log].is_empty() }
+  claim not @horizon.has_failed(log) and if log < @queues.size { @queues[log].is_empty() }
   claim every number: CommitNumber {
     if number > @last_commit { not @horizon.has_lost(log, number) }
   }
@@ -95,6 +95,6 @@ pub fn Engine.mark_repaired(edit self, log: LogNumber) {
       and @horizon.rules_out(draft.needs) == (old @horizon).rules_out(draft.needs)
   }
 
-  @horizon.resume(log, @last_commit)
+  @horizon.repair_log(log, @last_commit)
   @events.push(:repaired(log))
 }
