@@ -82,7 +82,7 @@ fn Locks.find_blockers(self, session: SessionId, edit search: Search) {
       if session != search.start and @keys.is_writing_in(search.start, range) { fail Ending.cycle }
       @keys.with_writers().each_in(range, key => {
         search.spend(1)
-        if @covers(session, key) { return }
+        if @has_lock_on(session, key) { return }
         @from_scan_to_first_writer(key, place.ticket, edit search)
         @from_writers_to_earlier_scans(key, place.ticket, edit search)
       })
@@ -188,7 +188,7 @@ fn Locks.from_writer_to_later_scans(self, key: Str, ticket: Ticket, edit search:
     search.spend(1)
     for entry in queue.value.iter().greater_than(ticket) {
       search.spend(1)
-      if not @covers(entry.value, key) { search.reach(entry.value) }
+      if not @has_lock_on(entry.value, key) { search.reach(entry.value) }
     }
   }
 }

@@ -143,7 +143,7 @@ pub spec fn Horizon.has_lost(self, log: LogNumber, commit: CommitNumber) -> Bool
   (@has_failed(log) and commit > @flushed_to(log)) or @has_passed_over(log, commit)
 }
 
-pub spec fn Horizon.covers(self, needs: Needs) -> Bool {
+pub spec fn Horizon.is_durable(self, needs: Needs) -> Bool {
   every log: LogNumber { @has_kept(log, needs.newest_in(log)) }
 }
 
@@ -216,7 +216,7 @@ pub fn Horizon.repair_log(edit self, log: LogNumber, last_commit: CommitNumber) 
 
 // Work that's not durable comes with one commit that's to blame.
 pub fn Horizon.fate(self, needs: Needs) -> Fate {
-  claim (result is :durable) == @covers(needs)
+  claim (result is :durable) == @is_durable(needs)
   claim (result is :lost(_)) == @rules_out(needs)
   claim if result is :waiting(cause) | :lost(cause) {
     cause.commit == needs.newest_in(cause.log) and not @has_kept(cause.log, cause.commit)

@@ -152,7 +152,7 @@ pub fn Engine.take_events(edit self) -> List<Event> {
     if event is :reply(_, reply) {
       reply.position < @answer_sources.size
         and (reply.answer is :withheld(_) | :aborted(:lost(_))
-          or every source in @answer_sources[reply.position] { @horizon.covers(source) })
+          or every source in @answer_sources[reply.position] { @horizon.is_durable(source) })
     }
   }
 

@@ -35,7 +35,7 @@ pub fn HeldRanges.new() -> HeldRanges {
   HeldRanges {}
 }
 
-pub fn HeldRanges.covers(self, session: SessionId, key: Str) -> Bool {
+pub fn HeldRanges.has_range_with(self, session: SessionId, key: Str) -> Bool {
   claim result == @holds(session, key)
 
   @by_session.get(session) is some(own) and own.at(key).first() is not none
@@ -71,22 +71,22 @@ pub fn HeldRanges.each_holder<E>(self, key: Str, visit: fn(SessionId) fails E) {
 }
 
 // The parts of the range that the session doesn't hold yet.
-pub fn HeldRanges.gaps(self, session: SessionId, range: KeyRange) -> List<KeyRange> {
+pub fn HeldRanges.unheld_parts(self, session: SessionId, range: KeyRange) -> List<KeyRange> {
   claim every key: Text {
     if range.has(key) {
-      @holds(session, key) or any gap in result { gap.has(key) }
+      @holds(session, key) or any unheld in result { unheld.has(key) }
     }
   }
 
   own = @by_session.get(session) else return [range]
-  var gaps = List<KeyRange>(), start = range.start
+  var unheld = List<KeyRange>(), start = range.start
   for held in own.overlaps(range) {
-    if start < held.start { gaps.push(KeyRange { start, end: held.start }) }
+    if start < held.start { unheld.push(KeyRange { start, end: held.start }) }
     start = held.end
   }
 
-  if start < range.end { gaps.push(KeyRange { start, end: range.end }) }
-  gaps
+  if start < range.end { unheld.push(KeyRange { start, end: range.end }) }
+  unheld
 }
 
 pub fn HeldRanges.add(edit self, session: SessionId, range: KeyRange) {

@@ -12,9 +12,9 @@ test "a session holds just the keys of its ranges, however they're merged" (move
       }
       :add(session, start, end) => if start < end {
         range = KeyRange.between("{start}", "{end}")
-        gaps = ranges.gaps(session, range)
+        unheld = ranges.unheld_parts(session, range)
         for key in 0..10 {
-          expect gaps.any(gap => gap.has("{key}"))
+          expect unheld.any(piece => piece.has("{key}"))
             == (start <= key < end and not held.has((session, key)))
         }
 
@@ -25,7 +25,7 @@ test "a session holds just the keys of its ranges, however they're merged" (move
 
     for session in 0..3 {
       for key in 0..10 {
-        expect ranges.covers(session, "{key}") == held.has((session, key))
+        expect ranges.has_range_with(session, "{key}") == held.has((session, key))
         others = held.filter(pair => pair.0 != session and pair.1 == key).map(pair => pair.0)
         match ranges.other_holder(session, "{key}") {
           some(other) => expect others.has(other)

@@ -75,8 +75,8 @@ pub spec fn Locks.keeps(self, earlier: Locks, session: SessionId) -> Bool {
 }
 
 // Whether the session has a lock on the key, or on a range with that key.
-fn Locks.covers(self, session: SessionId, key: Str) -> Bool {
-  @keys.has_holder(key, session) or @held_ranges.covers(session, key)
+fn Locks.has_lock_on(self, session: SessionId, key: Str) -> Bool {
+  @keys.has_holder(key, session) or @held_ranges.has_range_with(session, key)
 }
 
 // A session that's queued is granted the lock by a later `release_all`.
@@ -85,14 +85,16 @@ pub fn Locks.acquire(edit self, session: SessionId, key: Str, mode: Mode) -> Out
   claim if result is :granted { @holds(session, key, mode) }
   claim every holder: SessionId { @keeps(old self, holder) }
 
-  is_holder = @covers(session, key)
+  is_holder = @has_lock_on(session, key)
   ticket = @next_ticket(waits_its_turn: not is_holder)
   waiter = Waiter { session, mode }
   first = @keys.first_waiter(key)
   if (is_holder or first is none) and @try_grant_key(waiter, key, ticket) { return :granted }
 
   // The second reader to turn writer needs no search, however busy the key is.
-  if is_holder and first is some((_, other)) and @covers(other.session, key) { return :deadlock }
+  if is_holder and first is some((_, other)) and @has_lock_on(other.session, key) {
+    return :deadlock
+  }
 
   @join_queue(waiter, key, ticket)
   @wait(session, Place { target: :key(key), mode, ticket })
@@ -155,12 +157,12 @@ fn Locks.try_grant_range(edit self, session: SessionId, range: KeyRange, ticket:
   claim if result { @holds_range(session, range) }
   claim every holder: SessionId { @keeps(old self, holder) }
 
-  gaps = @held_ranges.gaps(session, range)
-  if gaps.is_empty() { return true }
-  for at, gap in gaps {
-    invariant every done in gaps[..at] { @has_no_other_writer(session, done) }
+  unheld = @held_ranges.unheld_parts(session, range)
+  if unheld.is_empty() { return true }
+  for at, piece in unheld {
+    invariant every done in unheld[..at] { @has_no_other_writer(session, done) }
 
-    if @hold_up_scan(session, gap, ticket) { return false }
+    if @hold_up_scan(session, piece, ticket) { return false }
   }
 
   prove @has_no_other_writer(session, range)
@@ -201,7 +203,7 @@ fn Locks.hold_up_scan(edit self, scanner: SessionId, range: KeyRange, ticket: Ti
       }
     }
 
-    if @keys.by_key[key].writer_before(ticket) is some(writer) and not @covers(scanner, key) {
+    if @keys.by_key[key].writer_before(ticket) is some(writer) and not @has_lock_on(scanner, key) {
       @held_up_by.get_or_insert(writer, Map()).put(scanner, key)
       return true
     }

@@ -96,7 +96,7 @@ fn Locks.all_behind(self, session: SessionId) -> Set<SessionId> {
 
 // Puts back the request that has just been refused, to try the searches on it.
 fn Locks.queue_anyway(edit self, session: SessionId, target: Target, mode: Mode) {
-  is_holder = target is :key(key) and @covers(session, key)
+  is_holder = target is :key(key) and @has_lock_on(session, key)
   ticket = @next_ticket(waits_its_turn: not is_holder)
   match target {
     :key(key) => @join_queue(Waiter { session, mode }, key, ticket)

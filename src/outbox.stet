@@ -44,7 +44,7 @@ pub type Reply {
 // that holds nothing of the answer, once that's lost.
 pub spec fn Reply.settles(self, draft: Draft, horizon: Horizon) -> Bool {
   @session == draft.session
-    and ((horizon.covers(draft.needs) and @answer == draft.answer)
+    and ((horizon.is_durable(draft.needs) and @answer == draft.answer)
       or (horizon.rules_out(draft.needs) and @answer is :withheld(_) | :aborted(:lost(_))))
 }
 
@@ -57,7 +57,7 @@ type Decision = send(Reply) | wait_for(CommitNumber)
 
 fn release(draft: Draft, horizon: Horizon) -> Decision {
   claim (result is :wait_for(_))
-    == not (horizon.covers(draft.needs) or horizon.rules_out(draft.needs))
+    == not (horizon.is_durable(draft.needs) or horizon.rules_out(draft.needs))
   claim if result is :send(reply) {
     reply.position == draft.position and reply.settles(draft, horizon)
   }

@@ -112,7 +112,7 @@ fn read_log(folder: io.Folder, file_name: Str) -> (List<Commit>, Bool) {
     bytes.try_decode<Commit>(payload) else fail Damaged { file_name }
   })
 
-  // A copy of an earlier record could fill a gap, and leave the rest in their places.
+  // A copy of an earlier record could stand in for a missing one, and leave the rest in place.
   for at in 1..commits.size {
     if commits[at].number <= commits[at - 1].number { fail Damaged { file_name } }
   }

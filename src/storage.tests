@@ -230,8 +230,8 @@ test "a log is refused if any record is cut out ahead of one that's left" (seed:
   }
 
   Fs.files["db/log-1-0"] = bytes
-  has_gap = left.any(number => number > left.size)
-  if has_gap or (is_sealed and left.size < records.size) {
+  lacks_a_record = left.any(number => number > left.size)
+  if lacks_a_record or (is_sealed and left.size < records.size) {
     expect recover(db()) fails Damaged { file_name: "log-1-0" }
   } else {
     expect recovered_numbers() == left

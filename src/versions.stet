@@ -28,7 +28,7 @@ pub fn Versions.latest(self, key: Str) -> read Version? {
 }
 
 pub spec fn Versions.is_durable(self, key: Str, horizon: Horizon) -> Bool {
-  if @latest(key) is some(version) { horizon.covers(version.needs) } else { true }
+  if @latest(key) is some(version) { horizon.is_durable(version.needs) } else { true }
 }
 
 // It can't call `latest`, which src/main.stet keeps for the one use that makes a dependency.
@@ -94,7 +94,7 @@ pub fn Versions.durable_rows(self, horizon: Horizon) -> Rows {
 
 fn durable_value(history: Deque<Version>, horizon: Horizon) -> Text? {
   claim if result is not none {
-    history.any(version => version.value == result and horizon.covers(version.needs))
+    history.any(version => version.value == result and horizon.is_durable(version.needs))
   }
 
   for at in reverse 0..history.size {

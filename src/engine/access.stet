@@ -23,7 +23,7 @@ fn Engine.access(edit self, id: SessionId, key: Str, operation: Operation) {
 // Whether the key's latest version is durable, or else the session's answers will wait for it.
 spec fn Engine.accounts_for(self, id: SessionId, key: Str) -> Bool {
   version = @versions.latest(key) else return true
-  @horizon.covers(version.needs)
+  @horizon.is_durable(version.needs)
     or (id < @sessions.size and @sessions.value_at(id).sources.has(version.needs))
 }
 

@@ -91,7 +91,7 @@ pub fn Engine.mark_repaired(edit self, log: LogNumber) {
 
   // No answer that was durable, waiting or lost becomes anything else.
   claim every draft in @outbox.history {
-    @horizon.covers(draft.needs) == (old @horizon).covers(draft.needs)
+    @horizon.is_durable(draft.needs) == (old @horizon).is_durable(draft.needs)
       and @horizon.rules_out(draft.needs) == (old @horizon).rules_out(draft.needs)
   }
 

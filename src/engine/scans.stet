@@ -12,7 +12,7 @@ fn Engine.scan(edit self, id: SessionId, range: KeyRange, limit: Limit?) {
     and draft.answer is :rows(_, listed)
     and every key: Text {
       if range.has(key) and @versions.latest(key) is some(version) {
-        @horizon.covers(version.needs)
+        @horizon.is_durable(version.needs)
           or draft.needs.stands_for(version.needs, @horizon)
           or (listed.size == limit and listed.last() is some(row) and row.key < key)
       }
