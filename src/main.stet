@@ -5,7 +5,6 @@ import system
 import ./database { Database }
 import ./durability
 import ./engine { LogCount }
-import ./recovery
 import ./script { Step }
 import ./storage
 import ./transcript
@@ -27,7 +26,7 @@ claim before engine.Engine.mark_repaired(_, _) inside Database.repair_log {
 }
 
 // Nothing else makes the running engine take a commit for durable, or for lost.
-claim never uses durability.Horizon.advance except [engine.Engine.mark_flushed, recovery.replay]
+claim never uses durability.Horizon.advance except [engine.Engine.mark_flushed]
 claim never uses durability.Horizon.fail_log except [engine.Engine.mark_failed]
 claim never uses durability.Horizon.repair_log except [engine.Engine.mark_repaired]
 claim never uses engine.Engine.new except [database.start]
