@@ -1,56 +1,49 @@
-// These tests run the real main on a simulated machine.
 import system { FakeDisk }
 import server/scenarios { CommandResult, check_concurrent, run_command, start_command, write_file }
-
-fn with_tool(scene: fn()) { scenarios.run(main, autostart: false, scene) }
-
-fn expect_output(input: Str, output: Str, arguments: Str = "db") {
-  expect run_command(arguments, input: input) == CommandResult { stdout: "{output}\n" }
-}
+import ./end_to_end/helpers { expect_mistake, expect_output, expect_run, on_new_machine }
+import ./script { Problem }
 
 test "replies are held until the log that they depend on is flushed" with scenarios {
-  with_tool(
-    () => expect_output(
-      """
-        ann: put x 5
-        bob: add x 1
-        bob: commit 1
-        ann: commit 0
-        cat: get x
-        cat: commit
-        flush 1
-        dump
-        flush 0
-        dump
-        """,
-      """
-          bob waits for the lock on x
-          ann queues #1 in log 0 and unlocks
-          ann's outcome is held for #1
-          bob overwrites x from #1, which could still be lost
-          bob's value of x is held for #1
-          bob queues #2 in log 1 and unlocks
-          bob's outcome is held for #1, #2
-          cat reads x from #2, which could still be lost
-          cat's value of x is held for #1, #2
-          cat's outcome is held for #1, #2
-          log 1 flushes #2
-        durable: nothing
-          log 0 flushes #1
-        ann <- committed #1
-        bob <- x = 6
-        bob <- committed #2
-        cat <- x = 6
-        cat <- committed, read-only
-        durable: x = 6
-        """,
-    )
+  expect_output(
+    """
+      ann: put x 5
+      bob: add x 1
+      bob: commit 1
+      ann: commit 0
+      cat: get x
+      cat: commit
+      flush 1
+      dump
+      flush 0
+      dump
+      """,
+    """
+        bob waits for the lock on x
+        ann queues #1 in log 0 and unlocks
+        ann's outcome is held for #1
+        bob overwrites x from #1, which could still be lost
+        bob's value of x is held for #1
+        bob queues #2 in log 1 and unlocks
+        bob's outcome is held for #1, #2
+        cat reads x from #2, which could still be lost
+        cat's value of x is held for #1, #2
+        cat's outcome is held for #1, #2
+        log 1 flushes #2
+      durable: nothing
+        log 0 flushes #1
+      ann <- committed #1
+      bob <- x = 6
+      bob <- committed #2
+      cat <- x = 6
+      cat <- committed, read-only
+      durable: x = 6
+      """,
   )
 }
 
 test "a failed log cascades, and the end of a script settles what's left" with scenarios {
-  with_tool(() => {
-    expect_output(
+  on_new_machine(() => {
+    expect_run(
       """
         ann: put x 5
         ann: commit 0
@@ -83,281 +76,265 @@ test "a failed log cascades, and the end of a script settles what's left" with s
         cat <- aborted: rolled back
         """,
     )
-    expect_output("dump", "durable: y = 1")
+    expect_run("dump", "durable: y = 1")
   })
 }
 
 test "the end of a script skips no request that nobody sent" with scenarios {
-  with_tool(
-    () => expect_output(
-      """
-        z: put x word
-        z: commit
-        flush
-        a: put x 1
-        b: add x 1
-        """,
-      """
-          z queues #1 in log 0 and unlocks
-          z's outcome is held for #1
-          log 0 flushes #1
-        z <- committed #1
-          b waits for the lock on x
-        a <- aborted: rolled back
-        b <- aborted: x isn't a 64-bit whole number
-        """,
-    )
+  expect_output(
+    """
+      z: put x word
+      z: commit
+      flush
+      a: put x 1
+      b: add x 1
+      """,
+    """
+        z queues #1 in log 0 and unlocks
+        z's outcome is held for #1
+        log 0 flushes #1
+      z <- committed #1
+        b waits for the lock on x
+      a <- aborted: rolled back
+      b <- aborted: x isn't a 64-bit whole number
+      """,
   )
 }
 
 test "a deadlock at the end of a script skips just the requests that were sent" with scenarios {
-  with_tool(
-    () => expect_output(
-      """
-        b: get z
-        a: put x 1
-        b: put x 2
-        b: put y 2
-        b: get z
-        c: put y 3
-        c: put x 3
-        """,
-      """
-        b <- z is missing
-          b waits for the lock on x
-          c waits for the lock on x
-        a <- aborted: rolled back
-        b <- aborted: deadlock
-          b skips a request of its aborted transaction
-        c <- aborted: rolled back
-        """,
-    )
+  expect_output(
+    """
+      b: get z
+      a: put x 1
+      b: put x 2
+      b: put y 2
+      b: get z
+      c: put y 3
+      c: put x 3
+      """,
+    """
+      b <- z is missing
+        b waits for the lock on x
+        c waits for the lock on x
+      a <- aborted: rolled back
+      b <- aborted: deadlock
+        b skips a request of its aborted transaction
+      c <- aborted: rolled back
+      """,
   )
 }
 
 test "recovery discards a flushed commit whose source was torn, and for good" with scenarios {
-  with_tool(
-    () => expect_output(
-      """
-        ann: put x 1
-        ann: commit 0
-        bob: put y 2
-        bob: commit 0
-        cat: delete y
-        cat: put z 3
-        cat: commit 1
-        flush 1
-        kill 0:1+
-        dan: put y 4
-        dan: commit 0
-        flush
-        kill
-        dump
-        """,
-      """
-          ann queues #1 in log 0 and unlocks
-          ann's outcome is held for #1
-          bob queues #2 in log 0 and unlocks
-          bob's outcome is held for #2
-          cat overwrites y from #2, which could still be lost
-          cat queues #3 in log 1 and unlocks
-          cat's outcome is held for #2, #3
-          log 1 flushes #3
-          log 0 is cut off, having written #1 and lost #2
-          the engine is killed, with no answer for ann, bob, cat
-          recovery finds a torn record in log 0
-          recovery keeps #1 (ann)
-          recovery discards #3 (cat), which depended on the lost #2
-          dan queues #4 in log 0 and unlocks
-          dan's outcome is held for #4
-          log 0 flushes #4
-        dan <- committed #4
-          the engine is killed
-          recovery keeps #4 (dan)
-        durable: x = 1
-        durable: y = 4
-        """,
-    )
+  expect_output(
+    """
+      ann: put x 1
+      ann: commit 0
+      bob: put y 2
+      bob: commit 0
+      cat: delete y
+      cat: put z 3
+      cat: commit 1
+      flush 1
+      kill 0:1+
+      dan: put y 4
+      dan: commit 0
+      flush
+      kill
+      dump
+      """,
+    """
+        ann queues #1 in log 0 and unlocks
+        ann's outcome is held for #1
+        bob queues #2 in log 0 and unlocks
+        bob's outcome is held for #2
+        cat overwrites y from #2, which could still be lost
+        cat queues #3 in log 1 and unlocks
+        cat's outcome is held for #2, #3
+        log 1 flushes #3
+        log 0 is cut off, having written #1 and lost #2
+        the engine is killed, with no answer for ann, bob, cat
+        recovery finds a torn record in log 0
+        recovery keeps #1 (ann)
+        recovery discards #3 (cat), which depended on the lost #2
+        dan queues #4 in log 0 and unlocks
+        dan's outcome is held for #4
+        log 0 flushes #4
+      dan <- committed #4
+        the engine is killed
+        recovery keeps #4 (dan)
+      durable: x = 1
+      durable: y = 4
+      """,
   )
 }
 
 test "an abort that the data or a deadlock caused is held like any other result" with scenarios {
-  with_tool(
-    () => expect_output(
-      """
-        ann: put x 9223372036854775807
-        ann: put y word
-        ann: commit 0
-        bob: add x 1
-        cat: add y 1
-        dan: delete x
-        eve: put z 1
-        eve: put x 1
-        dan: put z 2
-        flush 0
-        fail 0
-        fail 1
-        eve: commit
-        """,
-      """
-          ann queues #1 in log 0 and unlocks
-          ann's outcome is held for #1
-          bob overwrites x from #1, which could still be lost
-          bob's outcome is held for #1
-          cat overwrites y from #1, which could still be lost
-          cat's outcome is held for #1
-          dan overwrites x from #1, which could still be lost
-          eve waits for the lock on x
-          dan's outcome is held for #1
-          eve overwrites x from #1, which could still be lost
-          log 0 flushes #1
-        ann <- committed #1
-        bob <- aborted: x would overflow
-        cat <- aborted: y isn't a 64-bit whole number
-        dan <- aborted: deadlock
-          log 0 fails, and loses nothing
-          log 1 fails, and loses nothing
-        eve <- aborted: every log has failed
-        """,
-    )
+  expect_output(
+    """
+      ann: put x 9223372036854775807
+      ann: put y word
+      ann: commit 0
+      bob: add x 1
+      cat: add y 1
+      dan: delete x
+      eve: put z 1
+      eve: put x 1
+      dan: put z 2
+      flush 0
+      fail 0
+      fail 1
+      eve: commit
+      """,
+    """
+        ann queues #1 in log 0 and unlocks
+        ann's outcome is held for #1
+        bob overwrites x from #1, which could still be lost
+        bob's outcome is held for #1
+        cat overwrites y from #1, which could still be lost
+        cat's outcome is held for #1
+        dan overwrites x from #1, which could still be lost
+        eve waits for the lock on x
+        dan's outcome is held for #1
+        eve overwrites x from #1, which could still be lost
+        log 0 flushes #1
+      ann <- committed #1
+      bob <- aborted: x would overflow
+      cat <- aborted: y isn't a 64-bit whole number
+      dan <- aborted: deadlock
+        log 0 fails, and loses nothing
+        log 1 fails, and loses nothing
+      eve <- aborted: every log has failed
+      """,
   )
 }
 
 test "a kill in the middle of a transfer lets neither half commit" with scenarios {
-  with_tool(
-    () => expect_output(
-      """
-        z: put a 100
-        z: put b 0
-        z: commit
-        flush
-        ann: add a -30
-        kill
-        ann: add b 30
-        ann: commit
-        flush
-        dump
-        """,
-      """
-          z queues #1 in log 0 and unlocks
-          z's outcome is held for #1
-          log 0 flushes #1
-        z <- committed #1
-        ann <- a = 70
-          the engine is killed, with no answer for ann
-          recovery keeps #1 (z)
-          ann skips a request of its aborted transaction
-          ann skips a request of its aborted transaction
-        durable: a = 100
-        durable: b = 0
-        """,
-    )
+  expect_output(
+    """
+      z: put a 100
+      z: put b 0
+      z: commit
+      flush
+      ann: add a -30
+      kill
+      ann: add b 30
+      ann: commit
+      flush
+      dump
+      """,
+    """
+        z queues #1 in log 0 and unlocks
+        z's outcome is held for #1
+        log 0 flushes #1
+      z <- committed #1
+      ann <- a = 70
+        the engine is killed, with no answer for ann
+        recovery keeps #1 (z)
+        ann skips a request of its aborted transaction
+        ann skips a request of its aborted transaction
+      durable: a = 100
+      durable: b = 0
+      """,
   )
 }
 
 test "a transaction that was told it aborted stays aborted after a kill" with scenarios {
-  with_tool(
-    () => expect_output(
-      """
-        ann: put a 1
-        bob: put b 1
-        ann: put b 2
-        bob: put a 2
-        kill
-        bob: put c 2
-        bob: commit
-        flush
-        dump
-        """,
-      """
-          ann waits for the lock on b
-        bob <- aborted: deadlock
-          the engine is killed, with no answer for ann
-          bob skips a request of its aborted transaction
-          bob skips a request of its aborted transaction
-        durable: nothing
-        """,
-    )
+  expect_output(
+    """
+      ann: put a 1
+      bob: put b 1
+      ann: put b 2
+      bob: put a 2
+      kill
+      bob: put c 2
+      bob: commit
+      flush
+      dump
+      """,
+    """
+        ann waits for the lock on b
+      bob <- aborted: deadlock
+        the engine is killed, with no answer for ann
+        bob skips a request of its aborted transaction
+        bob skips a request of its aborted transaction
+      durable: nothing
+      """,
   )
 }
 
 test "the last request that was sent before a kill counts, though it never ran" with scenarios {
-  with_tool(
-    () => expect_output(
-      """
-        ann: put x 1
-        bob: put x 2
-        bob: commit
-        cat: put x 3
-        cat: commit
-        cat: put y 3
-        kill
-        bob: put p 2
-        bob: commit 1
-        cat: put q 3
-        cat: commit 0
-        flush
-        dump
-        """,
-      """
-          bob waits for the lock on x
-          cat waits for the lock on x
-          the engine is killed, with no answer for ann, bob, cat
-          bob queues #1 in log 1 and unlocks
-          bob's outcome is held for #1
-          cat skips a request of its aborted transaction
-          cat skips a request of its aborted transaction
-          log 1 flushes #1
-        bob <- committed #1
-        durable: p = 2
-        """,
-    )
+  expect_output(
+    """
+      ann: put x 1
+      bob: put x 2
+      bob: commit
+      cat: put x 3
+      cat: commit
+      cat: put y 3
+      kill
+      bob: put p 2
+      bob: commit 1
+      cat: put q 3
+      cat: commit 0
+      flush
+      dump
+      """,
+    """
+        bob waits for the lock on x
+        cat waits for the lock on x
+        the engine is killed, with no answer for ann, bob, cat
+        bob queues #1 in log 1 and unlocks
+        bob's outcome is held for #1
+        cat skips a request of its aborted transaction
+        cat skips a request of its aborted transaction
+        log 1 flushes #1
+      bob <- committed #1
+      durable: p = 2
+      """,
   )
 }
 
 test "a session skips to the end of its transaction, however many kills come first" with scenarios {
-  with_tool(
-    () => expect_output(
-      """
-        ann: put x 1
-        kill
-        ann: put y 1
-        bob: put y 2
-        bob: commit 0
-        kill 0:1
-        kill
-        ann: put z 1
-        ann: abort
-        ann: add y 5
-        ann: commit 1
-        flush
-        dump
-        """,
-      """
-          the engine is killed, with no answer for ann
-          ann skips a request of its aborted transaction
-          bob queues #1 in log 0 and unlocks
-          bob's outcome is held for #1
-          log 0 is cut off, having written #1
-          the engine is killed, with no answer for bob
-          recovery keeps #1 (bob)
-          the engine is killed
-          ann skips a request of its aborted transaction
-          ann skips a request of its aborted transaction
-        ann <- y = 7
-          ann queues #2 in log 1 and unlocks
-          ann's outcome is held for #2
-          log 1 flushes #2
-        ann <- committed #2
-        durable: y = 7
-        """,
-    )
+  expect_output(
+    """
+      ann: put x 1
+      kill
+      ann: put y 1
+      bob: put y 2
+      bob: commit 0
+      kill 0:1
+      kill
+      ann: put z 1
+      ann: abort
+      ann: add y 5
+      ann: commit 1
+      flush
+      dump
+      """,
+    """
+        the engine is killed, with no answer for ann
+        ann skips a request of its aborted transaction
+        bob queues #1 in log 0 and unlocks
+        bob's outcome is held for #1
+        log 0 is cut off, having written #1
+        the engine is killed, with no answer for bob
+        recovery keeps #1 (bob)
+        the engine is killed
+        ann skips a request of its aborted transaction
+        ann skips a request of its aborted transaction
+      ann <- y = 7
+        ann queues #2 in log 1 and unlocks
+        ann's outcome is held for #2
+        log 1 flushes #2
+      ann <- committed #2
+      durable: y = 7
+      """,
   )
 }
 
 test "a reader skips after a kill too, but not in the next run" with scenarios {
-  with_tool(() => {
-    expect_output(
+  on_new_machine(() => {
+    expect_run(
       """
         ann: put x 5
         ann: commit 0
@@ -378,7 +355,7 @@ test "a reader skips after a kill too, but not in the next run" with scenarios {
           cat skips a request of its aborted transaction
         """,
     )
-    expect_output(
+    expect_run(
       """
         cat: get x
         cat: get y
@@ -395,595 +372,564 @@ test "a reader skips after a kill too, but not in the next run" with scenarios {
 
 test "a cascade takes sessions in their order since the kill, counting skipped requests"
     with scenarios {
-  with_tool(
-    () => expect_output(
-      """
-        ann: put k 1
-        bob: put m 1
-        kill
-        bob: abort
-        cat: put x 1
-        cat: commit 0
-        ann: commit
-        ann: get x
-        bob: get x
-        fail 0
-        """,
-      """
-          the engine is killed, with no answer for ann, bob
-          bob skips a request of its aborted transaction
-          cat queues #1 in log 0 and unlocks
-          cat's outcome is held for #1
-          ann skips a request of its aborted transaction
-          ann reads x from #1, which could still be lost
-          ann's value of x is held for #1
-          bob reads x from #1, which could still be lost
-          bob's value of x is held for #1
-          log 0 fails, and loses #1
-        cat <- aborted: #1 was lost with log 0
-        ann <- x is withheld
-        bob <- x is withheld
-        bob <- aborted: #1 was lost with log 0
-        ann <- aborted: #1 was lost with log 0
-        """,
-    )
+  expect_output(
+    """
+      ann: put k 1
+      bob: put m 1
+      kill
+      bob: abort
+      cat: put x 1
+      cat: commit 0
+      ann: commit
+      ann: get x
+      bob: get x
+      fail 0
+      """,
+    """
+        the engine is killed, with no answer for ann, bob
+        bob skips a request of its aborted transaction
+        cat queues #1 in log 0 and unlocks
+        cat's outcome is held for #1
+        ann skips a request of its aborted transaction
+        ann reads x from #1, which could still be lost
+        ann's value of x is held for #1
+        bob reads x from #1, which could still be lost
+        bob's value of x is held for #1
+        log 0 fails, and loses #1
+      cat <- aborted: #1 was lost with log 0
+      ann <- x is withheld
+      bob <- x is withheld
+      bob <- aborted: #1 was lost with log 0
+      ann <- aborted: #1 was lost with log 0
+      """,
   )
 }
 
 test "recovery may keep a session's later commit and lose its earlier one" with scenarios {
-  with_tool(
-    () => expect_output(
-      """
-        ann: put x 1
-        ann: commit 0
-        ann: put y 2
-        ann: commit 1
-        flush 1
-        kill
-        ann: get y
-        ann: commit
-        dump
-        """,
-      """
-          ann queues #1 in log 0 and unlocks
-          ann's outcome is held for #1
-          ann queues #2 in log 1 and unlocks
-          ann's outcome is held for #2
-          log 1 flushes #2
-          log 0 is cut off, having written nothing and lost #1
-          the engine is killed, with no answer for ann
-          recovery keeps #2 (ann)
-        ann <- y = 2
-        ann <- committed, read-only
-        durable: y = 2
-        """,
-    )
+  expect_output(
+    """
+      ann: put x 1
+      ann: commit 0
+      ann: put y 2
+      ann: commit 1
+      flush 1
+      kill
+      ann: get y
+      ann: commit
+      dump
+      """,
+    """
+        ann queues #1 in log 0 and unlocks
+        ann's outcome is held for #1
+        ann queues #2 in log 1 and unlocks
+        ann's outcome is held for #2
+        log 1 flushes #2
+        log 0 is cut off, having written nothing and lost #1
+        the engine is killed, with no answer for ann
+        recovery keeps #2 (ann)
+      ann <- y = 2
+      ann <- committed, read-only
+      durable: y = 2
+      """,
   )
 }
 
 test "a scan lists rows in byte order, with its own writes and deletions" with scenarios {
-  with_tool(
-    () => expect_output(
-      """
-        z: put job/2 b
-        z: put job/10 a
-        z: put job/3 c
-        z: put job0 d
-        z: put Job/1 e
-        z: commit
-        flush
-        kill
-        ann: scan job/
-        ann: scan job/2 job/3
-        ann: delete job/10
-        ann: put job/25 f
-        ann: scan job/ job0 2
-        ann: scan x
-        ann: abort
-        """,
-      """
-          z queues #1 in log 0 and unlocks
-          z's outcome is held for #1
-          log 0 flushes #1
-        z <- committed #1
-          the engine is killed
-          recovery keeps #1 (z)
-        ann <- scan job/* found 3
-        ann <- job/10 = a
-        ann <- job/2 = b
-        ann <- job/3 = c
-        ann <- scan job/2..job/3 found 1
-        ann <- job/2 = b
-        ann <- scan job/..job0 found 2
-        ann <- job/2 = b
-        ann <- job/25 = f
-        ann <- scan x* found 0
-        ann <- aborted: rolled back
-        """,
-    )
+  expect_output(
+    """
+      z: put job/2 b
+      z: put job/10 a
+      z: put job/3 c
+      z: put job0 d
+      z: put Job/1 e
+      z: commit
+      flush
+      kill
+      ann: scan job/
+      ann: scan job/2 job/3
+      ann: delete job/10
+      ann: put job/25 f
+      ann: scan job/ job0 2
+      ann: scan x
+      ann: abort
+      """,
+    """
+        z queues #1 in log 0 and unlocks
+        z's outcome is held for #1
+        log 0 flushes #1
+      z <- committed #1
+        the engine is killed
+        recovery keeps #1 (z)
+      ann <- scan job/* found 3
+      ann <- job/10 = a
+      ann <- job/2 = b
+      ann <- job/3 = c
+      ann <- scan job/2..job/3 found 1
+      ann <- job/2 = b
+      ann <- scan job/..job0 found 2
+      ann <- job/2 = b
+      ann <- job/25 = f
+      ann <- scan x* found 0
+      ann <- aborted: rolled back
+      """,
   )
 }
 
 test "a scan is held for a deletion in its range, and withheld if that's lost" with scenarios {
-  with_tool(
-    () => expect_output(
-      """
-        z: put b 1
-        z: put c 2
-        z: commit 0
-        flush
-        ann: delete b
-        ann: commit 0
-        bob: put d 3
-        bob: commit 1
-        cat: scan a m
-        cat: commit
-        cat: scan x
-        cat: commit
-        dan: scan c m
-        dan: commit
-        flush 1
-        fail 0
-        cat: scan a m
-        cat: commit
-        """,
-      """
-          z queues #1 in log 0 and unlocks
-          z's outcome is held for #1
-          log 0 flushes #1
-        z <- committed #1
-          ann queues #2 in log 0 and unlocks
-          ann's outcome is held for #2
-          bob queues #3 in log 1 and unlocks
-          bob's outcome is held for #3
-          cat reads b from #2, which could still be lost
-          cat reads d from #3, which could still be lost
-          cat's scan a..m is held for #2, #3
-          cat's outcome is held for #2, #3
-          cat's scan x* is held behind an earlier reply
-          cat's outcome is held behind an earlier reply
-          dan reads d from #3, which could still be lost
-          dan's scan c..m is held for #3
-          dan's outcome is held for #3
-          log 1 flushes #3
-        bob <- committed #3
-        dan <- scan c..m found 2
-        dan <- c = 2
-        dan <- d = 3
-        dan <- committed, read-only
-          log 0 fails, and loses #2
-        ann <- aborted: #2 was lost with log 0
-        cat <- scan a..m is withheld
-        cat <- aborted: #2 was lost with log 0
-        cat <- scan x* found 0
-        cat <- committed, read-only
-        cat <- scan a..m found 3
-        cat <- b = 1
-        cat <- c = 2
-        cat <- d = 3
-        cat <- committed, read-only
-        """,
-    )
+  expect_output(
+    """
+      z: put b 1
+      z: put c 2
+      z: commit 0
+      flush
+      ann: delete b
+      ann: commit 0
+      bob: put d 3
+      bob: commit 1
+      cat: scan a m
+      cat: commit
+      cat: scan x
+      cat: commit
+      dan: scan c m
+      dan: commit
+      flush 1
+      fail 0
+      cat: scan a m
+      cat: commit
+      """,
+    """
+        z queues #1 in log 0 and unlocks
+        z's outcome is held for #1
+        log 0 flushes #1
+      z <- committed #1
+        ann queues #2 in log 0 and unlocks
+        ann's outcome is held for #2
+        bob queues #3 in log 1 and unlocks
+        bob's outcome is held for #3
+        cat reads b from #2, which could still be lost
+        cat reads d from #3, which could still be lost
+        cat's scan a..m is held for #2, #3
+        cat's outcome is held for #2, #3
+        cat's scan x* is held behind an earlier reply
+        cat's outcome is held behind an earlier reply
+        dan reads d from #3, which could still be lost
+        dan's scan c..m is held for #3
+        dan's outcome is held for #3
+        log 1 flushes #3
+      bob <- committed #3
+      dan <- scan c..m found 2
+      dan <- c = 2
+      dan <- d = 3
+      dan <- committed, read-only
+        log 0 fails, and loses #2
+      ann <- aborted: #2 was lost with log 0
+      cat <- scan a..m is withheld
+      cat <- aborted: #2 was lost with log 0
+      cat <- scan x* found 0
+      cat <- committed, read-only
+      cat <- scan a..m found 3
+      cat <- b = 1
+      cat <- c = 2
+      cat <- d = 3
+      cat <- committed, read-only
+      """,
   )
 }
 
 test "a scan that reaches its limit doesn't depend on the keys after that" with scenarios {
-  with_tool(
-    () => expect_output(
-      """
-        z: put b 1
-        z: put c 2
-        z: commit 0
-        flush
-        ann: delete c
-        ann: commit 0
-        bob: scan a m 1
-        bob: put x 1
-        bob: commit 1
-        cat: scan a m 2
-        cat: put y 1
-        cat: commit 1
-        dan: scan a
-        kill 1:2
-        dan: scan a
-        dan: commit
-        dump
-        """,
-      """
-          z queues #1 in log 0 and unlocks
-          z's outcome is held for #1
-          log 0 flushes #1
-        z <- committed #1
-          ann queues #2 in log 0 and unlocks
-          ann's outcome is held for #2
-        bob <- scan a..m found 1
-        bob <- b = 1
-          bob queues #3 in log 1 and unlocks
-          bob's outcome is held for #3
-          cat reads c from #2, which could still be lost
-          cat's scan a..m is held for #2
-          cat queues #4 in log 1 and unlocks
-          cat's outcome is held for #2, #4
-        dan <- scan a* found 0
-          log 0 is cut off, having written nothing and lost #2
-          log 1 is cut off, having written #3, #4
-          the engine is killed, with no answer for ann, bob, cat, dan
-          recovery keeps #1 (z)
-          recovery keeps #3 (bob)
-          recovery discards #4 (cat), which depended on the lost #2
-          dan skips a request of its aborted transaction
-          dan skips a request of its aborted transaction
-        durable: b = 1
-        durable: c = 2
-        durable: x = 1
-        """,
-    )
+  expect_output(
+    """
+      z: put b 1
+      z: put c 2
+      z: commit 0
+      flush
+      ann: delete c
+      ann: commit 0
+      bob: scan a m 1
+      bob: put x 1
+      bob: commit 1
+      cat: scan a m 2
+      cat: put y 1
+      cat: commit 1
+      dan: scan a
+      kill 1:2
+      dan: scan a
+      dan: commit
+      dump
+      """,
+    """
+        z queues #1 in log 0 and unlocks
+        z's outcome is held for #1
+        log 0 flushes #1
+      z <- committed #1
+        ann queues #2 in log 0 and unlocks
+        ann's outcome is held for #2
+      bob <- scan a..m found 1
+      bob <- b = 1
+        bob queues #3 in log 1 and unlocks
+        bob's outcome is held for #3
+        cat reads c from #2, which could still be lost
+        cat's scan a..m is held for #2
+        cat queues #4 in log 1 and unlocks
+        cat's outcome is held for #2, #4
+      dan <- scan a* found 0
+        log 0 is cut off, having written nothing and lost #2
+        log 1 is cut off, having written #3, #4
+        the engine is killed, with no answer for ann, bob, cat, dan
+        recovery keeps #1 (z)
+        recovery keeps #3 (bob)
+        recovery discards #4 (cat), which depended on the lost #2
+        dan skips a request of its aborted transaction
+        dan skips a request of its aborted transaction
+      durable: b = 1
+      durable: c = 2
+      durable: x = 1
+      """,
   )
 }
 
 test "two that scan an empty range can't both add to it" with scenarios {
-  with_tool(
-    () => expect_output(
-      """
-        ann: scan seat/
-        bob: scan seat/
-        ann: put seat/1 ann
-        bob: put seat/2 bob
-        bob: scan seat/
-        bob: commit
-        ann: commit
-        flush
-        dump
-        """,
-      """
-        ann <- scan seat/* found 0
-        bob <- scan seat/* found 0
-          ann waits for the lock on seat/1
-        bob <- aborted: deadlock
-          bob skips a request of its aborted transaction
-          bob skips a request of its aborted transaction
-          ann queues #1 in log 0 and unlocks
-          ann's outcome is held for #1
-          log 0 flushes #1
-        ann <- committed #1
-        durable: seat/1 = ann
-        """,
-    )
+  expect_output(
+    """
+      ann: scan seat/
+      bob: scan seat/
+      ann: put seat/1 ann
+      bob: put seat/2 bob
+      bob: scan seat/
+      bob: commit
+      ann: commit
+      flush
+      dump
+      """,
+    """
+      ann <- scan seat/* found 0
+      bob <- scan seat/* found 0
+        ann waits for the lock on seat/1
+      bob <- aborted: deadlock
+        bob skips a request of its aborted transaction
+        bob skips a request of its aborted transaction
+        ann queues #1 in log 0 and unlocks
+        ann's outcome is held for #1
+        log 0 flushes #1
+      ann <- committed #1
+      durable: seat/1 = ann
+      """,
   )
 }
 
 test "a waiting scan holds back new writers, but not the one that it waits for" with scenarios {
-  with_tool(
-    () => expect_output(
-      """
-        ann: put b 1
-        bob: scan a m 1
-        cat: put d 3
-        cat: commit 1
-        dan: put m 4
-        dan: commit 1
-        ann: put c 2
-        ann: commit 0
-        flush
-        bob: scan a m
-        bob: commit
-        flush
-        """,
-      """
-          bob waits for the lock on a..m
-          cat waits for the lock on d
-          dan queues #1 in log 1 and unlocks
-          dan's outcome is held for #1
-          ann queues #2 in log 0 and unlocks
-          ann's outcome is held for #2
-          bob reads b from #2, which could still be lost
-          bob's scan a..m is held for #2
-          log 0 flushes #2
-        ann <- committed #2
-        bob <- scan a..m found 1
-        bob <- b = 1
-          log 1 flushes #1
-        dan <- committed #1
-        bob <- scan a..m found 2
-        bob <- b = 1
-        bob <- c = 2
-        bob <- committed, read-only
-          cat queues #3 in log 1 and unlocks
-          cat's outcome is held for #3
-          log 1 flushes #3
-        cat <- committed #3
-        """,
-    )
+  expect_output(
+    """
+      ann: put b 1
+      bob: scan a m 1
+      cat: put d 3
+      cat: commit 1
+      dan: put m 4
+      dan: commit 1
+      ann: put c 2
+      ann: commit 0
+      flush
+      bob: scan a m
+      bob: commit
+      flush
+      """,
+    """
+        bob waits for the lock on a..m
+        cat waits for the lock on d
+        dan queues #1 in log 1 and unlocks
+        dan's outcome is held for #1
+        ann queues #2 in log 0 and unlocks
+        ann's outcome is held for #2
+        bob reads b from #2, which could still be lost
+        bob's scan a..m is held for #2
+        log 0 flushes #2
+      ann <- committed #2
+      bob <- scan a..m found 1
+      bob <- b = 1
+        log 1 flushes #1
+      dan <- committed #1
+      bob <- scan a..m found 2
+      bob <- b = 1
+      bob <- c = 2
+      bob <- committed, read-only
+        cat queues #3 in log 1 and unlocks
+        cat's outcome is held for #3
+        log 1 flushes #3
+      cat <- committed #3
+      """,
   )
 }
 
 test "waiters run in the order in which their keys and ranges were taken" with scenarios {
-  with_tool(
-    () => expect_output(
-      """
-        ann: get x
-        ann: scan a m
-        bob: add d 1
-        cat: add b 1
-        dan: add x 1
-        eve: scan c e
-        ann: put d 5
-        ann: commit 0
-        bob: commit 1
-        flush
-        eve: commit
-        cat: abort
-        dan: abort
-        """,
-      """
-        ann <- x is missing
-        ann <- scan a..m found 0
-          bob waits for the lock on d
-          cat waits for the lock on b
-          dan waits for the lock on x
-          eve waits for the lock on c..e
-          ann queues #1 in log 0 and unlocks
-          ann's outcome is held for #1
-        dan <- x = 1
-          bob overwrites d from #1, which could still be lost
-          bob's value of d is held for #1
-        cat <- b = 1
-          bob queues #2 in log 1 and unlocks
-          bob's outcome is held for #1, #2
-          eve reads d from #2, which could still be lost
-          eve's scan c..e is held for #1, #2
-          log 0 flushes #1
-        ann <- committed #1
-        bob <- d = 6
-          log 1 flushes #2
-        bob <- committed #2
-        eve <- scan c..e found 1
-        eve <- d = 6
-        eve <- committed, read-only
-        cat <- aborted: rolled back
-        dan <- aborted: rolled back
-        """,
-    )
+  expect_output(
+    """
+      ann: get x
+      ann: scan a m
+      bob: add d 1
+      cat: add b 1
+      dan: add x 1
+      eve: scan c e
+      ann: put d 5
+      ann: commit 0
+      bob: commit 1
+      flush
+      eve: commit
+      cat: abort
+      dan: abort
+      """,
+    """
+      ann <- x is missing
+      ann <- scan a..m found 0
+        bob waits for the lock on d
+        cat waits for the lock on b
+        dan waits for the lock on x
+        eve waits for the lock on c..e
+        ann queues #1 in log 0 and unlocks
+        ann's outcome is held for #1
+      dan <- x = 1
+        bob overwrites d from #1, which could still be lost
+        bob's value of d is held for #1
+      cat <- b = 1
+        bob queues #2 in log 1 and unlocks
+        bob's outcome is held for #1, #2
+        eve reads d from #2, which could still be lost
+        eve's scan c..e is held for #1, #2
+        log 0 flushes #1
+      ann <- committed #1
+      bob <- d = 6
+        log 1 flushes #2
+      bob <- committed #2
+      eve <- scan c..e found 1
+      eve <- d = 6
+      eve <- committed, read-only
+      cat <- aborted: rolled back
+      dan <- aborted: rolled back
+      """,
   )
 }
 
 test "a cascade that aborts a waiting scan frees the writers behind it" with scenarios {
-  with_tool(
-    () => expect_output(
-      """
-        z: put x 1
-        z: commit 0
-        ann: put b 1
-        bob: get x
-        bob: scan a m
-        cat: add c 1
-        fail 0
-        bob: commit
-        cat: commit
-        ann: commit
-        flush
-        """,
-      """
-          z queues #1 in log 0 and unlocks
-          z's outcome is held for #1
-          bob reads x from #1, which could still be lost
-          bob's value of x is held for #1
-          bob waits for the lock on a..m
-          cat waits for the lock on c
-          log 0 fails, and loses #1
-        z <- aborted: #1 was lost with log 0
-        bob <- x is withheld
-        bob <- aborted: #1 was lost with log 0
-        cat <- c = 1
-          bob skips a request of its aborted transaction
-          bob skips a request of its aborted transaction
-          cat queues #2 in log 1 and unlocks
-          cat's outcome is held for #2
-          ann queues #3 in log 1 and unlocks
-          ann's outcome is held for #3
-          log 1 flushes #2, #3
-        cat <- committed #2
-        ann <- committed #3
-        """,
-    )
+  expect_output(
+    """
+      z: put x 1
+      z: commit 0
+      ann: put b 1
+      bob: get x
+      bob: scan a m
+      cat: add c 1
+      fail 0
+      bob: commit
+      cat: commit
+      ann: commit
+      flush
+      """,
+    """
+        z queues #1 in log 0 and unlocks
+        z's outcome is held for #1
+        bob reads x from #1, which could still be lost
+        bob's value of x is held for #1
+        bob waits for the lock on a..m
+        cat waits for the lock on c
+        log 0 fails, and loses #1
+      z <- aborted: #1 was lost with log 0
+      bob <- x is withheld
+      bob <- aborted: #1 was lost with log 0
+      cat <- c = 1
+        bob skips a request of its aborted transaction
+        bob skips a request of its aborted transaction
+        cat queues #2 in log 1 and unlocks
+        cat's outcome is held for #2
+        ann queues #3 in log 1 and unlocks
+        ann's outcome is held for #3
+        log 1 flushes #2, #3
+      cat <- committed #2
+      ann <- committed #3
+      """,
   )
 }
 
 test "a count that's larger than the queue means all of it, however long it is" with scenarios {
-  with_tool(
-    () => expect_output(
-      """
-        a: put x 1
-        a: commit 0
-        flush 0 9223372036854775807
-        b: put y 2
-        b: commit 1
-        kill 1:99999999999999999999999+
-        dump
-        """,
-      """
-          a queues #1 in log 0 and unlocks
-          a's outcome is held for #1
-          log 0 flushes #1
-        a <- committed #1
-          b queues #2 in log 1 and unlocks
-          b's outcome is held for #2
-          log 1 is cut off, having written #2
-          the engine is killed, with no answer for b
-          recovery keeps #1 (a)
-          recovery keeps #2 (b)
-        durable: x = 1
-        durable: y = 2
-        """,
-    )
+  expect_output(
+    """
+      a: put x 1
+      a: commit 0
+      flush 0 9223372036854775807
+      b: put y 2
+      b: commit 1
+      kill 1:99999999999999999999999+
+      dump
+      """,
+    """
+        a queues #1 in log 0 and unlocks
+        a's outcome is held for #1
+        log 0 flushes #1
+      a <- committed #1
+        b queues #2 in log 1 and unlocks
+        b's outcome is held for #2
+        log 1 is cut off, having written #2
+        the engine is killed, with no answer for b
+        recovery keeps #1 (a)
+        recovery keeps #2 (b)
+      durable: x = 1
+      durable: y = 2
+      """,
   )
 }
 
 test "a prefix takes no limit" with scenarios {
-  with_tool(() => {
-    expect run_command("db", input: "ann: scan job/\nann: scan job/ 10\n")
-      == CommandResult { exit_code: 2, stderr: "unlock: line 2: FROM must come before TO\n" }
-  })
+  expect_mistake("ann: scan job/\nann: scan job/ 10\n", 2, "FROM must come before TO")
 }
 
 test "the only log takes commits again once it's repaired" with scenarios {
-  with_tool(() => {
-    expect_output(
-      """
-        ann: put x 1
-        ann: commit
-        fail 0
-        ann: put x 1
-        ann: commit
-        repair 0
-        ann: put x 1
-        ann: commit
-        flush
-        dump
-        """,
-      """
-          ann queues #1 in log 0 and unlocks
-          ann's outcome is held for #1
-          log 0 fails, and loses #1
-        ann <- aborted: #1 was lost with log 0
-        ann <- aborted: every log has failed
-          log 0 is repaired
-          ann queues #2 in log 0 and unlocks
-          ann's outcome is held for #2
-          log 0 flushes #2
-        ann <- committed #2
-        durable: x = 1
-        """,
-      arguments: "db --logs 1",
-    )
-  })
+  expect_output(
+    """
+      ann: put x 1
+      ann: commit
+      fail 0
+      ann: put x 1
+      ann: commit
+      repair 0
+      ann: put x 1
+      ann: commit
+      flush
+      dump
+      """,
+    """
+        ann queues #1 in log 0 and unlocks
+        ann's outcome is held for #1
+        log 0 fails, and loses #1
+      ann <- aborted: #1 was lost with log 0
+      ann <- aborted: every log has failed
+        log 0 is repaired
+        ann queues #2 in log 0 and unlocks
+        ann's outcome is held for #2
+        log 0 flushes #2
+      ann <- committed #2
+      durable: x = 1
+      """,
+    arguments: "db --logs 1",
+  )
 }
 
 test "a working log needs no repair, and keeps its queue" with scenarios {
-  with_tool(() => {
-    expect_output(
-      """
-        ann: put x 1
-        ann: commit 0
-        repair 0
-        fail 1
-        repair 1
-        repair 1
-        flush 1
-        dump
-        flush 0
-        dump
-        """,
-      """
-          ann queues #1 in log 0 and unlocks
-          ann's outcome is held for #1
-          log 0 needs no repair
-          log 1 fails, and loses nothing
-          log 1 is repaired
-          log 1 needs no repair
-        durable: nothing
-          log 0 flushes #1
-        ann <- committed #1
-        durable: x = 1
-        """,
-    )
-  })
+  expect_output(
+    """
+      ann: put x 1
+      ann: commit 0
+      repair 0
+      fail 1
+      repair 1
+      repair 1
+      flush 1
+      dump
+      flush 0
+      dump
+      """,
+    """
+        ann queues #1 in log 0 and unlocks
+        ann's outcome is held for #1
+        log 0 needs no repair
+        log 1 fails, and loses nothing
+        log 1 is repaired
+        log 1 needs no repair
+      durable: nothing
+        log 0 flushes #1
+      ann <- committed #1
+      durable: x = 1
+      """,
+  )
 }
 
 test "a commit can name a repaired log, or get it by default" with scenarios {
-  with_tool(() => {
-    expect_output(
-      """
-        fail 0
-        ann: put a 1
-        ann: commit
-        bob: put b 2
-        bob: commit
-        repair 0
-        cat: put c 3
-        cat: commit
-        dan: put d 4
-        dan: commit 0
-        flush 0 1
-        dump
-        """,
-      """
-          log 0 fails, and loses nothing
-          ann queues #1 in log 1 and unlocks
-          ann's outcome is held for #1
-          bob queues #2 in log 1 and unlocks
-          bob's outcome is held for #2
-          log 0 is repaired
-          cat queues #3 in log 0 and unlocks
-          cat's outcome is held for #3
-          dan queues #4 in log 0 and unlocks
-          dan's outcome is held for #4
-          log 0 flushes #3
-        cat <- committed #3
-        durable: c = 3
-          log 0 flushes #4
-        dan <- committed #4
-          log 1 flushes #1, #2
-        ann <- committed #1
-        bob <- committed #2
-        """,
-    )
-  })
+  expect_output(
+    """
+      fail 0
+      ann: put a 1
+      ann: commit
+      bob: put b 2
+      bob: commit
+      repair 0
+      cat: put c 3
+      cat: commit
+      dan: put d 4
+      dan: commit 0
+      flush 0 1
+      dump
+      """,
+    """
+        log 0 fails, and loses nothing
+        ann queues #1 in log 1 and unlocks
+        ann's outcome is held for #1
+        bob queues #2 in log 1 and unlocks
+        bob's outcome is held for #2
+        log 0 is repaired
+        cat queues #3 in log 0 and unlocks
+        cat's outcome is held for #3
+        dan queues #4 in log 0 and unlocks
+        dan's outcome is held for #4
+        log 0 flushes #3
+      cat <- committed #3
+      durable: c = 3
+        log 0 flushes #4
+      dan <- committed #4
+        log 1 flushes #1, #2
+      ann <- committed #1
+      bob <- committed #2
+      """,
+  )
 }
 
 test "a repair leaves locks, waits, held replies and skipping as they are" with scenarios {
-  with_tool(() => {
-    expect_output(
-      """
-        fail 0
-        ann: put job/1 mail
-        ann: commit 1
-        bob: scan job/
-        cat: put job/2 bill
-        cat: commit 0
-        dan: put n word
-        dan: add n 1
-        repair 0
-        dan: put y 1
-        dan: commit 0
-        bob: delete job/1
-        bob: commit 0
-        flush 0
-        flush 1
-        dump
-        """,
-      """
-          log 0 fails, and loses nothing
-          ann queues #1 in log 1 and unlocks
-          ann's outcome is held for #1
-          bob reads job/1 from #1, which could still be lost
-          bob's scan job/* is held for #1
-          cat waits for the lock on job/2
-        dan <- aborted: n isn't a 64-bit whole number
-          log 0 is repaired
-          dan skips a request of its aborted transaction
-          dan skips a request of its aborted transaction
-          bob overwrites job/1 from #1, which could still be lost
-          bob queues #2 in log 0 and unlocks
-          bob's outcome is held for #1, #2
-          cat queues #3 in log 0 and unlocks
-          cat's outcome is held for #3
-          log 0 flushes #2, #3
-        cat <- committed #3
-          log 1 flushes #1
-        ann <- committed #1
-        bob <- scan job/* found 1
-        bob <- job/1 = mail
-        bob <- committed #2
-        durable: job/2 = bill
-        """,
-    )
-  })
+  expect_output(
+    """
+      fail 0
+      ann: put job/1 mail
+      ann: commit 1
+      bob: scan job/
+      cat: put job/2 bill
+      cat: commit 0
+      dan: put n word
+      dan: add n 1
+      repair 0
+      dan: put y 1
+      dan: commit 0
+      bob: delete job/1
+      bob: commit 0
+      flush 0
+      flush 1
+      dump
+      """,
+    """
+        log 0 fails, and loses nothing
+        ann queues #1 in log 1 and unlocks
+        ann's outcome is held for #1
+        bob reads job/1 from #1, which could still be lost
+        bob's scan job/* is held for #1
+        cat waits for the lock on job/2
+      dan <- aborted: n isn't a 64-bit whole number
+        log 0 is repaired
+        dan skips a request of its aborted transaction
+        dan skips a request of its aborted transaction
+        bob overwrites job/1 from #1, which could still be lost
+        bob queues #2 in log 0 and unlocks
+        bob's outcome is held for #1, #2
+        cat queues #3 in log 0 and unlocks
+        cat's outcome is held for #3
+        log 0 flushes #2, #3
+      cat <- committed #3
+        log 1 flushes #1
+      ann <- committed #1
+      bob <- scan job/* found 1
+      bob <- job/1 = mail
+      bob <- committed #2
+      durable: job/2 = bill
+      """,
+  )
 }
 
 test "a repaired log is flushed, cut off and failed like any other" with scenarios {
-  with_tool(() => {
-    expect_output(
+  on_new_machine(() => {
+    expect_run(
       """
         ann: put x 1
         ann: commit 0
@@ -1030,7 +976,7 @@ test "a repaired log is flushed, cut off and failed like any other" with scenari
         durable: x = 3
         """,
     )
-    expect_output(
+    expect_run(
       """
         fail 1
         repair 1
@@ -1071,117 +1017,104 @@ test "a repaired log is flushed, cut off and failed like any other" with scenari
 
 test "recovery discards a commit whose source was lost, though that log has gone on"
     with scenarios {
-  with_tool(() => {
-    expect_output(
-      """
-        ann: put x 1
-        ann: commit 0
-        bob: put x 2
-        bob: commit 1
-        fail 0
-        repair 0
-        cat: put y 3
-        cat: commit 0
-        flush
-        kill
-        dump
-        """,
-      """
-          ann queues #1 in log 0 and unlocks
-          ann's outcome is held for #1
-          bob overwrites x from #1, which could still be lost
-          bob queues #2 in log 1 and unlocks
-          bob's outcome is held for #1, #2
-          log 0 fails, and loses #1
-        ann <- aborted: #1 was lost with log 0
-        bob <- aborted: #1 was lost with log 0
-          log 0 is repaired
-          cat queues #3 in log 0 and unlocks
-          cat's outcome is held for #3
-          log 0 flushes #3
-        cat <- committed #3
-          log 1 flushes #2
-          the engine is killed
-          recovery discards #2 (bob), which depended on the lost #1
-          recovery keeps #3 (cat)
-        durable: y = 3
-        """,
-    )
-  })
+  expect_output(
+    """
+      ann: put x 1
+      ann: commit 0
+      bob: put x 2
+      bob: commit 1
+      fail 0
+      repair 0
+      cat: put y 3
+      cat: commit 0
+      flush
+      kill
+      dump
+      """,
+    """
+        ann queues #1 in log 0 and unlocks
+        ann's outcome is held for #1
+        bob overwrites x from #1, which could still be lost
+        bob queues #2 in log 1 and unlocks
+        bob's outcome is held for #1, #2
+        log 0 fails, and loses #1
+      ann <- aborted: #1 was lost with log 0
+      bob <- aborted: #1 was lost with log 0
+        log 0 is repaired
+        cat queues #3 in log 0 and unlocks
+        cat's outcome is held for #3
+        log 0 flushes #3
+      cat <- committed #3
+        log 1 flushes #2
+        the engine is killed
+        recovery discards #2 (bob), which depended on the lost #1
+        recovery keeps #3 (cat)
+      durable: y = 3
+      """,
+  )
 }
 
-test "a repair of no log, or of one that isn't there, is a mistake" with scenarios {
-  (input, line) = each(("ann: put x 1\nrepair 2\n", 2), ("fail 0\ndump\nrepair\n", 3))
-  with_tool(() => {
-    result = run_command("db", input: input)
-    expect result.exit_code == 2 and result.stdout.is_empty()
-    expect result.stderr.starts_with("unlock: line {line}: ")
-  })
+test "a repair of a log that isn't there is a mistake" with scenarios {
+  expect_mistake("ann: put x 1\nrepair 2\n", 2, Problem.no_such_log.message)
+}
+
+test "a repair that names no log is a mistake" with scenarios {
+  expect_mistake("fail 0\ndump\nrepair\n", 3, Problem.unknown_step.message)
 }
 
 test "a byte-order mark doesn't cut the first request off from its transaction" with scenarios {
-  with_tool(() => {
+  on_new_machine(() => {
     write_file("transfer", "\u{feff}ann: add x -5\nann: add y 5\nann: commit")
     expect run_command("db transfer").exit_code == 0
-    expect_output("dump", "durable: x = -5\ndurable: y = 5")
+    expect_run("dump", "durable: x = -5\ndurable: y = 5")
   })
 }
 
 test "a character that can't be seen is a mistake where it could split a transaction"
     with scenarios {
-  (input, line) = each(
-    ("a: put p 1\n\u{a0}a: put q 1\na: commit\nflush\ndump\n", 2),
-    ("a: put p 1\na: put q 1\n  \u{feff}a: put r 1\na: commit\n", 3),
-    ("dump\na: put p 1 # first half\ra: put q 1\na: commit\n", 2),
+  (input, line, problem) = each(
+    ("a: put p 1\n\u{a0}a: put q 1\na: commit\nflush\ndump\n", 2, Problem.hidden_in_name),
+    ("a: put p 1\na: put q 1\n  \u{feff}a: put r 1\na: commit\n", 3, Problem.hidden_in_name),
+    ("dump\na: put p 1 # first half\ra: put q 1\na: commit\n", 2, Problem.break_in_comment),
   )
-  with_tool(() => {
-    result = run_command("db", input: input)
-    expect result.exit_code == 2 and result.stdout.is_empty()
-    expect result.stderr.starts_with("unlock: line {line}: ")
-    expect scenarios.read_file_bytes("db/checkpoint") is none
-  })
+  expect_mistake(input, line, problem.message)
 }
 
 test "such characters may still be in keys, values and comments" with scenarios {
-  with_tool(
-    () => expect_output(
-      "\u{feff}zoé: put p\u{a0}q 1\u{200b}2 # a\u{a0}note \r\r\nzoé: commit\r\nflush\r\ndump # last\r",
-      """
-          zoé queues #1 in log 0 and unlocks
-          zoé's outcome is held for #1
-          log 0 flushes #1
-        zoé <- committed #1
-        durable: p\u{a0}q = 1\u{200b}2
-        """,
-    )
+  expect_output(
+    "\u{feff}zoé: put p\u{a0}q 1\u{200b}2 # a\u{a0}note \r\r\nzoé: commit\r\nflush\r\ndump # last\r",
+    """
+        zoé queues #1 in log 0 and unlocks
+        zoé's outcome is held for #1
+        log 0 flushes #1
+      zoé <- committed #1
+      durable: p\u{a0}q = 1\u{200b}2
+      """,
   )
 }
 
 test "a script with a mistake does nothing" with scenarios {
-  with_tool(() => {
-    expect run_command("db --logs 1", input: "ann: put x 1\nann: commit\nflush 0 all")
-      == CommandResult {
-        exit_code: 2,
-        stderr: "unlock: line 3: the count must be a whole number, from 0\n",
-      }
-
-    expect_output("dump", "durable: nothing")
-  })
+  expect_mistake(
+    "ann: put x 1\nann: commit\nflush 0 all",
+    3,
+    "the count must be a whole number, from 0",
+    arguments: "db --logs 1",
+  )
 }
 
 test "a file that's only named somewhat like a log is left alone" with scenarios {
   name = each("log-01-07", "log-2027-01", "log-0-1")
-  with_tool(() => {
-    expect_output("dump", "durable: nothing")
+  on_new_machine(() => {
+    expect_run("dump", "durable: nothing")
     write_file("db/{name}", "mine")
-    expect_output("dump", "durable: nothing")
+    expect_run("dump", "durable: nothing")
     expect scenarios.read_file("db/{name}") == "mine"
   })
 }
 
 test "a file that's named just like a later log is blamed, and not the checkpoint" with scenarios {
   has_checkpoint = each(false, true)
-  with_tool(() => {
+  on_new_machine(() => {
     if has_checkpoint {
       expect run_command("db", input: "a: put x 1\na: commit").exit_code == 0
     }
@@ -1195,7 +1128,7 @@ test "a file that's named just like a later log is blamed, and not the checkpoin
 }
 
 test "each other failure has its exit code" with scenarios {
-  with_tool(() => {
+  on_new_machine(() => {
     expect run_command("db --logs 0").exit_code == 2
     expect run_command("db nowhere")
       == CommandResult { exit_code: 2, stderr: "unlock: \"nowhere\": no such file or folder\n" }
@@ -1238,7 +1171,7 @@ fn endings(script: Str, break_disk: nonblocking fn(edit FakeDisk, Int)) -> List<
 }
 
 test "one disk error fails one log, and the script goes on but exits with 1" with scenarios {
-  with_tool(() => {
+  on_new_machine(() => {
     expect endings(flush_of_two_logs, (edit disk, delay) => disk.failing_changes = [delay]) == [
       "exit 1; durable: nothing",
       "exit 1; ann <- aborted: #1 was lost with log 0; bob <- committed #2; durable: y = 2",
@@ -1250,7 +1183,7 @@ test "one disk error fails one log, and the script goes on but exits with 1" wit
 }
 
 test "a disk that dies stops the script, and what was released is still printed" with scenarios {
-  with_tool(() => {
+  on_new_machine(() => {
     expect endings(flush_of_two_logs, (edit disk, delay) => disk.syncs_before_failure = delay) == [
       "exit 1; durable: nothing",
       "exit 1; ann <- committed #1; durable: x = 1",
@@ -1262,7 +1195,7 @@ test "a disk that dies stops the script, and what was released is still printed"
 
 test "a log that the disk failed can be repaired, and the run still exits with 1" with scenarios {
   script = "ann: put x 1\nann: commit 0\nflush\nrepair 0\nbob: put y 2\nbob: commit 0"
-  with_tool(() => {
+  on_new_machine(() => {
     expect endings(script, (edit disk, delay) => disk.failing_changes = [delay]) == [
       "exit 1; durable: nothing",
       "exit 1; ann <- aborted: #1 was lost with log 0; bob <- committed #2; durable: y = 2",
@@ -1276,7 +1209,7 @@ test "a log that the disk failed can be repaired, and the run still exits with 1
 test "a disk error in a repair stops the script" with scenarios {
   script = "ann: put x 1\nann: commit 0\nfail 0\nrepair 0\nbob: put y 2\nbob: commit 0"
   lost = "ann <- aborted: #1 was lost with log 0"
-  with_tool(() => {
+  on_new_machine(() => {
     expect endings(script, (edit disk, delay) => disk.failing_changes = [delay]) == [
       "exit 1; durable: nothing",
       "exit 1; {lost}; durable: nothing",
@@ -1288,7 +1221,7 @@ test "a disk error in a repair stops the script" with scenarios {
 }
 
 test "a flush's replies are printed before the next step waits for the disk" with scenarios {
-  with_tool(() => {
+  on_new_machine(() => {
     write_file(
       "script",
       "ann: put x 1\nann: commit 0\nbob: put y 2\nbob: commit 1\nflush 0\nflush 1",
@@ -1303,7 +1236,7 @@ test "a flush's replies are printed before the next step waits for the disk" wit
 }
 
 test "two commands at once act as if one ran after the other" with scenarios {
-  with_tool(() => {
+  on_new_machine(() => {
     write_file("add", "ann: add x 1\nann: commit")
     write_file("dump", "dump")
     check_concurrent("db add", "db add", reads: ["db dump"], busy: ["busy"])
@@ -1311,7 +1244,7 @@ test "two commands at once act as if one ran after the other" with scenarios {
 }
 
 test "recovery discards a whole chain across three logs, and keeps its neighbor" with scenarios {
-  with_tool(() => {
+  on_new_machine(() => {
     write_file(
       "chain",
       """
@@ -1330,7 +1263,7 @@ test "recovery discards a whole chain across three logs, and keeps its neighbor"
         dump
         """,
     )
-    expect_output(
+    expect_run(
       "",
       """
           ann queues #1 in log 0 and unlocks
@@ -1361,222 +1294,210 @@ test "recovery discards a whole chain across three logs, and keeps its neighbor"
 }
 
 test "an abort that the data caused only gives its reason if that data survives" with scenarios {
-  with_tool(
-    () => expect_output(
-      """
-        ann: put x 9223372036854775807
-        ann: commit 0
-        bob: put y word
-        bob: commit 1
-        cat: add x 1
-        dan: add y 1
-        flush 0
-        fail 1
-        eve: put z 1
-        eve: commit 1
-        dump
-        """,
-      """
-          ann queues #1 in log 0 and unlocks
-          ann's outcome is held for #1
-          bob queues #2 in log 1 and unlocks
-          bob's outcome is held for #2
-          cat overwrites x from #1, which could still be lost
-          cat's outcome is held for #1
-          dan overwrites y from #2, which could still be lost
-          dan's outcome is held for #2
-          log 0 flushes #1
-        ann <- committed #1
-        cat <- aborted: x would overflow
-          log 1 fails, and loses #2
-        bob <- aborted: #2 was lost with log 1
-        dan <- aborted: #2 was lost with log 1
-        eve <- aborted: log 1 has failed
-        durable: x = 9223372036854775807
-        """,
-    )
+  expect_output(
+    """
+      ann: put x 9223372036854775807
+      ann: commit 0
+      bob: put y word
+      bob: commit 1
+      cat: add x 1
+      dan: add y 1
+      flush 0
+      fail 1
+      eve: put z 1
+      eve: commit 1
+      dump
+      """,
+    """
+        ann queues #1 in log 0 and unlocks
+        ann's outcome is held for #1
+        bob queues #2 in log 1 and unlocks
+        bob's outcome is held for #2
+        cat overwrites x from #1, which could still be lost
+        cat's outcome is held for #1
+        dan overwrites y from #2, which could still be lost
+        dan's outcome is held for #2
+        log 0 flushes #1
+      ann <- committed #1
+      cat <- aborted: x would overflow
+        log 1 fails, and loses #2
+      bob <- aborted: #2 was lost with log 1
+      dan <- aborted: #2 was lost with log 1
+      eve <- aborted: log 1 has failed
+      durable: x = 9223372036854775807
+      """,
   )
 }
 
 test "a reader that turns writer goes ahead of a waiter, and a second one deadlocks"
     with scenarios {
-  with_tool(
-    () => expect_output(
-      """
-        ann: get x
-        bob: get x
-        cat: add x 100
-        ann: add x 1
-        bob: add x 10
-        ann: commit 0
-        cat: commit 1
-        flush
-        dump
-        """,
-      """
-        ann <- x is missing
-        bob <- x is missing
-          cat waits for the lock on x
-          ann waits for the lock on x
-        bob <- aborted: deadlock
-        ann <- x = 1
-          ann queues #1 in log 0 and unlocks
-          ann's outcome is held for #1
-          cat overwrites x from #1, which could still be lost
-          cat's value of x is held for #1
-          cat queues #2 in log 1 and unlocks
-          cat's outcome is held for #1, #2
-          log 0 flushes #1
-        ann <- committed #1
-        cat <- x = 101
-          log 1 flushes #2
-        cat <- committed #2
-        durable: x = 101
-        """,
-    )
+  expect_output(
+    """
+      ann: get x
+      bob: get x
+      cat: add x 100
+      ann: add x 1
+      bob: add x 10
+      ann: commit 0
+      cat: commit 1
+      flush
+      dump
+      """,
+    """
+      ann <- x is missing
+      bob <- x is missing
+        cat waits for the lock on x
+        ann waits for the lock on x
+      bob <- aborted: deadlock
+      ann <- x = 1
+        ann queues #1 in log 0 and unlocks
+        ann's outcome is held for #1
+        cat overwrites x from #1, which could still be lost
+        cat's value of x is held for #1
+        cat queues #2 in log 1 and unlocks
+        cat's outcome is held for #1, #2
+        log 0 flushes #1
+      ann <- committed #1
+      cat <- x = 101
+        log 1 flushes #2
+      cat <- committed #2
+      durable: x = 101
+      """,
   )
 }
 
 test "a reader that turns writer runs after a longer waiter that the same range frees"
     with scenarios {
-  with_tool(
-    () => expect_output(
-      """
-        ann: scan a m
-        bob: get b
-        cat: add c 1
-        bob: add b 2
-        ann: abort
-        """,
-      """
-        ann <- scan a..m found 0
-        bob <- b is missing
-          cat waits for the lock on c
-          bob waits for the lock on b
-        ann <- aborted: rolled back
-        cat <- c = 1
-        bob <- b = 2
-        bob <- aborted: rolled back
-        cat <- aborted: rolled back
-        """,
-    )
+  expect_output(
+    """
+      ann: scan a m
+      bob: get b
+      cat: add c 1
+      bob: add b 2
+      ann: abort
+      """,
+    """
+      ann <- scan a..m found 0
+      bob <- b is missing
+        cat waits for the lock on c
+        bob waits for the lock on b
+      ann <- aborted: rolled back
+      cat <- c = 1
+      bob <- b = 2
+      bob <- aborted: rolled back
+      cat <- aborted: rolled back
+      """,
   )
 }
 
 test "a first scan sees its transaction's earlier writes, and an abort takes them back"
     with scenarios {
-  with_tool(
-    () => expect_output(
-      """
-        z: put b 1
-        z: commit
-        flush
-        ann: put c 2
-        ann: delete b
-        ann: scan a m
-        ann: abort
-        bob: scan a m
-        bob: commit
-        """,
-      """
-          z queues #1 in log 0 and unlocks
-          z's outcome is held for #1
-          log 0 flushes #1
-        z <- committed #1
-        ann <- scan a..m found 1
-        ann <- c = 2
-        ann <- aborted: rolled back
-        bob <- scan a..m found 1
-        bob <- b = 1
-        bob <- committed, read-only
-        """,
-    )
+  expect_output(
+    """
+      z: put b 1
+      z: commit
+      flush
+      ann: put c 2
+      ann: delete b
+      ann: scan a m
+      ann: abort
+      bob: scan a m
+      bob: commit
+      """,
+    """
+        z queues #1 in log 0 and unlocks
+        z's outcome is held for #1
+        log 0 flushes #1
+      z <- committed #1
+      ann <- scan a..m found 1
+      ann <- c = 2
+      ann <- aborted: rolled back
+      bob <- scan a..m found 1
+      bob <- b = 1
+      bob <- committed, read-only
+      """,
   )
 }
 
 test "a lost reply that's held behind an earlier one stays lost after a repair" with scenarios {
-  with_tool(
-    () => expect_output(
-      """
-        ann: put x 1
-        ann: commit 0
-        bob: put y 2
-        bob: commit 1
-        bob: add x 1
-        bob: commit 1
-        fail 0
-        repair 0
-        cat: put z 3
-        cat: commit 0
-        flush 0
-        flush 1
-        kill
-        dump
-        """,
-      """
-          ann queues #1 in log 0 and unlocks
-          ann's outcome is held for #1
-          bob queues #2 in log 1 and unlocks
-          bob's outcome is held for #2
-          bob overwrites x from #1, which could still be lost
-          bob's value of x is held for #1
-          bob queues #3 in log 1 and unlocks
-          bob's outcome is held for #1, #3
-          log 0 fails, and loses #1
-        ann <- aborted: #1 was lost with log 0
-          log 0 is repaired
-          cat queues #4 in log 0 and unlocks
-          cat's outcome is held for #4
-          log 0 flushes #4
-        cat <- committed #4
-          log 1 flushes #2, #3
-        bob <- committed #2
-        bob <- x is withheld
-        bob <- aborted: #1 was lost with log 0
-          the engine is killed
-          recovery keeps #2 (bob)
-          recovery discards #3 (bob), which depended on the lost #1
-          recovery keeps #4 (cat)
-        durable: y = 2
-        durable: z = 3
-        """,
-    )
+  expect_output(
+    """
+      ann: put x 1
+      ann: commit 0
+      bob: put y 2
+      bob: commit 1
+      bob: add x 1
+      bob: commit 1
+      fail 0
+      repair 0
+      cat: put z 3
+      cat: commit 0
+      flush 0
+      flush 1
+      kill
+      dump
+      """,
+    """
+        ann queues #1 in log 0 and unlocks
+        ann's outcome is held for #1
+        bob queues #2 in log 1 and unlocks
+        bob's outcome is held for #2
+        bob overwrites x from #1, which could still be lost
+        bob's value of x is held for #1
+        bob queues #3 in log 1 and unlocks
+        bob's outcome is held for #1, #3
+        log 0 fails, and loses #1
+      ann <- aborted: #1 was lost with log 0
+        log 0 is repaired
+        cat queues #4 in log 0 and unlocks
+        cat's outcome is held for #4
+        log 0 flushes #4
+      cat <- committed #4
+        log 1 flushes #2, #3
+      bob <- committed #2
+      bob <- x is withheld
+      bob <- aborted: #1 was lost with log 0
+        the engine is killed
+        recovery keeps #2 (bob)
+        recovery discards #3 (bob), which depended on the lost #1
+        recovery keeps #4 (cat)
+      durable: y = 2
+      durable: z = 3
+      """,
   )
 }
 
 test "a deadlock is found through a writer that waits behind a scan" with scenarios {
-  with_tool(
-    () => expect_output(
-      """
-        ann: put b 1
-        cat: put x 1
-        bob: scan a m
-        cat: put c 1
-        ann: get x
-        bob: commit
-        cat: commit
-        flush
-        dump
-        """,
-      """
-          bob waits for the lock on a..m
-          cat waits for the lock on c
-        ann <- aborted: deadlock
-        bob <- scan a..m found 0
-        bob <- committed, read-only
-          cat queues #1 in log 0 and unlocks
-          cat's outcome is held for #1
-          log 0 flushes #1
-        cat <- committed #1
-        durable: c = 1
-        durable: x = 1
-        """,
-    )
+  expect_output(
+    """
+      ann: put b 1
+      cat: put x 1
+      bob: scan a m
+      cat: put c 1
+      ann: get x
+      bob: commit
+      cat: commit
+      flush
+      dump
+      """,
+    """
+        bob waits for the lock on a..m
+        cat waits for the lock on c
+      ann <- aborted: deadlock
+      bob <- scan a..m found 0
+      bob <- committed, read-only
+        cat queues #1 in log 0 and unlocks
+        cat's outcome is held for #1
+        log 0 flushes #1
+      cat <- committed #1
+      durable: c = 1
+      durable: x = 1
+      """,
   )
 }
 
 test "a damaged checkpoint is refused" with scenarios {
-  with_tool(() => {
+  on_new_machine(() => {
     write_file("db/checkpoint", "rubbish\n")
     expect run_command("db", input: "dump\n") == CommandResult {
       exit_code: 1,
