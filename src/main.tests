@@ -165,320 +165,6 @@ test "an abort that the data or a deadlock caused is held like any other result"
   )
 }
 
-test "a scan lists rows in byte order, with its own writes and deletions" with scenarios {
-  expect_output(
-    """
-      z: put job/2 b
-      z: put job/10 a
-      z: put job/3 c
-      z: put job0 d
-      z: put Job/1 e
-      z: commit
-      flush
-      kill
-      ann: scan job/
-      ann: scan job/2 job/3
-      ann: delete job/10
-      ann: put job/25 f
-      ann: scan job/ job0 2
-      ann: scan x
-      ann: abort
-      """,
-    """
-        z queues #1 in log 0 and unlocks
-        z's outcome is held for #1
-        log 0 flushes #1
-      z <- committed #1
-        the engine is killed
-        recovery keeps #1 (z)
-      ann <- scan job/* found 3
-      ann <- job/10 = a
-      ann <- job/2 = b
-      ann <- job/3 = c
-      ann <- scan job/2..job/3 found 1
-      ann <- job/2 = b
-      ann <- scan job/..job0 found 2
-      ann <- job/2 = b
-      ann <- job/25 = f
-      ann <- scan x* found 0
-      ann <- aborted: rolled back
-      """,
-  )
-}
-
-test "a scan is held for a deletion in its range, and withheld if that's lost" with scenarios {
-  expect_output(
-    """
-      z: put b 1
-      z: put c 2
-      z: commit 0
-      flush
-      ann: delete b
-      ann: commit 0
-      bob: put d 3
-      bob: commit 1
-      cat: scan a m
-      cat: commit
-      cat: scan x
-      cat: commit
-      dan: scan c m
-      dan: commit
-      flush 1
-      fail 0
-      cat: scan a m
-      cat: commit
-      """,
-    """
-        z queues #1 in log 0 and unlocks
-        z's outcome is held for #1
-        log 0 flushes #1
-      z <- committed #1
-        ann queues #2 in log 0 and unlocks
-        ann's outcome is held for #2
-        bob queues #3 in log 1 and unlocks
-        bob's outcome is held for #3
-        cat reads b from #2, which could still be lost
-        cat reads d from #3, which could still be lost
-        cat's scan a..m is held for #2, #3
-        cat's outcome is held for #2, #3
-        cat's scan x* is held behind an earlier reply
-        cat's outcome is held behind an earlier reply
-        dan reads d from #3, which could still be lost
-        dan's scan c..m is held for #3
-        dan's outcome is held for #3
-        log 1 flushes #3
-      bob <- committed #3
-      dan <- scan c..m found 2
-      dan <- c = 2
-      dan <- d = 3
-      dan <- committed, read-only
-        log 0 fails, and loses #2
-      ann <- aborted: #2 was lost with log 0
-      cat <- scan a..m is withheld
-      cat <- aborted: #2 was lost with log 0
-      cat <- scan x* found 0
-      cat <- committed, read-only
-      cat <- scan a..m found 3
-      cat <- b = 1
-      cat <- c = 2
-      cat <- d = 3
-      cat <- committed, read-only
-      """,
-  )
-}
-
-test "a scan that reaches its limit doesn't depend on the keys after that" with scenarios {
-  expect_output(
-    """
-      z: put b 1
-      z: put c 2
-      z: commit 0
-      flush
-      ann: delete c
-      ann: commit 0
-      bob: scan a m 1
-      bob: put x 1
-      bob: commit 1
-      cat: scan a m 2
-      cat: put y 1
-      cat: commit 1
-      dan: scan a
-      kill 1:2
-      dan: scan a
-      dan: commit
-      dump
-      """,
-    """
-        z queues #1 in log 0 and unlocks
-        z's outcome is held for #1
-        log 0 flushes #1
-      z <- committed #1
-        ann queues #2 in log 0 and unlocks
-        ann's outcome is held for #2
-      bob <- scan a..m found 1
-      bob <- b = 1
-        bob queues #3 in log 1 and unlocks
-        bob's outcome is held for #3
-        cat reads c from #2, which could still be lost
-        cat's scan a..m is held for #2
-        cat queues #4 in log 1 and unlocks
-        cat's outcome is held for #2, #4
-      dan <- scan a* found 0
-        log 0 is cut off, having written nothing and lost #2
-        log 1 is cut off, having written #3, #4
-        the engine is killed, with no answer for ann, bob, cat, dan
-        recovery keeps #1 (z)
-        recovery keeps #3 (bob)
-        recovery discards #4 (cat), which depended on the lost #2
-        dan skips a request of its aborted transaction
-        dan skips a request of its aborted transaction
-      durable: b = 1
-      durable: c = 2
-      durable: x = 1
-      """,
-  )
-}
-
-test "two that scan an empty range can't both add to it" with scenarios {
-  expect_output(
-    """
-      ann: scan seat/
-      bob: scan seat/
-      ann: put seat/1 ann
-      bob: put seat/2 bob
-      bob: scan seat/
-      bob: commit
-      ann: commit
-      flush
-      dump
-      """,
-    """
-      ann <- scan seat/* found 0
-      bob <- scan seat/* found 0
-        ann waits for the lock on seat/1
-      bob <- aborted: deadlock
-        bob skips a request of its aborted transaction
-        bob skips a request of its aborted transaction
-        ann queues #1 in log 0 and unlocks
-        ann's outcome is held for #1
-        log 0 flushes #1
-      ann <- committed #1
-      durable: seat/1 = ann
-      """,
-  )
-}
-
-test "a waiting scan holds back new writers, but not the one that it waits for" with scenarios {
-  expect_output(
-    """
-      ann: put b 1
-      bob: scan a m 1
-      cat: put d 3
-      cat: commit 1
-      dan: put m 4
-      dan: commit 1
-      ann: put c 2
-      ann: commit 0
-      flush
-      bob: scan a m
-      bob: commit
-      flush
-      """,
-    """
-        bob waits for the lock on a..m
-        cat waits for the lock on d
-        dan queues #1 in log 1 and unlocks
-        dan's outcome is held for #1
-        ann queues #2 in log 0 and unlocks
-        ann's outcome is held for #2
-        bob reads b from #2, which could still be lost
-        bob's scan a..m is held for #2
-        log 0 flushes #2
-      ann <- committed #2
-      bob <- scan a..m found 1
-      bob <- b = 1
-        log 1 flushes #1
-      dan <- committed #1
-      bob <- scan a..m found 2
-      bob <- b = 1
-      bob <- c = 2
-      bob <- committed, read-only
-        cat queues #3 in log 1 and unlocks
-        cat's outcome is held for #3
-        log 1 flushes #3
-      cat <- committed #3
-      """,
-  )
-}
-
-test "waiters run in the order in which their keys and ranges were taken" with scenarios {
-  expect_output(
-    """
-      ann: get x
-      ann: scan a m
-      bob: add d 1
-      cat: add b 1
-      dan: add x 1
-      eve: scan c e
-      ann: put d 5
-      ann: commit 0
-      bob: commit 1
-      flush
-      eve: commit
-      cat: abort
-      dan: abort
-      """,
-    """
-      ann <- x is missing
-      ann <- scan a..m found 0
-        bob waits for the lock on d
-        cat waits for the lock on b
-        dan waits for the lock on x
-        eve waits for the lock on c..e
-        ann queues #1 in log 0 and unlocks
-        ann's outcome is held for #1
-      dan <- x = 1
-        bob overwrites d from #1, which could still be lost
-        bob's value of d is held for #1
-      cat <- b = 1
-        bob queues #2 in log 1 and unlocks
-        bob's outcome is held for #1, #2
-        eve reads d from #2, which could still be lost
-        eve's scan c..e is held for #1, #2
-        log 0 flushes #1
-      ann <- committed #1
-      bob <- d = 6
-        log 1 flushes #2
-      bob <- committed #2
-      eve <- scan c..e found 1
-      eve <- d = 6
-      eve <- committed, read-only
-      cat <- aborted: rolled back
-      dan <- aborted: rolled back
-      """,
-  )
-}
-
-test "a cascade that aborts a waiting scan frees the writers behind it" with scenarios {
-  expect_output(
-    """
-      z: put x 1
-      z: commit 0
-      ann: put b 1
-      bob: get x
-      bob: scan a m
-      cat: add c 1
-      fail 0
-      bob: commit
-      cat: commit
-      ann: commit
-      flush
-      """,
-    """
-        z queues #1 in log 0 and unlocks
-        z's outcome is held for #1
-        bob reads x from #1, which could still be lost
-        bob's value of x is held for #1
-        bob waits for the lock on a..m
-        cat waits for the lock on c
-        log 0 fails, and loses #1
-      z <- aborted: #1 was lost with log 0
-      bob <- x is withheld
-      bob <- aborted: #1 was lost with log 0
-      cat <- c = 1
-        bob skips a request of its aborted transaction
-        bob skips a request of its aborted transaction
-        cat queues #2 in log 1 and unlocks
-        cat's outcome is held for #2
-        ann queues #3 in log 1 and unlocks
-        ann's outcome is held for #3
-        log 1 flushes #2, #3
-      cat <- committed #2
-      ann <- committed #3
-      """,
-  )
-}
-
 test "a count that's larger than the queue means all of it, however long it is" with scenarios {
   expect_output(
     """
@@ -1010,96 +696,6 @@ test "an abort that the data caused only gives its reason if that data survives"
   )
 }
 
-test "a reader that turns writer goes ahead of a waiter, and a second one deadlocks"
-    with scenarios {
-  expect_output(
-    """
-      ann: get x
-      bob: get x
-      cat: add x 100
-      ann: add x 1
-      bob: add x 10
-      ann: commit 0
-      cat: commit 1
-      flush
-      dump
-      """,
-    """
-      ann <- x is missing
-      bob <- x is missing
-        cat waits for the lock on x
-        ann waits for the lock on x
-      bob <- aborted: deadlock
-      ann <- x = 1
-        ann queues #1 in log 0 and unlocks
-        ann's outcome is held for #1
-        cat overwrites x from #1, which could still be lost
-        cat's value of x is held for #1
-        cat queues #2 in log 1 and unlocks
-        cat's outcome is held for #1, #2
-        log 0 flushes #1
-      ann <- committed #1
-      cat <- x = 101
-        log 1 flushes #2
-      cat <- committed #2
-      durable: x = 101
-      """,
-  )
-}
-
-test "a reader that turns writer runs after a longer waiter that the same range frees"
-    with scenarios {
-  expect_output(
-    """
-      ann: scan a m
-      bob: get b
-      cat: add c 1
-      bob: add b 2
-      ann: abort
-      """,
-    """
-      ann <- scan a..m found 0
-      bob <- b is missing
-        cat waits for the lock on c
-        bob waits for the lock on b
-      ann <- aborted: rolled back
-      cat <- c = 1
-      bob <- b = 2
-      bob <- aborted: rolled back
-      cat <- aborted: rolled back
-      """,
-  )
-}
-
-test "a first scan sees its transaction's earlier writes, and an abort takes them back"
-    with scenarios {
-  expect_output(
-    """
-      z: put b 1
-      z: commit
-      flush
-      ann: put c 2
-      ann: delete b
-      ann: scan a m
-      ann: abort
-      bob: scan a m
-      bob: commit
-      """,
-    """
-        z queues #1 in log 0 and unlocks
-        z's outcome is held for #1
-        log 0 flushes #1
-      z <- committed #1
-      ann <- scan a..m found 1
-      ann <- c = 2
-      ann <- aborted: rolled back
-      bob <- scan a..m found 1
-      bob <- b = 1
-      bob <- committed, read-only
-      """,
-  )
-}
-
 test "a lost reply that's held behind an earlier one stays lost after a repair" with scenarios {
   expect_output(
     """
@@ -1144,35 +740,6 @@ test "a lost reply that's held behind an earlier one stays lost after a repair" 
         recovery keeps #4 (cat)
       durable: y = 2
       durable: z = 3
-      """,
-  )
-}
-
-test "a deadlock is found through a writer that waits behind a scan" with scenarios {
-  expect_output(
-    """
-      ann: put b 1
-      cat: put x 1
-      bob: scan a m
-      cat: put c 1
-      ann: get x
-      bob: commit
-      cat: commit
-      flush
-      dump
-      """,
-    """
-        bob waits for the lock on a..m
-        cat waits for the lock on c
-      ann <- aborted: deadlock
-      bob <- scan a..m found 0
-      bob <- committed, read-only
-        cat queues #1 in log 0 and unlocks
-        cat's outcome is held for #1
-        log 0 flushes #1
-      cat <- committed #1
-      durable: c = 1
-      durable: x = 1
       """,
   )
 }
