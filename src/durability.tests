@@ -1,8 +1,4 @@
-fn needing(commits: [(LogNumber, CommitNumber)]) -> Needs {
-  var needs = Needs.nothing()
-  for (log, commit) in commits { needs.add(log, commit) }
-  needs
-}
+import ./samples { needing }
 
 test "work is durable once every log that it needs has flushed far enough" {
   needs = needing([(0, 3), (2, 2)])

@@ -1,8 +1,4 @@
-fn needing(commits: [(LogNumber, CommitNumber)]) -> Needs {
-  var needs = Needs.nothing()
-  for (log, commit) in commits { needs.add(log, commit) }
-  needs
-}
+import ./samples { needing }
 
 fn answers(replies: [Reply]) -> List<Answer> { replies.map(reply => reply.answer) }
 

@@ -1,12 +1,4 @@
-import ./transaction { Write }
-
-// A commit that sets `key` to its own number.
-fn commit(number: CommitNumber, log: LogNumber, key: Str, sources: [Commit]) -> Commit {
-  var needs = Needs.nothing()
-  for source in sources { needs.add_all(source.needs) }
-  needs.add(log, number)
-  Commit { number, session: "ann", needs, writes: [Write { key, value: "{number}" }] }
-}
+import ./samples { commit }
 
 test "commits are replayed in their order, across logs" {
   first = commit(1, 1, "x", [])

@@ -1,19 +1,11 @@
 import codec
 import random
 import system { FakeDisk }
-import ./durability { Needs }
-import ./transaction { Write }
+import ./samples { commit }
 
 with Fs, Disk, FileInfo, FileControl = FakeDisk.new()
 
 fn db() -> io.Folder { io.Folder.open_or_create("db") }
-
-// A commit in log 0 that sets x to its own number.
-fn commit(number: CommitNumber) -> Commit {
-  var needs = Needs.nothing()
-  needs.add(0, number)
-  Commit { number, session: "ann", needs, writes: [Write { key: "x", value: "{number}" }] }
-}
 
 fn empty_log() -> LogFile {
   first = Checkpoint { generation: 1, log_count: 1, last_commit: 0, rows: Rows() }

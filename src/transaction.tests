@@ -1,8 +1,6 @@
-fn stored(value: Str) -> Version {
-  var needs = Needs.nothing()
-  needs.add(1, 7)
-  Version { value, needs }
-}
+import ./samples { needing }
+
+fn stored(value: Str) -> Version { Version { value, needs: needing([(1, 7)]) } }
 
 test "a transaction sees its own writes, and commits the last one for each key" {
   var transaction = Transaction.new()
