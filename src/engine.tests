@@ -29,7 +29,7 @@ test "a waiter gets the lock when the commit is queued, and its reply when that'
     == [("ann", :committed(1)), ("bob", :value("x", "6")), ("bob", :committed(2))]
 }
 
-test "a read-only session waits too, even to hear that a key is gone" {
+test "a read-only session waits for a flush, even to hear that a key is gone" {
   var engine = Engine.new(Map.of_pairs([("x", "1"), ("y", "2")]), 1)
   engine.write("ann", "x", :delete, none)
   engine.submit("bob", :access("y", :get))

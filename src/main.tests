@@ -2,7 +2,7 @@
 import server/scenarios { CommandResult, check_concurrent, run_command, start_command, write_file }
 import ./end_to_end/helpers { on_new_machine }
 
-test "each other failure has its exit code" with scenarios {
+test "bad arguments, lost output and a damaged file have their own exit codes" with scenarios {
   on_new_machine(() => {
     expect run_command("db --logs 0").exit_code == 2
     expect run_command("db nowhere")

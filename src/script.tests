@@ -91,8 +91,8 @@ test "scripts mean the same however they were saved, even when they're joined" (
   expect parse(saved, 1) == parse(shown, 1)
 }
 
-// These lists are written out from the ticket and from Unicode, so that they share nothing with
-// the parser.
+// The lists of characters below are written out from README.md and from Unicode, so that they share
+// nothing with the parser.
 fn is_white_space(code: Int) -> Bool {
   code is 0x9..=0xD | 0x20 | 0x85 | 0xA0 | 0x1680 | 0x2000..=0x200A | 0x2028 | 0x2029 | 0x202F
     | 0x205F | 0x3000

@@ -277,7 +277,7 @@ test "a database from before frames had offsets still opens" {
   expect report.torn_logs.is_empty()
 }
 
-test "its log is refused too, if a record is missing before its last flush" {
+test "a log without offsets is refused if a record is missing before its last flush" {
   left: List<CommitNumber> = each([2, 3, 4], [1, 3, 4], [3, 4], [1, 4], [1, 3], [4])
   restore_old_database(left)
   expect recover(db()) fails Damaged { file_name: "log-1-0" }

@@ -249,7 +249,7 @@ test "a session skips to the end of its transaction, however many kills come fir
   )
 }
 
-test "a reader skips after a kill too, but not in the next run" with scenarios {
+test "a session that has only read skips after a kill, but not in the next run" with scenarios {
   on_new_machine(() => {
     expect_run(
       """

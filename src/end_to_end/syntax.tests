@@ -12,7 +12,7 @@ test "a script with a mistake does nothing" with scenarios {
   )
 }
 
-test "a prefix takes no limit" with scenarios {
+test "a scan of a prefix takes no limit" with scenarios {
   expect_mistake("ann: scan job/\nann: scan job/ 10\n", 2, "FROM must come before TO")
 }
 
@@ -34,7 +34,7 @@ test "a character that can't be seen is a mistake where it could split a transac
   expect_mistake(input, line, problem.message)
 }
 
-test "such characters may still be in keys, values and comments" with scenarios {
+test "a character that can't be seen may be in a key, a value or a comment" with scenarios {
   expect_output(
     "\u{feff}zoé: put p\u{a0}q 1\u{200b}2 # a\u{a0}note \r\r\nzoé: commit\r\nflush\r\ndump # last\r",
     """

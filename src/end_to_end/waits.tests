@@ -39,7 +39,7 @@ test "a reader that turns writer goes ahead of a waiter, and a second one deadlo
   )
 }
 
-test "two that scan an empty range can't both add to it" with scenarios {
+test "two sessions that scan an empty range can't both add to it" with scenarios {
   expect_output(
     """
       ann: scan seat/
