@@ -185,10 +185,10 @@ fn Database.cut_off(edit self, log: LogNumber, cut: Cut) {
   file = @run.logs[log]
   whole = commits.first_items(cut.whole_commits)
   rest = commits[whole.size..]
-  var framed = file.encode(whole)
-  if cut.tears_next {
-    next = file.encode(rest.first_items(1))
-    framed.extend(next[..next.size / 2])
+  framed = if cut.tears_next and not rest.is_empty() {
+    file.encode(commits[..whole.size + 1], tears_last: true)
+  } else {
+    file.encode(whole)
   }
 
   file.write_without_sync(framed)

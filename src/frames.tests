@@ -1,21 +1,25 @@
 const frame_size = header_size + 3
 const frame_ends = [frame_size, 2 * frame_size, 3 * frame_size + offset_size]
 
-// "one" is flushed alone, and then "two" and "six" together.
+fn add_flush(edit file: List<u8>, payloads: [List<u8>]) {
+  start = file.size
+  for payload in payloads {
+    position = Position { flush_start: u64(start), offset: u64(file.size - start) }
+    append(edit file, "log", position, payload)
+  }
+}
+
 fn two_flushes() -> List<u8> {
-  var first = List<u8>(), second = List<u8>()
-  append(edit first, "log", 0, "one")
-  append(edit second, "log", frame_size, "two")
-  append(edit second, "log", frame_size, "six")
-  first + second
+  var file = List<u8>()
+  add_flush(edit file, ["one".bytes])
+  add_flush(edit file, ["two".bytes, "six".bytes])
+  file
 }
 
 test "what's written reads back" (flushes: List<List<List<u8>>>) {
   var bytes = List<u8>(), payloads = List<List<u8>>()
   for flush in flushes {
-    var framed = List<u8>()
-    for payload in flush { append(edit framed, "log", bytes.size, payload) }
-    bytes.append(framed)
+    add_flush(edit bytes, flush)
     payloads.extend(flush)
   }
 

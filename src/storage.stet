@@ -9,7 +9,7 @@
 import bytes { Anywhere, Bytes }
 import io
 import ./durability { CommitNumber, LogNumber }
-import ./frames
+import ./frames { Position }
 import ./recovery { Verdict }
 import ./transaction { Commit }
 import ./versions { Rows }
@@ -130,9 +130,7 @@ fn read_record<T: Bytes<Anywhere> + Owned>(folder: io.Folder, file_name: Str) ->
 fn save_record<T: Bytes<Anywhere>>(folder: io.Folder, file_name: Str, record: T) {
   claim if succeeds { io.Folder.save(durable: true) returned _ }
 
-  var framed = List<u8>()
-  frames.append(edit framed, file_name, 0, bytes.encode(record))
-  folder.save(file_name, framed)
+  folder.save(file_name, frames.write_one(file_name, bytes.encode(record)))
 }
 
 pub type LogFile { pub readonly name: Text, file: io.File, synced_size: Size = 0 }
@@ -166,13 +164,17 @@ pub fn begin_generation(folder: io.Folder, checkpoint: Checkpoint) -> List<LogFi
   logs
 }
 
-// Returns the bytes that the next flush would write for these commits.
-pub fn LogFile.encode(self, commits: [Commit]) -> List<u8> {
-  var framed = List<u8>()
+// Returns the bytes that the next flush would write for these commits. With `tears_last`, they stop
+// halfway through the last one's record.
+pub fn LogFile.encode(self, commits: [Commit], tears_last: Bool = false) -> List<u8> {
+  var framed = List<u8>(), offset = 0
   for commit in commits {
-    frames.append(edit framed, @name, @synced_size, bytes.encode(commit))
+    offset = framed.size
+    position = Position { flush_start: u64(@synced_size), offset: u64(offset) }
+    frames.append(edit framed, @name, position, bytes.encode(commit))
   }
 
+  if tears_last { framed.truncate((offset + framed.size) / 2) }
   framed
 }
 

@@ -65,6 +65,17 @@ test "damage to any byte before an unsealed log's last flush is refused" {
   }
 }
 
+test "a flush that's torn in its last record is the start of the whole flush" {
+  log = log_with_two_flushes()
+  commits = List.filled_by(each(1, 2), at => commit(3 + at))
+  torn = log.encode(commits, tears_last: true)
+  expect log.encode(commits).starts_with(torn)
+
+  log.write_without_sync(torn)
+  (state, report) = recover(db())
+  expect state.last_commit == 1 + commits.size and report.torn_logs == [0]
+}
+
 // A power cut may keep the end of a write, and lose its start.
 test "a hole in the last flush is a tear, even with a whole commit after it" {
   var log = log_with_two_flushes()
@@ -86,9 +97,7 @@ test "a sound frame that holds something else is refused" {
   log_with_two_flushes().seal(db())
   name = each("checkpoint", "log-1-0", "log-1-0.end")
   if name == "log-1-0" { io.remove("db/log-1-0.end") }
-  var framed = List<u8>()
-  frames.append(edit framed, name, 0, [])
-  Fs.files["db/{name}"] = framed
+  Fs.files["db/{name}"] = frames.write_one(name, [])
   expect recover(db()) fails Damaged { file_name } and file_name == name
 }
 
