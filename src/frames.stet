@@ -56,54 +56,40 @@ pub fn append(edit out: List<u8>, file_name: Str, position: Position, payload: [
   out.store_le32(start + checksum_at, checksum(file_name, out[start + body_at..]))
 }
 
-fn checksum(file_name: Str, covered: [u8]) -> u32 { crc.crc32(crc.crc32(0, file_name), covered) }
+fn checksum(file_name: Str, body: [u8]) -> u32 { crc.crc32(crc.crc32(0, file_name), body) }
 
-data Frame { written_at: Position, payload: [u8], size: Size }
+// A whole and undamaged frame, which was found in a file's bytes from `start` up to `end`.
+pub data Frame { start: Size, end: Size, written_at: Position, payload: [u8] }
 
-// Whether it was written later in the file than this, so that bytes ahead of it have gone.
-fn Frame.belongs_after(self, position: Int) -> Bool {
-  i128(@written_at.flush_start) + @written_at.offset > position
+// Whether it was written later in the file than it was found, so that bytes ahead of it have gone.
+pub fn Frame.has_moved_up(self) -> Bool {
+  i128(@written_at.flush_start) + @written_at.offset > @start
 }
 
-// Reads the frame at the start of `bytes`, if a whole and undamaged one is there.
-fn first_frame(file_name: Str, bytes: [u8]) -> Frame? {
+// Whether the file's byte at `at` had been synced by the time that this frame was written.
+pub fn Frame.follows_sync_of(self, at: Size) -> Bool { @written_at.flush_start > u64(at) }
+
+fn frame_at(file_name: Str, file: [u8], start: Size) -> Frame? {
+  bytes = file[start..]
   if bytes.size < header_size or not bytes.starts_with(marker) { return none }
   rest_size = bytes.load_le64(size_at)
   if rest_size > u64(bytes.size - header_size) { return none }
 
   size = header_size + Int(rest_size)
   if bytes.load_le32(checksum_at) != checksum(file_name, bytes[body_at..size]) { return none }
-
   body = try Body.read(bytes[body_at..size])
-  Frame { written_at: body.position, payload: body.payload, size }
+  Frame { start, end: start + size, written_at: body.position, payload: body.payload }
 }
 
-// The payloads of a file's leading frames, and whether anything comes after them.
-pub data Contents { payloads: List<[u8]>, is_torn: Bool }
-
-// Returns none if the file is damaged. A crash can only tear the last flush, though any part of
-// that. So a bad frame that's followed by one from a later flush was once whole, and synced. Nor
-// can a crash move a frame.
-pub fn read_all(file_name: Str, bytes: [u8]) -> Contents? {
-  var payloads = List<[u8]>(), end = 0
-  while first_frame(file_name, bytes[end..]) is some(frame) {
-    if frame.belongs_after(end) { return none }
-    payloads.push(frame.payload)
-    end += frame.size
+// The first frame that begins at `earliest` or later, whatever comes before it.
+pub fn find(file_name: Str, file: [u8], earliest: Size) -> Frame? {
+  var start = earliest
+  while file[start..].find_bytes(marker) is some(skipped) {
+    if frame_at(file_name, file, start + skipped) is some(frame) { return frame }
+    start += skipped + 1
   }
 
-  var rest = bytes[end..]
-  while rest.find_bytes(marker) is some(at) {
-    position = bytes.size - rest.size + at
-    if first_frame(file_name, rest[at..]) is some(frame)
-        and (frame.written_at.flush_start > u64(end) or frame.belongs_after(position)) {
-      return none
-    }
-
-    rest = rest[at + 1..]
-  }
-
-  Contents { payloads, is_torn: end < bytes.size }
+  none
 }
 
 // Makes a file that's exactly one frame.
@@ -115,6 +101,6 @@ pub fn write_one(file_name: Str, payload: [u8]) -> List<u8> {
 
 // Reads a file that's exactly one frame.
 pub fn read_one(file_name: Str, bytes: [u8]) -> [u8]? {
-  frame = try first_frame(file_name, bytes)
-  if frame.size == bytes.size { frame.payload } else { none }
+  frame = try frame_at(file_name, bytes, 0)
+  if frame.end == bytes.size { frame.payload } else { none }
 }

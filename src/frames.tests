@@ -1,5 +1,4 @@
 const frame_size = header_size + 3
-const frame_ends = [frame_size, 2 * frame_size, 3 * frame_size + offset_size]
 
 fn add_flush(edit file: List<u8>, payloads: [List<u8>]) {
   start = file.size
@@ -23,26 +22,20 @@ test "what's written reads back" (flushes: List<List<List<u8>>>) {
     payloads.extend(flush)
   }
 
-  contents = read_all("log", bytes) else panic("it isn't damaged")
-  expect contents.payloads.map(payload => copy payload) == payloads and not contents.is_torn
+  var end = 0
+  for payload in payloads {
+    frame = find("log", bytes, end) else panic("it was written")
+    expect frame.start == end and frame.payload == payload
+    expect not frame.has_moved_up() and not frame.follows_sync_of(end)
+    end = frame.end
+  }
+
+  expect end == bytes.size
 }
 
-test "a file that's cut anywhere gives the whole frames before the cut" {
-  bytes = two_flushes()
-  for size in 0..=bytes.size {
-    contents = read_all("log", bytes[..size]) else panic("it's only torn")
-    expect contents.payloads.size == frame_ends.count(end => end <= size)
-    expect contents.is_torn == (size > 0 and not frame_ends.has(size))
-  }
-}
-
-test "a bad byte is a tear in the last flush, and damage before that" {
-  for at in 0..two_flushes().size {
-    var bytes = two_flushes()
-    bytes[at] ^= 0x80
-    expect read_all("log", bytes)?.payloads.size
-      == if at < frame_size { none } else { some(frame_ends.count(end => end <= at)) }
-  }
+test "only the frames after a flush's first take room for an offset" {
+  ends = [0, frame_size, 2 * frame_size].map(start => frame_at("log", two_flushes(), start)?.end)
+  expect ends == [frame_size, 2 * frame_size, 3 * frame_size + offset_size]
 }
 
 test "a frame is no good in another file, or with bytes after it" {

@@ -103,21 +103,35 @@ fn read_log(folder: io.Folder, file_name: Str) -> (List<Commit>, Bool) {
   seal = read_record<Seal>(folder, "{file_name}{seal_suffix}")
   if seal is some(sealed) { written.truncate(sealed.size) }
 
-  contents = frames.read_all(file_name, written) else fail Damaged { file_name }
-  if seal is some(sealed) and (contents.is_torn or written.size < sealed.size) {
-    fail Damaged { file_name }
+  (commits, is_torn) = parse_log(file_name, written) else fail Damaged { file_name }
+  if seal is some(sealed) and (is_torn or written.size < sealed.size) { fail Damaged { file_name } }
+  (commits, is_torn)
+}
+
+// Returns the commits that come before any tear, and whether there's a tear. Returns none if a
+// record is missing or spoiled in a way that no crash could explain.
+fn parse_log(file_name: Str, written: [u8]) -> (List<Commit>, Bool)? {
+  var commits = List<Commit>(), end = 0, searched_to = 0
+  while frames.find(file_name, written, searched_to) is some(frame) {
+    // A crash can't move a frame, so a record ahead of this one was cut out.
+    if frame.has_moved_up() { return none }
+
+    // A crash can tear any part of the last flush, but nothing that had been synced.
+    if frame.follows_sync_of(end) { return none }
+
+    if frame.start == end {
+      commit = try bytes.try_decode<Commit>(frame.payload)
+
+      // A copy of an earlier record could stand in for a missing one, and leave the rest in place.
+      if commits.last() is some(previous) and commit.number <= previous.number { return none }
+      commits.push(commit)
+      end = frame.end
+    }
+
+    searched_to = max(end, frame.start + 1)
   }
 
-  commits = contents.payloads.map(payload => {
-    bytes.try_decode<Commit>(payload) else fail Damaged { file_name }
-  })
-
-  // A copy of an earlier record could stand in for a missing one, and leave the rest in place.
-  for at in 1..commits.size {
-    if commits[at].number <= commits[at - 1].number { fail Damaged { file_name } }
-  }
-
-  (commits, contents.is_torn)
+  (commits, end < written.size)
 }
 
 // Returns none if there's no such file.

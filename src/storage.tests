@@ -65,6 +65,35 @@ test "damage to any byte before an unsealed log's last flush is refused" {
   }
 }
 
+// Commit 1 is flushed alone, and then 2 and 3 together. Returns the log and where each record ends.
+fn three_records() -> (List<u8>, List<Size>) {
+  var log = empty_log()
+  log.flush([commit(1)])
+  first_end = log.synced_size
+  second_end = first_end + log.encode([commit(2)]).size
+  log.flush([commit(2), commit(3)])
+  (io.read("db/log-1-0"), [first_end, second_end, log.synced_size])
+}
+
+test "a log that's cut anywhere gives the whole records before the cut" {
+  (written, ends) = three_records()
+  for size in 0..=written.size {
+    (commits, is_torn) = parse_log("log-1-0", written[..size]) else panic("it's only torn")
+    expect commits.size == ends.count(end => end <= size)
+    expect is_torn == (size > 0 and not ends.has(size))
+  }
+}
+
+test "a bad byte is a tear in the last flush, and damage before that" {
+  (written, ends) = three_records()
+  for at in 0..written.size {
+    var spoiled = copy written
+    spoiled[at] ^= 0x80
+    expect parse_log("log-1-0", spoiled)?.0.size
+      == if at < ends[0] { none } else { some(ends.count(end => end <= at)) }
+  }
+}
+
 test "a flush that's torn in its last record is the start of the whole flush" {
   log = log_with_two_flushes()
   commits = List.filled_by(each(1, 2), at => commit(3 + at))
