@@ -70,6 +70,8 @@ pub fn recover(folder: io.Folder) -> (Checkpoint, Report) {
   }
 
   var state = read_checkpoint(folder)
+  refuse_files_ahead_of(folder, state)
+
   var logs = List<List<Commit>>(), torn_logs = List<LogNumber>()
   for log in 0..state.log_count {
     (commits, is_torn) = read_log(folder, log_name(state.generation, log))
@@ -83,10 +85,12 @@ pub fn recover(folder: io.Folder) -> (Checkpoint, Report) {
 }
 
 fn read_checkpoint(folder: io.Folder) -> Checkpoint {
-  checkpoint = read_record<Checkpoint>(folder, checkpoint_name)
+  read_record<Checkpoint>(folder, checkpoint_name)
     else Checkpoint { generation: 0, log_count: 0, last_commit: 0, rows: Rows() }
+}
 
-  // Logs are only written once their checkpoint is durable.
+// Logs are only written once their checkpoint is durable.
+fn refuse_files_ahead_of(folder: io.Folder, checkpoint: Checkpoint) {
   for entry in folder.list() {
     if generation_of(entry.name) is some(generation)
         and generation > checkpoint.generation
@@ -94,8 +98,6 @@ fn read_checkpoint(folder: io.Folder) -> Checkpoint {
       fail AheadOfCheckpoint { file_name: entry.name }
     }
   }
-
-  checkpoint
 }
 
 fn read_log(folder: io.Folder, file_name: Str) -> (List<Commit>, Bool) {
