@@ -5,6 +5,7 @@ import ./key_range { KeyRange }
 import ./locks { Mode, SessionId, Ticket }
 
 pub data Waiter { session: SessionId, mode: Mode }
+pub type Grant = to_newcomer | to_holder | refused
 
 pub type Lock {
   pub readonly mode: Mode = :reading,
@@ -42,8 +43,8 @@ pub fn Lock.writer_before(self, ticket: Ticket) -> SessionId? {
   }
 }
 
-fn Lock.try_grant(edit self, waiter: Waiter) -> Bool {
-  claim if result { @is_held_by(waiter.session, waiter.mode) }
+fn Lock.try_grant(edit self, waiter: Waiter) -> Grant {
+  claim if result is not :refused { @is_held_by(waiter.session, waiter.mode) }
   claim every session: SessionId {
     every mode: Mode {
       if (old self).is_held_by(session, mode) { @is_held_by(session, mode) }
@@ -54,13 +55,12 @@ fn Lock.try_grant(edit self, waiter: Waiter) -> Bool {
     @mode = waiter.mode
   } else if @holders.size == 1 and @holders.has(waiter.session) {
     if waiter.mode is :writing { @mode = :writing }
-    return true
+    return :to_holder
   } else if @mode is :writing or waiter.mode is :writing {
-    return false
+    return :refused
   }
 
-  @holders.add(waiter.session)
-  true
+  if @holders.add(waiter.session) { :to_newcomer } else { :to_holder }
 }
 
 // All that the write index has to know about a lock.
@@ -115,7 +115,7 @@ pub fn KeyLocks.first_waiter(self, key: Str) -> (Ticket, Waiter)? {
 
 // Every change to a lock goes through here. It keeps the index up, and drops a lock that's unused.
 fn KeyLocks.change(edit self, key: Str, apply: fn(edit Lock)) {
-  edit lock = @by_key.get_or_insert(key, Lock {})
+  edit lock = @by_key.get_or_insert_by(key, () => Lock {})
   earlier = lock.write_status()
   apply(edit lock)
   if edit @writes is some(index) { index.update(key, earlier, lock.write_status()) }
@@ -123,10 +123,10 @@ fn KeyLocks.change(edit self, key: Str, apply: fn(edit Lock)) {
 }
 
 // Makes the waiter a holder, unless another holder is in its way.
-pub fn KeyLocks.try_grant(edit self, key: Str, waiter: Waiter) -> Bool {
-  var is_granted = false
-  @change(key, (edit lock) => is_granted = lock.try_grant(waiter))
-  is_granted
+pub fn KeyLocks.try_grant(edit self, key: Str, waiter: Waiter) -> Grant {
+  var grant = Grant.refused
+  @change(key, (edit lock) => grant = lock.try_grant(waiter))
+  grant
 }
 
 // Call this for each of the session's keys, when its transaction ends.

@@ -100,12 +100,6 @@ pub fn Locks.acquire(edit self, session: SessionId, key: Str, mode: Mode) -> Out
   @wait(session, Place { target: :key(key), mode, ticket })
 }
 
-fn Locks.join_queue(edit self, waiter: Waiter, key: Str, ticket: Ticket) {
-  is_behind_scan =
-    waiter.mode is :writing and @waiting_scanner_in_way(waiter.session, key, ticket) is not none
-  @keys.enqueue(key, ticket, waiter, is_behind_scan)
-}
-
 // The same, for reading every key in the range.
 pub fn Locks.acquire_range(edit self, session: SessionId, range: KeyRange) -> Outcome {
   require not @is_waiting(session)
@@ -118,6 +112,12 @@ pub fn Locks.acquire_range(edit self, session: SessionId, range: KeyRange) -> Ou
 
   _ = @range_queues.get_or_insert(range, SortedMap()).put(ticket, session)
   @wait(session, Place { target: :range(range), mode: :reading, ticket })
+}
+
+fn Locks.join_queue(edit self, waiter: Waiter, key: Str, ticket: Ticket) {
+  is_behind_scan =
+    waiter.mode is :writing and @waiting_scanner_in_way(waiter.session, key, ticket) is not none
+  @keys.enqueue(key, ticket, waiter, is_behind_scan)
 }
 
 fn Locks.next_ticket(edit self, waits_its_turn: Bool) -> Ticket {
@@ -139,10 +139,9 @@ fn Locks.try_grant_key(edit self, waiter: Waiter, key: Str, ticket: Ticket) -> B
     return false
   }
 
-  is_new = not @keys.has_holder(key, waiter.session)
-  if not @keys.try_grant(key, waiter) { return false }
-  if is_new { @taken.get_or_insert(waiter.session, []).push(:key(key)) }
-  true
+  grant = @keys.try_grant(key, waiter)
+  if grant is :to_newcomer { @taken.get_or_insert(waiter.session, []).push(:key(key)) }
+  grant is not :refused
 }
 
 spec fn Locks.has_no_other_writer(self, session: SessionId, range: KeyRange) -> Bool {

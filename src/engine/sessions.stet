@@ -10,6 +10,7 @@ data KeyUse { key: Text, mode: Mode }
 type Session {
   activity: Activity,
   backlog: Deque<Request> = Deque(),
+
   // It will send nothing more, so whatever it leaves open is rolled back.
   is_leaving: Bool = false,
 
