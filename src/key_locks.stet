@@ -131,6 +131,15 @@ pub fn KeyLocks.try_grant(edit self, key: Str, waiter: Waiter) -> Grant {
 
 // Call this for each of the session's keys, when its transaction ends.
 pub fn KeyLocks.release(edit self, key: Str, session: SessionId) {
+  claim every holder: SessionId {
+    every other: Text {
+      every mode: Mode {
+        @holds(holder, other, mode)
+          == ((old self).holds(holder, other, mode) and (holder != session or other != key))
+      }
+    }
+  }
+
   @change(key, (edit lock) => _ = lock.holders.swap_remove(session))
 }
 

@@ -248,6 +248,8 @@ pub fn Locks.release_all(edit self, session: SessionId) -> List<SessionId> {
 
   var freed = List<Freed>()
   for target in targets {
+    invariant every other: SessionId { other == session or @keeps(old self, other) }
+
     :key(key) = target else continue
     @keys.release(key, session)
     @advance_queue(key, edit freed)

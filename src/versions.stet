@@ -75,10 +75,18 @@ pub fn Versions.roll_back(edit self, horizon: Horizon) {
     if (old self).is_durable(key, horizon) { @is_durable(key, horizon) }
   }
 
-  for _, edit history in @histories {
-    while history.last() is some(version) and horizon.fate(version.needs) is :lost(_) {
-      history.pop_back()
-    }
+  for _, edit history in @histories { drop_lost(edit history, horizon) }
+}
+
+fn drop_lost(edit history: Deque<Version>, horizon: Horizon) {
+  claim if history.last() is some(version) { not horizon.rules_out(version.needs) }
+  claim history.size <= old history.size
+    and every at in 0..history.size { history[at] == (old history)[at] }
+  claim identical(history, old history)
+    or ((old history).last() is some(version) and horizon.rules_out(version.needs))
+
+  while history.last() is some(version) and horizon.fate(version.needs) is :lost(_) {
+    history.pop_back()
   }
 }
 
