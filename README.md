@@ -1,8 +1,15 @@
 # unlock
 
-A key-value storage engine that releases a transaction's locks as soon as its commit is queued in one
-of several logs. Whoever then reads or overwrites that work depends on it, and hears nothing until it's
-durable. A script says when each log flushes, fails, is repaired or is cut off by a kill.
+`unlock` is a key-value storage engine that keeps its data in files, with a command that drives it. It
+shows how a busy record can be unlocked before its last writer's commit reaches the disk, without anybody
+hearing of work that could still vanish.
+
+The engine releases a transaction's locks as soon as its commit is queued in one of several logs. Whoever
+then reads or overwrites that work depends on it, and hears nothing until it's durable. You write a script
+of the sessions' requests, which also says when each log flushes, fails, is repaired or is cut off by a
+kill. The output shows which replies are held, which transactions abort and which ones recovery keeps.
+
+## Running it
 
 Build it with `stet release -o out/unlock`, and run it as
 
@@ -55,11 +62,6 @@ A line with `<-` is a reply to a session. Indented lines are commentary, which n
 Each line is one step. Names, keys and values are single words, and a word that starts with `#` begins
 a comment. Logs are numbered from 0.
 
-A session's name can't hold Unicode white space, U+00AD, U+200B to U+200D, U+2060 or U+FEFF. Other names
-that look alike are still different sessions, such as a Latin and a Cyrillic `a`, or `é` written as one
-character and as two. Only a line feed ends a line, so it's a mistake for a comment to have anything but
-white space after a carriage return, U+0085, U+2028 or U+2029.
-
 | Step | What it does |
 |-|-|
 | `ann: get KEY` | Reads a key. A session's first request begins its transaction. |
@@ -71,19 +73,45 @@ white space after a carriage return, U+0085, U+2028 or U+2029.
 | `ann: abort` | Rolls back. |
 | `flush [LOG [COUNT]]` | Writes and syncs every log, one log, or that log's oldest COUNT queued commits. |
 | `fail LOG` | The log's queued commits reach its file, but the sync fails. They're lost, and so is the log until a `repair` or the next recovery. |
-| `repair LOG` | Puts a failed log back in service, with an empty queue, and prints `log N is repaired`. It flushes nothing and disturbs no transaction. What was lost stays lost, and so does all that depended on it. On a working log it only prints `log N needs no repair`. |
-| `kill [LOG:COUNT[+]]...` | Kills the engine, recovers and goes on. Each log that's named first writes COUNT queued commits, and with `+` half of the next. A session that has sent a request since its last `commit` or `abort` is in mid-transaction, and skips its requests through its next `commit` or `abort`, however many kills come first. So none of that transaction takes effect. A new run starts with nobody skipping. |
+| `repair LOG` | Puts a failed log back in service, with an empty queue. |
+| `kill [LOG:COUNT[+]]...` | Kills the engine, recovers the database and goes on with the script. |
 | `dump` | Prints the durable rows. |
 
-A scan sees what `get` would. Its reply is `scan FROM..TO found N` or `scan PREFIX* found N`, and then a
-line for each row. It's released whole, once all that it depends on is durable, including deletions. It
-locks its whole range for reading until its transaction ends, whatever its LIMIT, so nobody else can add
-a key there either. NOTES.md says who waits for whom.
+### Scans
+
+A scan sees and depends on what a `get` of each key in its range would, up to the row that reaches its
+LIMIT. Its reply is `scan FROM..TO found N` or `scan PREFIX* found N`, and then a line for each row. It's
+released whole, once all that it depends on is durable, including deletions. It locks its whole range for
+reading until its transaction ends, whatever its LIMIT, so nobody else can add a key there either.
+NOTES.md says who waits for whom.
+
+### Repairs
+
+A repair prints `log N is repaired`. What the log lost stays lost, however far it gets afterwards, and so
+does all that depended on it. On a working log, `repair` only prints `log N needs no repair`.
+
+### Kills
+
+A plain `kill` loses every commit that's still queued. Each log that it names first writes COUNT of its
+queued commits, and with `+` half of the next. So `kill 0:2+` lets log 0 write two commits and tear a third.
+
+A session that has sent a request since its last `commit` or `abort` is in mid-transaction. After a kill,
+it skips its requests through its next `commit` or `abort`, however many more kills come first. So none of
+that transaction takes effect. A new run starts with nobody skipping.
+
+### Characters that can't be seen
+
+A session's name can't hold Unicode white space, U+00AD, U+200B to U+200D, U+2060 or U+FEFF. Other names
+that look alike are still different sessions, such as a Latin and a Cyrillic `a`, or `é` written as one
+character and as two. Only a line feed ends a line, so it's a mistake for a comment to have anything but
+white space after a carriage return, U+0085, U+2028 or U+2029.
+
+### How a run ends
 
 At the end of the script, open transactions are rolled back and the logs are flushed. The exit code is
 1 if the database is busy or damaged or the disk failed, 2 for a mistake in the command or the script,
-and 3 if output was lost. A log that a real disk error failed can be repaired too, but the run still
-exits with 1. If the disk fails during a repair, the script stops.
+and 3 if output was lost. A real disk error in a flush fails that log as `fail` does. The script goes on,
+and may repair it, but the run still exits with 1. If the disk fails during a repair, the script stops.
 
 ## The folder
 
@@ -92,6 +120,10 @@ The names `checkpoint`, `log-G-N` and `log-G-N.end` belong to the database, wher
 removed with no warning.** While G is beyond the checkpoint's generation and the file isn't empty, the run
 is refused instead, and names the file. If it's yours, move it away, and don't delete `checkpoint`, which
 holds the rows. Other files are left alone.
+
+Each record in a log says where in the file it belongs, so that recovery can tell if one ahead of it is
+missing. Builds of `unlock` from before commit 33b6e7f wrote logs in an *older format*, whose records only
+say where their flush began. Such a log is still read, and the first run replaces it.
 
 ## Limits
 
@@ -102,9 +134,8 @@ exits with 0:
   crash itself, unless that log had failed and wasn't repaired. The commits from there on are dropped,
   even acknowledged ones, and so are those that depend on them. One may be kept if it only scanned past
   a deletion that was already durable.
-- In a log that an earlier version left, records that are cut out of the last flush don't show, and the
-  commits after them are kept. A record that's missing before that flush does show, as it does anywhere
-  ahead of another in a log that this version wrote. The first run replaces the old logs.
+- In a log in the older format, records that are cut out of the last flush don't show, and the commits
+  after them are kept. A record that's missing before that flush does show.
 - A failed log has a seal, `log-G-N.end`, which says where it ends. If that's deleted before the next
   repair or recovery, commits that were reported as aborted may come back.
 - If `checkpoint` is deleted while the logs hold nothing, as after a normal end, every row is lost and
@@ -128,22 +159,38 @@ saved can also leave a harmless `.*.saving~` file, which later runs may not remo
 **Memory grows with the rows times the logs.** A million rows committed to the last log take 0.6 GB with
 2 logs, and 8.4 GB with 1,000.
 
-**Some scripts take time that grows with the square of their size,** which can mean minutes:
+### Slow scripts
 
-- Thousands of scans among crowds of writers: queued by turns with them, waiting for writers that commit
-  in reverse order of their keys, deadlocking with each other, or mixed in at random.
-- One transaction that reads a large table in pages and then works through it by `scan FROM TO 1`, or
-  that waits again and again to scan a growing range of its own writes.
-- Taking thousands of jobs off a queue by `scan`, `delete` and `commit`, with no flush.
-- Tens of thousands of rounds of a new session's commit, `fail` and `repair`, or of adding a row,
-  deleting it and `dump`.
+A million commits, or a crowd of 100,000 sessions, usually take a few seconds. These cases take time that
+grows with the square of the script's size, which can mean minutes.
+
+- **A wait is slow if it has a crowd on both sides.** That's when the waiter has a crowd ahead of it, and
+  also holds up a crowd or holds many keys. It then takes time in proportion to the waits on the smaller
+  side. One waiting scan doesn't make a wait pay for the length of a key's queue, but it can still slow a
+  crowd down. 40,000 transfers among 10,000 accounts, with one scan after the first 20,000 withdrawals,
+  took 23 s, against 0.4 s without it.
+- **A request may pay for all the locks and requests that it overlaps.** So thousands of scans are slow
+  among crowds of writers. They may be queued by turns with the writers, wait for writers that commit in
+  reverse order of their keys, deadlock with each other, or be mixed in at random. It takes about ten
+  seconds to work through 10,000 scans that are queued in one range with 10,000 writers of different
+  keys, and that grows with the product of the two.
+- **One transaction's own scans can add up.** It's slow to read a large table in pages and then work
+  through it by `scan FROM TO 1`, or to wait again and again to scan a growing range of one's own writes.
+- **A scan looks at each deletion that isn't durable yet.** So it's slow to take thousands of jobs off a
+  queue by `scan`, `delete` and `commit`, with no flush.
+- **Each failure of a log looks at every row and session,** which takes about 20 ms with 500,000 rows. So
+  tens of thousands of rounds of a new session's commit, `fail` and `repair` are slow, though the repair
+  only pays for what its log lost.
+- **A `dump` looks at deleted rows too.** So tens of thousands of rounds of adding a row, deleting it and
+  `dump` are slow.
 
 ## How it works
 
 Commits are numbered in one sequence, and a log can only lose its newest ones. So all that a value, a
 reply or a commit depends on fits in one number for each log (src/durability.stet). That list goes into
-each commit record, and recovery looks for those commits in their logs. src/engine.stet runs the
-sessions in memory, src/storage.stet describes the files, and src/database.stet joins the two.
+each commit record, and recovery looks for those commits in their logs. src/engine.stet and its parts in
+src/engine run the sessions in memory, and src/locks.stet decides who waits. src/storage.stet describes
+the files, and src/database.stet joins those to the engine.
 
 A repair cuts the log's file back to its last good flush, and removes its seal. The log then goes on past
 the commits that it lost, so the engine remembers that gap for the replies that it's still holding.
@@ -201,37 +248,34 @@ version.
 
 ## What's only tested
 
-- That each reply has the right value, and comes as soon as it may. That a commit frees its locks at
-  once, waiters get their turns, and deadlocks are found. That a failed log's writes are undone, and
-  nothing is aborted needlessly. That recovery and `dump` give the right rows. That a kill names the
-  right sessions, and a new run starts with nobody skipping. Random runs are compared, step by step,
-  with a model that keeps the whole graphs of dependencies and of waits (src/model.tests). They have
-  from 1 to 70 logs, and go on through disk errors, kills and power cuts, with a new number of logs for
-  each process.
-- That a scan lists the right rows in order, stops at its LIMIT and depends on no more than it should
-  (the same model), and that a PREFIX becomes the right range (src/key_range.tests). Who waits for a
-  range, who passes, who deadlocks and who runs first are also compared with a model of the locks alone,
-  with up to 12 sessions (src/locks.tests).
-- That the right bytes are synced, sealed, read back and checkpointed, and that damage is told from a
-  tear (src/storage.tests). Sessions contend and deadlock under simulated kills, power cuts and disk
-  errors, and each transaction has to take effect whole or not at all (src/crashes.tests). test/run.sh
-  sends a real SIGKILL.
-- That a log with a record missing is refused, that an earlier version's database opens, and that a
-  refusal names the right file and changes none (src/storage.tests and test/run.sh).
-- That a repaired log acts like one that never failed, and that its file keeps no lost record. The model
-  and the crash tests repair logs too, and src/storage.tests stops a repair at each change to the disk.
-- That replies are printed, in the right words and under the right name, even when the disk stops the
-  script, and that the exit code is right wherever the disk fails (src/main.tests).
-- Parsing, and speed. test/large.sh runs a million commits, and crowds of 100,000 sessions, in a few
-  seconds. A wait is quick unless the waiter has a crowd ahead of it and also holds up a crowd or holds
-  many keys. Then it takes time in proportion to the waits on the smaller side (src/locks.tests).
-  One waiting scan doesn't make a wait pay for the length of a key's queue.
-  A request may pay for the locks and requests that it overlaps. So it takes about ten seconds to work
-  through 10,000 scans that are queued in one range with 10,000 writers of different keys, and that
-  grows with the product of the two. A repair only pays for what its log lost, but each failure looks at
-  every row and session, which takes about 20 ms with 500,000 rows.
+- **Random runs are compared with a model,** step by step (src/model.tests). The model keeps the whole
+  graphs of dependencies and of waits. The runs have from 1 to 70 logs, and go on through disk errors,
+  kills and power cuts, with a new number of logs for each process. They check these things:
+  - Each reply has the right value, and comes as soon as it may.
+  - A commit frees its locks at once, waiters get their turns, and deadlocks are found.
+  - A failed log's writes are undone, and nothing is aborted needlessly.
+  - Recovery and `dump` give the right rows.
+  - A kill names the right sessions, and a new run starts with nobody skipping.
+  - A scan lists the right rows in order, stops at its LIMIT and depends on no more than it should.
+- **The locks are also compared with a model of their own,** with up to 12 sessions (src/locks.tests).
+  That checks who waits for a range, who passes, who deadlocks and who runs first.
+- **The files are tested on a simulated disk** (src/storage.tests). The tests check that the right bytes
+  are synced, sealed, read back and checkpointed, and that damage is told from a tear. They also check
+  that a log with a record missing is refused, that one in the older format opens, and that a refusal
+  names the right file and changes none.
+- **Sessions contend and deadlock under simulated kills, power cuts and disk errors,** and each
+  transaction has to take effect whole or not at all (src/crashes.tests). test/run.sh sends a real
+  SIGKILL, and cuts a record out of a real log.
+- **A repaired log has to act like one that never failed,** and its file has to keep no lost record. The
+  model and the crash tests repair logs too, and src/storage.tests stops a repair at each change to the
+  disk.
+- **The command's output is compared with examples** (src/end_to_end and src/main.tests). They check that
+  replies are printed, in the right words and under the right name, even when the disk stops the script,
+  and that the exit code is right wherever the disk fails.
+- **Parsing and speed have tests of their own.** src/script.tests reads scripts, and src/key_range.tests
+  checks that a PREFIX becomes the right range. test/large.sh and src/locks.tests try large crowds.
 
 ## What's checked as it runs
 
-The program stops with a panic, and doesn't go on, if a log would be flushed while it's failed or resumed
+The program stops with a panic, and doesn't go on, if a log would be flushed while it's failed or repaired
 while it's working, or if a session that's waiting would ask for another lock.
