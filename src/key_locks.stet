@@ -34,13 +34,10 @@ fn Lock.may_block_scans(self) -> Bool { @writer() is not none or not @queue.is_e
 
 // A writer that holds it, or is waiting with an earlier ticket. The nearest is likely to end last.
 pub fn Lock.writer_before(self, ticket: Ticket) -> SessionId? {
-  ahead = @queue.iter().less_than(ticket)
-  nearest = ahead.descending().first()?.value else return @writer()
-  if nearest.mode is :writing {
-    nearest.session
-  } else {
-    @writer() else ahead.first()?.value.session
-  }
+  first = @queue.first() else return @writer()
+  if first.key >= ticket { return @writer() }
+  nearest = @queue.iter().less_than(ticket).descending().first()?.value else panic("`first` is one")
+  if nearest.mode is :writing { nearest.session } else { @writer() else first.value.session }
 }
 
 fn Lock.try_grant(edit self, waiter: Waiter) -> Grant {
